@@ -28,6 +28,8 @@ pub data Field {
   point: Point? = none,  // This is none if the decimals are only implied.
 }
 
+pub fn Field.cell(self, record: [u8]) -> [u8] { record[@at..@at + @width] }
+
 pub data Layout { fields: List<Field>, width: Size }
 
 pub data BadLayout { message: Text }

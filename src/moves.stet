@@ -1,0 +1,135 @@
+// How one source field is written into the provider's record.
+import ./layout { Field, Point }
+import ./values { Span }
+
+pub table Padding | byte: u8 {
+  unknown         | ' '  // No example shows it, so a value has to fill its columns or be blank.
+  spaces_after    | ' '
+  spaces_before   | ' '
+  zeros_before    | '0'
+}
+
+pub data Move {
+  field: Field,
+  at: Size,
+  width: Size,
+  padding: Padding,
+  point: Point? = none,  // The provider's decimal point.
+  is_cut: Bool = false,  // If this is true, a longer value loses its end.
+} where not is_cut or field.kind is :text
+
+// Why a move can't write a value. The sizes are the columns that the value needs.
+pub type Misfit = unreadable | too_long(Size) | too_short(Size)
+
+// Where a byte of the output comes from: a position in the value, or the mapping itself.
+pub type Origin = moved(Size) | fixed(u8)
+
+// The characters of a value of `size` bytes, apart from the source's decimal point.
+fn digit_count(field: Field, size: Size) -> Size {
+  if field.point is not none and size > field.decimals { size - 1 } else { size }
+}
+
+// The columns that a value needs. With a point it has a whole part and every decimal, as in 0.05.
+pub fn written_size(field: Field, point: Point?, size: Size) -> Size {
+  digits = digit_count(field, size)
+  if point is none { digits } else { max(digits, field.decimals + 1) + 1 }
+}
+
+pub fn Move.misfit(self, size: Size) -> Misfit? {
+  needed = written_size(@field, @point, size)
+  if needed > @width { return :too_long(needed) }
+  if @padding is :unknown and 0 < needed < @width { return :too_short(needed) }
+  none
+}
+
+// What goes in one of the move's columns, for a value of `size` bytes. This is the whole meaning of
+// a move: examples are matched against it, and the shuffles are compiled from it.
+pub fn Move.origin(self, size: Size, column: Size) -> Origin {
+  require @misfit(size) is none, column < @width
+
+  written = written_size(@field, @point, size)
+  end = if @padding is :spaces_after { written } else { @width }
+  if not (end - written <= column < end) { return :fixed(@padding.byte) }
+
+  var place = end - 1 - column  // This counts from the last digit.
+  if @point is some(point) {
+    if place == @field.decimals { return :fixed(point.byte) }
+    if place > @field.decimals { place -= 1 }
+  }
+
+  if place >= digit_count(@field, size) { return :fixed('0') }
+  is_before_point = @field.point is not none and place >= @field.decimals
+  :moved(size - 1 - place - Int(is_before_point))
+}
+
+// The position of the digit that's worth 10^place of the smallest unit, in a number that ends at
+// `end`.
+spec fn position_of(place: Int, end: Int, point: Point?, decimals: Int) -> Int {
+  if point is not none and place >= decimals { end - place - 2 } else { end - place - 1 }
+}
+
+// Where a value of `size` bytes ends among the move's columns.
+spec fn Move.value_end(self, size: Size) -> Int {
+  if @padding is :spaces_after { written_size(@field, @point, size) } else { @width }
+}
+
+// Each digit of a value that fits is written, in the column where it's worth what it was before.
+pub proof fn every_digit_keeps_its_worth(move: Move, size: Size, place: Size) {
+  require move.misfit(size) is none
+  require position_of(place, size, move.field.point, move.field.decimals) >= 0
+
+  spec source = position_of(place, size, move.field.point, move.field.decimals)
+  spec column = position_of(place, move.value_end(size), move.point, move.field.decimals)
+  claim 0 <= column < move.width
+  claim move.origin(size, column) is :moved(offset) and offset == source
+}
+
+// A move adds only spaces, zeros and its point. After the value, it adds only spaces.
+pub proof fn no_digit_is_made_up(move: Move, size: Size, column: Size) {
+  require move.misfit(size) is none, column < move.width
+
+  claim if move.origin(size, column) is :fixed(byte) { byte is ' ' | '0' | '.' | ',' }
+  claim if column >= move.value_end(size) { move.origin(size, column) is :fixed(' ') }
+}
+
+// No byte of a value is written twice, or out of order.
+pub proof fn digits_stay_in_order(move: Move, size: Size, left: Size, right: Size) {
+  require move.misfit(size) is none, left < right < move.width
+
+  claim if move.origin(size, left) is :moved(a) and move.origin(size, right) is :moved(b) { a < b }
+}
+
+// The part of a field's `cell` that the move writes. Fails with a Misfit.
+pub fn Move.span_in(self, cell: [u8]) -> Span {
+  // Anything but text is written whole or not at all.
+  claim if succeeds and @field.kind is not :text { values.find(@field, cell) == result }
+  claim if succeeds { @misfit(result.size()) is none }
+
+  whole = values.find(@field, cell) else fail Misfit.unreadable
+  span = if @is_cut {
+    Span { ..whole, end: whole.start + cut_size(cell[whole.start..whole.end], @width) }
+  } else {
+    whole
+  }
+
+  if @misfit(span.size()) is some(misfit) { fail misfit }
+  span
+}
+
+// How much of a text fits in `width` columns, without splitting a UTF-8 character.
+pub fn cut_size(text: [u8], width: Size) -> Size {
+  if text.size <= width { return text.size }
+  if text.utf8() is none { width } else { text[..width].trim_partial_char().size }
+}
+
+// Returns the move's columns for a source record. Fails with a Misfit.
+pub fn Move.write(self, record: [u8]) -> List<u8> {
+  cell = @field.cell(record)
+  span = @span_in(cell)
+  List.filled_by(@width, column => match @origin(span.size(), column) {
+    :moved(offset) => cell[span.start + offset]
+    :fixed(byte) => byte
+  })
+}
+
+pub fn Move.end(self) -> Size { @at + @width }
