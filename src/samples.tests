@@ -1,0 +1,21 @@
+// A small layout and mapping that several modules' tests share.
+import ./layout { Layout }
+import ./mapping { Mapping }
+import ./moves { Move }
+
+pub const fields = "name 8 text\naccount 6 account\nline 2 code\nnet 6 wage 2\n"
+
+pub fn source() -> Layout { layout.parse(fields) }
+
+pub fn bank() -> Mapping {
+  [name, account, _, net] = source().fields else panic("there are four fields")
+  Mapping {
+    source_width: 22,
+    template: copy "PAY00______/______ _____  ".bytes,
+    moves: [
+      Move { field: account, at: 5, width: 6, padding: :zeros_before },
+      Move { field: net, at: 12, width: 6, padding: :spaces_before, point: :period },
+      Move { field: name, at: 19, width: 5, padding: :spaces_after, is_cut: true },
+    ],
+  }
+}
