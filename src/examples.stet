@@ -1,0 +1,72 @@
+// The clerk's examples: a source record on one line, and the provider's version on the next.
+import ./layout { Layout }
+import ./mapping { LineEnding }
+import ./values
+
+pub data Example { source: List<u8>, wanted: List<u8>, wanted_line: Size }
+
+pub data Examples { pairs: List<Example>, width: Size, ending: LineEnding }
+  where not pairs.is_empty(), pairs.all(pair => pair.wanted.size == width)
+
+pub data BadExamples { message: Text }
+
+type Line { number: Size, bytes: [u8], ending: LineEnding? }
+
+pub fn parse(layout: Layout, file: [u8]) -> Examples {
+  lines = filled_lines(file)
+  last = lines.last() else fail BadExamples { message: "there are no examples" }
+  if lines.size % 2 == 1 {
+    fail last.mistake("the provider's version of this record is missing")
+  }
+
+  first = lines[1]
+  var pairs = List<Example>()
+  for at in 0..lines.size by 2 {
+    source = lines[at]
+    wanted = lines[at + 1]
+    source.check_source(layout)
+    wanted.check_width(first.bytes.size)
+    if wanted.ending is not none and wanted.ending != first.ending {
+      fail wanted.mistake("its line ending differs from line {first.number}'s")
+    }
+
+    pairs.push(Example { source: source.bytes, wanted: wanted.bytes, wanted_line: wanted.number })
+  }
+
+  Examples { pairs, width: first.bytes.size, ending: first.ending else :lf }
+}
+
+fn filled_lines(file: [u8]) -> List<Line> {
+  parts = (file.strip_prefix("\u{feff}") else file).split('\n').list()
+  var lines = List<Line>()
+  for index, part in parts {
+    bytes = part.strip_suffix("\r") else part
+    ending: LineEnding? = if bytes.size < part.size {
+      :crlf
+    } else if index < parts.size - 1 {
+      :lf
+    } else {
+      none
+    }
+
+    if not bytes.is_empty() { lines.push(Line { number: index + 1, bytes, ending }) }
+  }
+
+  lines
+}
+
+fn Line.check_source(self, layout: Layout) {
+  @check_width(layout.width)
+  for field in layout.fields {
+    cell = field.cell(@bytes)
+    if values.find(field, cell) is none { fail @mistake(values.complaint(field, cell)) }
+  }
+}
+
+fn Line.check_width(self, width: Size) {
+  if values.record_complaint(@bytes, width) is some(complaint) { fail @mistake(complaint) }
+}
+
+fn Line.mistake(self, message: Str) -> BadExamples {
+  BadExamples { message: "line {@number}: {message}" }
+}
