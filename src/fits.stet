@@ -110,3 +110,10 @@ pub fn Candidate.first_miss(self, at: Size, examples: Examples) -> Size? {
 
   none
 }
+
+// How many examples the candidate gets right there.
+pub fn Candidate.hit_count(self, at: Size, examples: Examples) -> Size {
+  var hits: Size = 0
+  for index, pair in examples.pairs { hits += Int(pair.wanted[at..].starts_with(@written[index])) }
+  hits
+}

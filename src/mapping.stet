@@ -8,7 +8,7 @@ pub table LineEnding | bytes: Str | title: Str {
 
 pub data Mapping {
   source_width: Size,
-  template: List<u8>,  // The provider's record, with its fixed text in place.
+  template: List<u8>,  // A provider's record. Whatever no move covers is the fixed text.
   moves: List<Move>,
   ending: LineEnding = :lf,
 }

@@ -1,0 +1,89 @@
+import ./samples
+
+fn learned(fields: Str, lines: [Str]) -> Mapping {
+  source = layout.parse(fields)
+  learn(source, examples.parse(source, lines.join("\n")))
+}
+
+fn questions(fields: Str, lines: [Str]) -> List<Text> {
+  _ = learned(fields, lines) catch Doubtful(e) {
+    return e.doubts.map(doubt => "{doubt.field}: {doubt.question}")
+  }
+
+  []
+}
+
+fn refusal(fields: Str, lines: [Str]) -> Text {
+  _ = learned(fields, lines) catch NoMapping(e) { return e.message }
+  "accepted"
+}
+
+test "moves, padding and fixed text are learned from two examples" {
+  found = learned(samples.fields, [
+    "Josefina0417  L1001250",
+    "PAY00000417/ 12.50 Josef  ",
+    "Li      123456L2073519",
+    "PAY00123456/735.19 Li     ",
+  ])
+  expect found.moves == samples.bank().moves
+  expect found.rearrange("Mohammed98    L3000005") == "PAY00000098/  0.05 Moham  \n".bytes
+}
+
+test "a field can be sent twice" {
+  found = learned("net 4 wage 2", ["1250", "1250=12,50", "0007", "0007=0,07 "])
+  expect found.rearrange("0310") == "0310=3,10 \n".bytes
+}
+
+test "two fields that are equal in every example are in doubt, until one tells them apart" {
+  fields = "gross 3 amount 0\nnet 3 wage 0"
+  expect questions(fields, ["120120", "120", "345345", "345"]) == [
+    "gross: columns 1-3 could hold gross or net. Give an example in which those two are quite different.",
+    "net: columns 1-3 could hold net or gross. Give an example in which those two are quite different.",
+  ]
+  settled = learned(fields, ["120120", "120", "345345", "345", "500450", "450"])
+  expect settled.moves.map(move => move.field.name) == ["net"]
+}
+
+test "a field that never changes could be fixed text, unless the clerk skips it" {
+  lines = ["USD120", "120USD", "USD345", "345USD"]
+  expect questions("unit 3 code\nnet 3 wage 0", lines) == [
+    "unit: columns 4-6 could hold unit or fixed text. Give an example whose unit starts differently.",
+  ]
+  expect learned("unit 3 skip\nnet 3 wage 0", lines).rearrange("EUR999") == "999USD\n".bytes
+}
+
+test "a field that's always blank could be hiding in any spaces" {
+  fields = "memo 3 text\nnet 3 wage 0"
+  expect questions(fields, ["   120", "120   ", "   345", "345   "]).map(text => text.cut(':').0)
+    == ["memo"]
+  expect questions(fields, ["   120", "120", "   345", "345"]) == []
+}
+
+test "a name that's cut at a space leaves its width in doubt" {
+  expect questions("name 6 text\nnet 1 wage 0", ["Ana Li1", "Ana 1", "Bo    2", "Bo  2"]).size == 1
+}
+
+test "one example is never enough" {
+  expect questions("id 2 account\nnet 3 wage 0", ["17345", "34517"]).size == 2
+}
+
+test "a mistyped example is pointed out" {
+  lines = ["1234120", "120-1234", "5678345", "345-5687", "9012678", "678-9012"]
+  expect refusal("id 4 account\nnet 3 wage 0", lines)
+    == "nothing explains column 5 of the provider's records. "
+      + `It looks like id, but then line 4 should have "5678" and not "5687".`
+}
+
+test "examples can't teach it to drop an account's digits" {
+  lines = ["0234120", "120-234", "0678345", "345-678"]
+  expect refusal("id 4 account\nnet 3 wage 0", lines).starts_with("nothing explains column 5")
+  expect refusal("id 4 numeric_account\nnet 3 wage 0", lines) == "accepted"
+}
+
+test "a mangled wage or account isn't taken for fixed text" {
+  fields = "id 4 account\nnet 3 wage 0"
+  expect refusal(fields, ["1234120", "120-234", "1234345", "345-234"])
+    == "the provider's records don't hold a whole account number"
+  expect refusal(fields, ["1234987", "98-1234", "5678987", "98-5678"])
+    == "the provider's records don't hold the whole wage"
+}
