@@ -1,3 +1,5 @@
+import sim
+import ./model
 import ./samples
 
 fn learned(fields: Str, lines: [Str]) -> Mapping {
@@ -63,6 +65,12 @@ test "a name that's cut at a space leaves its width in doubt" {
   expect questions("name 6 text\nnet 1 wage 0", ["Ana Li1", "Ana 1", "Bo    2", "Bo  2"]).size == 1
 }
 
+test "two copies of a repetitive name leave their boundary in doubt" {
+  expect questions("name 3 text\nnet 1 wage 0", ["aaa1", "1aaaa", "b  2", "2b  b"]) == [
+    "name: columns 2-4 could hold name in more than one way. Give an example with a long name unlike the others.",
+  ]
+}
+
 test "one example is never enough" {
   expect questions("id 2 account\nnet 3 wage 0", ["17345", "34517"]).size == 2
 }
@@ -86,4 +94,30 @@ test "a mangled wage or account isn't taken for fixed text" {
     == "the provider's records don't hold a whole account number"
   expect refusal(fields, ["1234987", "98-1234", "5678987", "98-5678"])
     == "the provider's records don't hold the whole wage"
+}
+
+test "however few the examples, a record is converted as the provider would or not at all" (
+  count: u8,
+) {
+  office = model.any_office()
+  file = office.examples_file(List.filled_by(1 + Int(count) % 6, _ => office.any_worker(true)))
+  mapping = learned(office.fields_file(), [file]) catch Doubtful(_) { return }
+  for _ in 0..20 {
+    worker = office.any_worker(sim.one_of([true, false]))
+    line = mapping.rearrange(office.source_record(worker)) catch :too_long(_) | :too_short(_) {
+      continue
+    }
+
+    expect office.provider_record(worker).map(record => record + "\n") == line.utf8_lossy()
+  }
+}
+
+test "a long example and a short one settle every doubt" (_seed: u32) {
+  office = model.any_office()
+  mapping = learned(office.fields_file(), [office.examples_file(office.telling_workers())])
+  for _ in 0..20 {
+    worker = office.any_worker(true)
+    expect office.provider_record(worker).map(record => record + "\n")
+      == mapping.rearrange(office.source_record(worker)).utf8_lossy()
+  }
 }
