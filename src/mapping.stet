@@ -20,6 +20,8 @@ pub data Mapping {
 
 // Returns the provider's line for a source record. Fails with a Misfit.
 pub fn Mapping.rearrange(self, record: [u8]) -> List<u8> {
+  require record.size == @source_width
+
   var line = concat([@template, @ending.bytes])
   for move in @moves { line[move.at..move.end()].copy_from(move.write(record)) }
   line
