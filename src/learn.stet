@@ -5,6 +5,7 @@ import ./fits { Candidate }
 import ./layout { Layout }
 import ./mapping { Mapping }
 import ./moves { Move }
+import ./totals
 import ./values
 
 pub data NoMapping { message: Text }
@@ -33,6 +34,15 @@ pub fn learn(layout: Layout, examples: Examples) -> Mapping {
 fn check_payable(moves: [Move], layout: Layout) {
   if not moves.any(move => move.field.kind is :wage) {
     fail NoMapping { message: "the provider's records don't hold the whole wage" }
+  }
+
+  for move in moves {
+    if move.field.kind is :wage
+        and move.width - Int(move.point is not none) > totals.max_wage_digits {
+      fail NoMapping {
+        message: "a wage can have at most {totals.max_wage_digits} significant digits",
+      }
+    }
   }
 
   has_account = layout.fields.any(field => field.kind.is_account)

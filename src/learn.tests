@@ -96,6 +96,15 @@ test "a mangled wage or account isn't taken for fixed text" {
     == "the provider's records don't hold the whole wage"
 }
 
+test "a wage has to be small enough to add up" {
+  fields = "net 19 wage 0"
+  small = "1".pad_start(19)
+  large = "9".repeat(18)
+  expect refusal(fields, [small, small, " {large}", " {large}"]) == "accepted"
+  expect refusal(fields, [small, small, "9{large}", "9{large}"])
+    == "a wage can have at most 18 significant digits"
+}
+
 test "however few the examples, a record is converted as the provider would or not at all" (
   count: u8,
 ) {
