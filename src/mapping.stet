@@ -27,6 +27,10 @@ pub fn Mapping.rearrange(self, record: [u8]) -> List<u8> {
   line
 }
 
+pub fn Mapping.wage(self) -> read Move {
+  @moves.first_where(move => move.field.kind is :wage) else panic("every mapping moves the wage")
+}
+
 pub fn Mapping.line_size(self) -> Size { @template.size + @ending.bytes.size }
 
 // The fixed text before the move at `index`. One past the last move, it's what ends the record.

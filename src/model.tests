@@ -120,6 +120,11 @@ fn any_value(kind: Str, size: Size) -> Text {
   if digits.is_empty() { "0" } else { digits }
 }
 
+pub fn Office.wage_of(self, worker: Worker) -> Int {
+  field = @headings.find_where(heading => heading.kind == "wage") else panic("there's a wage")
+  worker.values[field].to_int() else panic("a wage is a number")
+}
+
 pub fn Office.fields_file(self) -> Text {
   var text = ""
   for field, heading in @headings {

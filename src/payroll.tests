@@ -1,0 +1,83 @@
+import sim
+import system { FakeDisk }
+import ./examples
+import ./layout
+import ./learn
+import ./model
+import ./samples
+
+with Fs, Disk, FileInfo, FileControl = FakeDisk.new()
+
+fn converted(mapping: Mapping, payroll: Str) -> (Text, Totals) {
+  io.save("payroll", payroll)
+  var input = io.reader("payroll"), output = List<u8>()
+  balance = convert(mapping, edit input, bytes => output.extend(bytes))
+  (output.utf8_lossy(), balance.after)
+}
+
+const good = "Li      123456L1000005\n"
+
+fn refusal(record: Str) -> Text {
+  _ = converted(samples.bank(), good.repeat(5) + record + good.repeat(5)) catch BadPayroll(e) {
+    return e.message
+  }
+
+  "accepted"
+}
+
+test "a payroll comes out as the provider would write it, whatever its line endings" (count: u8) {
+  office = model.any_office()
+  source = layout.parse(office.fields_file())
+  mapping =
+    learn.learn(source, examples.parse(source, office.examples_file(office.telling_workers())))
+  var payroll: Text = sim.one_of(["", "\u{feff}"]), expected = "", wages = 0
+  workers = Int(count) % 30
+  for _ in 0..workers {
+    worker = office.any_worker(true)
+    payroll.add(office.source_record(worker) + sim.one_of(["\n", "\n", "\r\n", "\r\n", "\n\n"]))
+    expected.add("{office.provider_record(worker) else panic("it's payable")}\n")
+    wages += office.wage_of(worker)
+  }
+
+  unended = payroll.trim_suffix("\r\n").trim_suffix("\n")
+  expect converted(mapping, sim.one_of([payroll[..], unended]))
+    == (expected, Totals { workers, wages })
+}
+
+test "an empty payroll has no workers" { expect converted(samples.bank(), "") == ("", Totals {}) }
+
+test "a record that can't be converted is reported with its line" {
+  expect refusal("Li      123456L1100000\n")
+    == "line 6: net needs 7 columns, but the provider has room for only 6"
+  expect refusal("Li      123456L1-00005\n") == `line 6: net should be only digits, but is "-00005"`
+  expect refusal("Li            L1000005\n") == "line 6: account is blank"
+  expect refusal("Li      123456L100005\r\n") == "line 6: expected 22 columns, but there are 21"
+  expect refusal("Li      123456L10000050\n") == "line 6: expected 22 columns, but there are 23"
+  expect refusal("Li      123456L\n000005\n") == "line 6: expected 22 columns, but there are 15"
+}
+
+test "it asks once for all the examples that the payroll needs" {
+  source = layout.parse("name 6 text\nnet 5 wage 0")
+  given = "Ana   00120\n00120Ana  \nBob   00007\n00007Bob  \n"
+  payroll = "Ana   01000\nLi    20000\nMariam03000\nJo    00001\n"
+  expect converted(learn.learn(source, examples.parse(source, given)), payroll) fails Doubtful {
+    doubts: [
+      Doubt {
+        field: "net",
+        question: `no example needs more than 3 columns, but the payroll needs 5. Give payroll line 2 as an example: "Li    20000"`,
+      },
+      Doubt {
+        field: "name",
+        question: `no example needs more than 3 columns, but the payroll needs 6. Give payroll line 3 as an example: "Mariam03000"`,
+      },
+      Doubt {
+        field: "name",
+        question: `no example shows how a short one is padded. Give payroll line 2 as an example: "Li    20000"`,
+      },
+    ],
+  }
+
+  more = given + "Li    20000\n20000Li   \nMariam03000\n03000Maria\n"
+  expect converted(learn.learn(source, examples.parse(source, more)), payroll)
+    == ("01000Ana  \n20000Li   \n03000Maria\n00001Jo   \n", Totals { workers: 4, wages: 24001 })
+}
