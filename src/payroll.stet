@@ -32,7 +32,7 @@ pub fn convert(mapping: Mapping, edit input: io.Reader, write: fn([u8]) fails io
   while input.read_line() is some(record) {
     line += 1
     if not record.is_empty() and is_covered(mapping, record, line, edit gaps) {
-      converted = mapping.rearrange(record)
+      converted = mapping.rearrange(record) catch _ { panic("a covered record fits") }
       balance.add(mapping, concat([record, "\n"]), :lf, converted)
       write(converted)
     }
