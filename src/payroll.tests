@@ -81,3 +81,11 @@ test "it asks once for all the examples that the payroll needs" {
   expect converted(learn.learn(source, examples.parse(source, more)), payroll)
     == ("01000Ana  \n20000Li   \n03000Maria\n00001Jo   \n", Totals { workers: 4, wages: 24001 })
 }
+
+test "the audit catches a mapping that makes two lines of one worker" {
+  var broken = samples.bank()
+  broken.template[0] = '\n'
+  expect converted(broken, good.repeat(5)) fails BadPayroll {
+    message: "the converted payroll doesn't balance, which is a bug in this command",
+  }
+}

@@ -1,0 +1,47 @@
+#!/bin/sh
+# Converts a million workers with the built program, $PROGRAM, and compares the result with awk's.
+set -eu
+
+cat > fields <<END
+id 7 number
+name 40 text
+account 14 account
+net 10 wage .2
+END
+
+awk '
+function write(id, name, account, cents, source_file, provider_file) {
+  printf "%07d%-40s%-14s%7d.%02d\r\n", id, name, account, int(cents / 100), cents % 100 > source_file
+  printf "622%17s%010d%-22.22s#%-9d\r\n", account, cents, name, id > provider_file
+}
+
+BEGIN {
+  longest = "Mohammad-Abdur-Rahman-Chowdhury-Talukdar"
+  digits = "00918273645501"
+  write(7654321, longest, digits, 987654321, "examples", "examples")
+  write(3, "Li", "55", 7, "examples", "examples")
+  for (id = 1; id <= 1000000; id++) {
+    cents = (id * 7919) % (10 ^ (1 + id % 9))
+    write(id, substr(longest, 1 + id % 37), substr(digits, 1 + id % 13), cents, "payroll", "expected")
+    total += cents
+  }
+
+  printf "%.0f\n", total > "total"
+}'
+
+"$PROGRAM" --yes fields examples payroll out > shown
+cmp out expected
+tr -d ,. < shown | grep -qx "Before: 1000000 workers wage total $(cat total)"
+tr -d ,. < shown | grep -qx "After:  1000000 workers wage total $(cat total)"
+
+# A pipe delivers the records in other pieces.
+cat payroll | "$PROGRAM" --yes fields examples /dev/stdin piped > shown
+cmp piped expected
+
+# A bad last record leaves the earlier output as it was.
+echo "cut short" >> payroll
+code=0
+"$PROGRAM" --yes fields examples payroll out > shown 2> refused || code=$?
+test "$code" = 1
+grep -q 'line 1000001: expected 71 columns' refused
+cmp out expected
