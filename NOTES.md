@@ -12,3 +12,15 @@
 4. Every record is rearranged the way that my examples were.
 5. Nothing is written until I've approved the reading.
 6. I get the whole converted payroll or none of it, and my own files are never overwritten by it.
+
+## Other rules
+- A provider may pad with spaces on either side, or with zeros before a number or an account. It may write money with a period, a comma or implied decimals, always with the source's number of decimals.
+- The provider's record has to hold the wage, and one of the accounts if the source has any.
+- Columns count bytes. Text that's valid UTF-8 is cut between characters.
+- Spaces on either side of a source value are padding.
+- A number has no sign or thousands separator. A number or an account can't be blank, and a wage has at most 18 significant digits.
+- Every field of an example is checked. In the payroll, only the fields that are sent are.
+- A record with a tab or another control character is refused. The first bad record stops the conversion.
+- Payroll lines may end with LF or CR LF, and the last needs no ending. Empty lines and a byte-order mark are passed over. Every output line ends as the provider's lines in the examples do.
+- Each record counts as one worker, even if two are alike.
+- An existing output file is replaced, once the whole payroll has been converted.
