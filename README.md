@@ -59,6 +59,7 @@ Also proved: no file is written until the approval step says yes. Reading the an
 Checked on every run: the worker count and the wage total are read from both the source bytes and the converted bytes, and the output is saved only if they agree.
 
 Only tested:
+- Good records are accepted. The proofs above only cover values that aren't refused.
 - Learning finds the provider's mapping or reports a doubt, and never converts a record differently from the provider. This uses generated layouts and a separate model.
 - The vector scans and the shuffles, which convert nearly every record, write what the plain code does. A script also compares a million records with awk's.
 - After a kill, a power cut or a failing disk, the output is the old file or the whole new one. An input is never overwritten.
