@@ -2,12 +2,13 @@
 import cli
 import io
 import system
+import ./blocks { Balance }
 import ./doubts { Doubtful }
 import ./examples { BadExamples }
 import ./layout { BadLayout }
 import ./learn { NoMapping }
 import ./mapping { Mapping }
-import ./payroll { BadPayroll, Balance }
+import ./payroll { BadPayroll }
 import ./reading
 import ./totals { Totals }
 

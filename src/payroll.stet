@@ -1,17 +1,12 @@
 // Converts a whole payroll, a block at a time, and checks that it balances.
 import io
+import ./blocks { Balance }
 import ./doubts { Doubt, Doubtful }
-import ./mapping { LineEnding, Mapping }
-import ./shuffles { Program }
-import ./totals { Totals }
+import ./mapping { Mapping }
+import ./shuffles
 import ./values
 
-// This is small enough that a block is still in the cache when it's added up and written.
-const block_size = 128 * 1024
-
 pub data BadPayroll { message: Text }
-
-pub data Balance { before: Totals = Totals {}, after: Totals = Totals {} }
 
 // A record that the examples don't cover, and how many columns its doubtful value needs.
 type Uncovered { line: Size, record: List<u8>, needed: Size }
@@ -24,20 +19,25 @@ pub fn convert(mapping: Mapping, edit input: io.Reader, write: fn([u8]) fails io
   claim if succeeds { result.before == result.after }
 
   program = shuffles.compile(mapping)
-  var block = List.filled(block_size + mapping.line_size() + shuffles.slack, u8(0))
-  var balance = Balance {}, gaps = List.filled(mapping.moves.size, Gaps {}), line: Size = 0
+  var balance = Balance {}, gaps = List.filled(mapping.moves.size, Gaps {}), lines_before: Size = 0
+  var output = List<u8>()
+  _ = input.fill(3)
+  if input.buffered().starts_with("\u{feff}") { input.skip(3) }
 
-  // The plain code takes the first line, which may have a byte-order mark, and then each one that
-  // the shuffles stop at, since it can say what's wrong.
-  while input.read_line() is some(record) {
-    line += 1
-    if not record.is_empty() and is_covered(mapping, record, line, edit gaps) {
-      converted = mapping.rearrange(record) catch _ { panic("a covered record fits") }
-      balance.add(mapping, concat([record, "\n"]), :lf, converted)
-      write(converted)
+  while whole_lines(edit input) is some(size) {
+    output.clear()
+    outcome = blocks.convert(mapping, program, input.buffered()[..size], edit output)
+    input.skip(size)
+    for refusal in outcome.refusals {
+      if is_covered(mapping, refusal.record, lines_before + refusal.index + 1, edit gaps) {
+        panic("the shuffles refuse only what the plain code does")
+      }
     }
 
-    line += shuffle_lines(mapping, program, edit input, edit block, edit balance, write)
+    lines_before += outcome.line_count
+    balance.before = balance.before.plus(outcome.balance.before)
+    balance.after = balance.after.plus(outcome.balance.after)
+    write(output)
   }
 
   found = questions(mapping, gaps)
@@ -51,38 +51,15 @@ pub fn convert(mapping: Mapping, edit input: io.Reader, write: fn([u8]) fails io
   balance
 }
 
-// Converts lines until the shuffles stop, and returns how many.
-fn shuffle_lines(
-  mapping: Mapping,
-  program: Program,
-  edit input: io.Reader,
-  edit block: [u8],
-  edit balance: Balance,
-  write: fn([u8]) fails io.Error,
-) -> Size {
-  width = mapping.source_width
-  var total: Size = 0
-  while input.fill(width + 2 + shuffles.slack) > width {
-    source = input.buffered()
-    ending: LineEnding = if source[width] == '\r' { :crlf } else { :lf }
-    count = program.run(source, ending, edit block)
-    if count == 0 { break }
-
-    used = count * (width + ending.bytes.size)
-    converted = block[..count * mapping.line_size()]
-    balance.add(mapping, source[..used], ending, converted)
-    write(converted)
-    input.skip(used)
-    total += count
+// Returns the size of the whole lines that are buffered, having read at least one.
+fn whole_lines(edit input: io.Reader) -> Size? {
+  var seen: Size = 0
+  while input.fill(seen + 1) > seen {
+    if input.buffered()[seen..].find_last('\n') is some(last) { return seen + last + 1 }
+    seen = input.buffered().size
   }
 
-  total
-}
-
-fn Balance.add(edit self, mapping: Mapping, source: [u8], ending: LineEnding, converted: [u8]) {
-  wage = mapping.wage()
-  @before.add(source, mapping.source_width + ending.bytes.size, wage.field.at, wage.field.width)
-  @after.add(converted, mapping.line_size(), wage.at, wage.width)
+  if seen > 0 { seen } else { none }
 }
 
 // Notes in `gaps` what another example could settle, and fails for what none could.

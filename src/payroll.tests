@@ -5,6 +5,7 @@ import ./layout
 import ./learn
 import ./model
 import ./samples
+import ./totals { Totals }
 
 with Fs, Disk, FileInfo, FileControl = FakeDisk.new()
 
@@ -42,6 +43,59 @@ test "a payroll comes out as the provider would write it, whatever its line endi
   unended = payroll.trim_suffix("\r\n").trim_suffix("\n")
   expect converted(mapping, sim.one_of([payroll[..], unended]))
     == (expected, Totals { workers, wages })
+}
+
+// The plain version, which takes a line at a time.
+fn plainly_converted(mapping: Mapping, payroll: Str) -> Text {
+  io.save("payroll", payroll)
+  var input = io.reader("payroll"), output = List<u8>(), line: Size = 0
+  var gaps = List.filled(mapping.moves.size, Gaps {})
+  while input.read_line() is some(record) {
+    line += 1
+    if not record.is_empty() and is_covered(mapping, record, line, edit gaps) {
+      output.append(mapping.rearrange(record) catch _ { panic("a covered record fits") })
+    }
+  }
+
+  found = questions(mapping, gaps)
+  if not found.is_empty() { fail Doubtful { doubts: found } }
+  output.utf8_lossy()
+}
+
+fn answer(conversion: fn() -> Text fails BadPayroll | Doubtful | io.Error) -> Text {
+  conversion() catch failure {
+    match failure {
+      BadPayroll(e) => e.message
+      Doubtful(e) => "{e.doubts}"
+      io.Error(e) => fail e
+    }
+  }
+}
+
+test "a payroll gets the plain version's answer, however it's damaged" (count: u8) {
+  office = model.any_office()
+  source = layout.parse(office.fields_file())
+  mapping =
+    learn.learn(source, examples.parse(source, office.examples_file(office.telling_workers())))
+  usual = sim.one_of(["\n", "\r\n"])
+  odd = sim.one_of(["\n", "\r\n", "\n\r\n", "\r\r\n", "\r", "", " \n", "\t", "\n\u{feff}"])
+  is_payable = sim.one_of([true, false])
+  var payroll: Text = sim.one_of(["", "\u{feff}"])
+  for _ in 0..Int(count) % 30 {
+    payroll.add(office.source_record(office.any_worker(is_payable or Sim.below(9) > 0)))
+    payroll.add(if Sim.below(12) == 0 { odd } else { usual })
+  }
+
+  expect answer(() => converted(mapping, payroll).0)
+    == answer(() => plainly_converted(mapping, payroll))
+}
+
+test "so does one that starts or ends oddly" {
+  mapping = samples.bank()
+  start = each("", "\u{feff}", "\u{feff}\u{feff}", "\n\u{feff}", "\r\n")
+  payroll = start + good.repeat(each(0, 1, 4)).trim_end() + each("", "\r", "\n\r", "\r\n")
+  expect answer(() => converted(mapping, payroll).0)
+    == answer(() => plainly_converted(mapping, payroll))
 }
 
 test "an empty payroll has no workers" { expect converted(samples.bank(), "") == ("", Totals {}) }

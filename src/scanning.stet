@@ -1,4 +1,4 @@
-// Finds values and checks records with vector compares, 32 bytes at a time.
+// Finds values with vector compares, 32 bytes at a time.
 import ./layout { Field }
 import ./values { Span }
 
@@ -32,15 +32,6 @@ pub inline fn find(field: Field, input: [u8], at: Size) -> Span? {
 
   significant = digits & ~mask_of(window, byte => byte == '0')
   Span { start: min(significant.trailing_zeros(), end - 1), end }
-}
-
-pub inline fn has_control_character(input: [u8], start: Size, end: Size) -> Bool {
-  for at in start..end by reach {
-    controls = mask_of(input[at..at + reach], byte => byte < ' ')
-    if controls != 0 { return at + controls.trailing_zeros() < end }
-  }
-
-  false
 }
 
 // Has a bit for each byte that passes the test.

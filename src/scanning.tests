@@ -29,10 +29,3 @@ test "so is a cell of any width" (kind: Kind, point: Point?) {
   input = concat([cell, "5".repeat(reach)])
   expect find(field, input, 0) == values.find(field, input[..width])
 }
-
-test "a control character counts only inside the record" {
-  var input = List.filled(70 + reach, u8(0xe9))
-  at = each(0..72)
-  input[at] = '\n'
-  expect has_control_character(input, 2, 70) == (2 <= at < 70)
-}

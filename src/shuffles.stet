@@ -1,52 +1,51 @@
 // Compiles a mapping into byte shuffles, and runs them over many records.
 //
 // Where a value's bytes go depends only on its size. So each move has a plan for each size, which
-// writes the value, its padding, its point and the fixed text after it, 16 bytes at a time.
-import ./layout { Field }
-import ./mapping { LineEnding, Mapping }
-import ./moves { Origin }
+// writes the value, its padding and its point, 16 bytes at a time. Records go through in batches,
+// one move at a time, so that each loop does one small thing.
+import ./mapping { Mapping }
+import ./moves { Move, Origin }
 import ./scanning
+import ./survey { Lines }
 
 const lanes = 16
 const no_pick: u8 = 0x80  // The shuffle instruction puts a zero in such a lane.
 
-// Vectors run past the end of a record, so both buffers need this many bytes after the last one.
-pub const slack = max(lanes, scanning.reach)
+// A batch's source lines and the provider's take about this much, so they stay in the fastest
+// cache.
+const batch_bytes = 20 * 1024
 
-// One load, at `from` in the value, and one store, at `to` in the line. A store's unused lanes are
-// overwritten by the next one, so shuffles have to run from left to right.
+// One load, at `from` in the value, which is merged into the line at `to`. Unused lanes are zeros.
 type Shuffle { from: Size, to: Size, picks: [u8; lanes], fixed: [u8; lanes] }
 
 // `plans` is indexed by the value's size. A size that doesn't fit has an empty plan.
-type Stage { field: Field, cut_to: Size?, plans: List<List<Shuffle>> }
+type Stage { move: Move, plans: List<List<Shuffle>> }
 
-pub type Program { stages: List<Stage>, source_width: Size, line_size: Size }
+pub type Program {
+  stages: List<Stage>,
+  line_size: Size,
+  pub readonly batch_size: Size,  // The most records that one run takes.
+  forms: List<u8>,  // That many lines of fixed text, with zero bytes where the values go.
+}
 
 pub fn compile(mapping: Mapping) -> Program {
-  line = concat([mapping.template, mapping.ending.bytes])
-  var stages = List<Stage>()
-  for index, move in mapping.moves {
-    start = if index == 0 { 0 } else { move.at }
-    end = mapping.moves.get(index + 1)?.at else line.size
-    plans = List.filled_by(move.field.width + 1, size => {
-      if move.misfit(size) is not none { return List<Shuffle>() }
+  var form = concat([mapping.template, mapping.ending.bytes])
+  for move in mapping.moves { form[move.at..move.end()].fill(0) }
 
-      var origins = line[start..end].map(byte => Origin.fixed(byte))
-      for column in 0..move.width {
-        origins[move.at - start + column] = move.origin(size, column)
-      }
+  batch_size = batch_bytes.ceil_div(mapping.source_width + form.size)
+  var forms = List<u8>()
+  for _ in 0..batch_size { forms.extend(form) }
 
-      pack(origins, start)
-    })
+  Program { stages: mapping.moves.map(stage_for), line_size: form.size, batch_size, forms }
+}
 
-    stages.push(Stage {
-      field: move.field,
-      cut_to: if move.is_cut { move.width } else { none },
-      plans,
-    })
-  }
+fn stage_for(move: Move) -> Stage {
+  plans = List.filled_by(move.field.width + 1, size => {
+    if move.misfit(size) is not none { return List<Shuffle>() }
+    pack(List.filled_by(move.width, column => move.origin(size, column)), move.at)
+  })
 
-  Program { stages, source_width: mapping.source_width, line_size: line.size }
+  Stage { move, plans }
 }
 
 // Gives each shuffle as many columns as one load can supply. It relies on a move's bytes being in
@@ -84,43 +83,51 @@ fn pack(origins: [Origin], first_column: Size) -> List<Shuffle> {
   plan
 }
 
-// Converts the lines at the start of `input`, and returns how many. It stops at one that doesn't
-// have this ending, that the mapping refuses, or that doesn't leave `slack` in either buffer.
-pub simd fn Program.run(self, input: [u8], ending: LineEnding, edit output: [u8]) -> Size {
-  stride = @source_width + ending.bytes.size
-  count = min(max(input.size - slack, 0) / stride, max(output.size - slack, 0) / @line_size)
-  for index in 0..count {
-    record = index * stride
-    line = index * @line_size
-    if not is_line(input, record, record + @source_width, ending) { return index }
+// Adds a line to `output` for each record. Returns the rows that the mapping refuses, in order,
+// whose lines are left unfinished.
+pub fn Program.run(self, lines: Lines, edit output: List<u8>) -> List<Size> {
+  start = output.size
+  output.extend(@forms[..lines.count * @line_size])
+  output.grow_by(lanes, 0)
 
-    for stage in @stages {
-      cell = record + stage.field.at
-      span = scanning.find(stage.field, input, cell) else return index
-      value = cell + span.start
-      plan = stage.plans[stage.kept_size(input, value, span.size())]
-      if plan.is_empty() { return index }
-
-      for shuffle in plan {
-        shuffle.apply(input, value + shuffle.from, edit output, line + shuffle.to)
-      }
-    }
+  var refused = List<Size>()
+  for stage in @stages {
+    stage.run(lines, edit output[start..], @line_size, edit refused)
   }
 
-  count
+  output.truncate(output.size - lanes)
+  refused.sort()
+  refused.dedup()
+  refused
 }
 
-inline fn is_line(input: [u8], start: Size, end: Size, ending: LineEnding) -> Bool {
-  is_ended = match ending {
-    :lf => input[end] == '\n'
-    :crlf => input[end] == '\r' and input[end + 1] == '\n'
-  }
+simd fn Stage.run(
+  self,
+  lines: Lines,
+  edit output: [u8],
+  line_size: Size,
+  edit refused: List<Size>,
+) {
+  for row in 0..lines.count {
+    cell = row * lines.stride + @move.field.at
+    span = scanning.find(@move.field, lines.bytes, cell) else {
+      refused.push(row)
+      continue
+    }
 
-  is_ended and not scanning.has_control_character(input, start, end)
+    value = cell + span.start
+    plan = @plans[@kept_size(lines.bytes, value, span.size())]
+    if plan.is_empty() { refused.push(row) }
+    for shuffle in plan {
+      shuffle.apply(lines.bytes, value + shuffle.from, edit output, row * line_size + shuffle.to)
+    }
+  }
 }
 
 inline fn Stage.kept_size(self, input: [u8], value: Size, size: Size) -> Size {
-  width = @cut_to else return size
+  if not @move.is_cut { return size }
+
+  width = @move.width
   may_split_character = (input[value + min(size, width)] & 0xc0) == 0x80
   if may_split_character {
     moves.cut_size(input[value..value + size], width)
@@ -140,5 +147,5 @@ inline fn Shuffle.apply(self, input: [u8], from: Size, edit output: [u8], to: Si
   }
 
   for lane in 0..lanes { picked[lane] |= @fixed[lane] }
-  for lane in 0..lanes { output[to + lane] = picked[lane] }
+  for lane in 0..lanes { output[to + lane] |= picked[lane] }
 }

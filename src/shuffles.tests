@@ -1,29 +1,38 @@
 import sim
 import ./examples
+import ./layout { Field }
 import ./learn
+import ./mapping { LineEnding }
 import ./model
 import ./moves { Move }
 import ./samples
-import ./values
 
-fn shuffled(mapping: Mapping, records: [List<u8>], ending: LineEnding = :lf) -> List<u8> {
-  input = records.flat_map(record => concat([record, ending.bytes])) + List.filled(slack, u8('7'))
-  var output = List.filled(records.size * mapping.line_size() + slack, u8('?'))
-  count = compile(mapping).run(input, ending, edit output)
-  output[..count * mapping.line_size()]
+// Each record's line, or none if it's refused.
+fn shuffled(mapping: Mapping, records: [List<u8>], ending: LineEnding = :lf) -> List<List<u8>?> {
+  bytes = records.flat_map(record => concat([record, ending.bytes]))
+    + List.filled(scanning.reach, u8('7'))
+  lines = Lines { bytes, stride: mapping.source_width + ending.bytes.size, count: records.size }
+  var output = List<u8>()
+  refused = compile(mapping).run(lines, edit output)
+  expect output.size == records.size * mapping.line_size()
+
+  List.filled_by(records.size, row => if refused.has(row) {
+    none
+  } else {
+    copy output.chunk(row, mapping.line_size())
+  })
 }
 
-fn plain(mapping: Mapping, records: [List<u8>]) -> List<u8> {
-  var output = List<u8>()
+fn plain(mapping: Mapping, records: [List<u8>]) -> List<List<u8>?> {
+  var lines = List<List<u8>?>()
   for record in records {
-    if values.record_complaint(record, mapping.source_width) is not none { break }
-    output.append(mapping.rearrange(record) catch _ { break })
+    lines.push(mapping.rearrange(record)) catch _ { lines.push(none) }
   }
 
-  output
+  lines
 }
 
-test "the shuffles write what the plain code does, and stop where it refuses" (
+test "the shuffles write what the plain code does, and refuse what it does" (
   ending: LineEnding,
   stray: u8,
 ) {
@@ -41,7 +50,7 @@ test "the shuffles write what the plain code does, and stop where it refuses" (
 
 test "a name is cut between characters" {
   expect shuffled(samples.bank(), ["André B0417  L1001250".bytes])
-    == "PAY00000417/ 12.50 Andr   \n".bytes
+    == [copy "PAY00000417/ 12.50 Andr   \n".bytes]
 }
 
 test "sixteen digits around a point take two loads" {
@@ -50,14 +59,5 @@ test "sixteen digits around a point take two loads" {
   mapping = Mapping { source_width: 17, template: List.filled(16, u8(' ')), moves: [move] }
   expect compile(mapping).stages[0].plans[17].size == 2
   expect shuffled(mapping, ["12345678901234.56".bytes, " 2345678901234.56".bytes])
-    == "1234567890123456\n".bytes
-}
-
-test "a record without slack after it is left alone" {
-  program = compile(samples.bank())
-  input = "Li      123456L1000005\n".repeat(4)
-  var output = List.filled(1000, u8(0))
-  expect program.run(input, :lf, edit output) == 2
-  expect program.run(input, :lf, edit output[..27 + slack]) == 1
-  expect program.run(input, :crlf, edit output) == 0
+    == [copy "1234567890123456\n".bytes, none]
 }

@@ -1,0 +1,101 @@
+// Converts a block of whole lines, which needs nothing from the rest of the payroll.
+import ./mapping { LineEnding, Mapping }
+import ./scanning { reach }
+import ./shuffles { Program }
+import ./survey { Lines, Survey }
+import ./totals { Totals }
+
+pub data Balance { before: Totals = Totals {}, after: Totals = Totals {} }
+
+// A line that wasn't converted. `index` counts the block's lines from 0.
+pub data Refusal { index: Size, record: List<u8> }
+
+pub data Outcome {
+  line_count: Size = 0,
+  balance: Balance = Balance {},
+  refusals: List<Refusal> = [],
+}
+
+// Adds the provider's lines to `output`. If any line is refused, neither they nor the balance mean
+// anything.
+pub fn convert(mapping: Mapping, program: Program, block: [u8], edit output: List<u8>) -> Outcome {
+  width = mapping.source_width
+  var outcome = Outcome {}, survey = Survey.new(width), at: Size = 0
+  while at < block.size {
+    ending: LineEnding = if block.get(at + width) == '\r' { :crlf } else { :lf }
+    stride = width + ending.bytes.size
+    count = min(program.batch_size, max(block.size - at - reach, 0) / stride)
+    if count > 0 {
+      lines = Lines { bytes: block[at..], stride, count }
+      survey.measure(lines)
+      if survey.has_records(width, ending) {
+        first = outcome.line_count
+        outcome.shuffle(mapping, program, lines, edit output, row => first + row)
+        outcome.line_count += count
+        at += count * stride
+        continue
+      }
+    }
+
+    (records, indexes) = outcome.gather(block, edit at, width, program.batch_size)
+    if indexes.is_empty() { continue }
+
+    lines = Lines { bytes: records, stride: width + 1, count: indexes.size }
+    outcome.shuffle(mapping, program, lines, edit output, row => indexes[row])
+  }
+
+  outcome.refusals.sort_by(refusal => refusal.index)
+  outcome
+}
+
+// Copies up to `most` records into lines that all end with LF, and returns them with their indexes.
+// This is for mixed endings, empty or broken lines, and the end of the block.
+fn Outcome.gather(
+  edit self,
+  block: [u8],
+  edit at: Size,
+  width: Size,
+  most: Size,
+) -> (List<u8>, List<Size>) {
+  var records = List<u8>(), indexes = List<Size>()
+  while at < block.size and indexes.size < most {
+    (line, rest) = block[at..].cut('\n')
+    record = if rest is none { line } else { line.strip_suffix("\r") else line }
+    if record.size == width and record.all(byte => byte >= ' ') {
+      records.extend(record)
+      records.push('\n')
+      indexes.push(@line_count)
+    } else if not record.is_empty() {
+      @refusals.push(Refusal { index: @line_count, record })
+    }
+
+    @line_count += 1
+    at = block.size - (rest?.size else 0)
+  }
+
+  records.grow_by(reach, 0)
+  (records, indexes)
+}
+
+// Converts some records, and adds up both sides while they're still in the cache.
+fn Outcome.shuffle(
+  edit self,
+  mapping: Mapping,
+  program: Program,
+  lines: Lines,
+  edit output: List<u8>,
+  index_of: fn(Size) -> Size,
+) {
+  start = output.size
+  for row in program.run(lines, edit output) {
+    record = lines.bytes[row * lines.stride..][..mapping.source_width]
+    @refusals.push(Refusal { index: index_of(row), record })
+  }
+
+  if not @refusals.is_empty() { return }
+
+  wage = mapping.wage()
+  source = lines.bytes[..lines.count * lines.stride]
+  @balance.before.add(source, lines.stride, wage.field.at, wage.field.width)
+  @balance.after.add(output[start..], mapping.line_size(), wage.at, wage.width)
+}
