@@ -30,7 +30,7 @@ pub fn convert(mapping: Mapping, program: Program, block: [u8], edit output: Lis
       survey.measure(lines)
       if survey.has_records(width, ending) {
         first = outcome.line_count
-        outcome.shuffle(mapping, program, lines, edit output, row => first + row)
+        outcome.shuffle(mapping, program, lines, survey, edit output, row => first + row)
         outcome.line_count += count
         at += count * stride
         continue
@@ -41,7 +41,8 @@ pub fn convert(mapping: Mapping, program: Program, block: [u8], edit output: Lis
     if indexes.is_empty() { continue }
 
     lines = Lines { bytes: records, stride: width + 1, count: indexes.size }
-    outcome.shuffle(mapping, program, lines, edit output, row => indexes[row])
+    survey.measure(lines)
+    outcome.shuffle(mapping, program, lines, survey, edit output, row => indexes[row])
   }
 
   outcome.refusals.sort_by(refusal => refusal.index)
@@ -83,11 +84,12 @@ fn Outcome.shuffle(
   mapping: Mapping,
   program: Program,
   lines: Lines,
+  survey: Survey,
   edit output: List<u8>,
   index_of: fn(Size) -> Size,
 ) {
   start = output.size
-  for row in program.run(lines, edit output) {
+  for row in program.run(lines, survey, edit output) {
     record = lines.bytes[row * lines.stride..][..mapping.source_width]
     @refusals.push(Refusal { index: index_of(row), record })
   }

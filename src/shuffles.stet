@@ -5,8 +5,10 @@
 // one move at a time, so that each loop does one small thing.
 import ./mapping { Mapping }
 import ./moves { Move, Origin }
-import ./scanning
-import ./survey { Lines }
+import ./scanning { reach }
+import ./shapes
+import ./survey { Lines, Survey }
+import ./values { Span }
 
 const lanes = 16
 const no_pick: u8 = 0x80  // The shuffle instruction puts a zero in such a lane.
@@ -19,7 +21,7 @@ const batch_bytes = 20 * 1024
 type Shuffle { from: Size, to: Size, picks: [u8; lanes], fixed: [u8; lanes] }
 
 // `plans` is indexed by the value's size. A size that doesn't fit has an empty plan.
-type Stage { move: Move, plans: List<List<Shuffle>> }
+type Stage { move: Move, line_size: Size, plans: List<List<Shuffle>> }
 
 pub type Program {
   stages: List<Stage>,
@@ -36,16 +38,21 @@ pub fn compile(mapping: Mapping) -> Program {
   var forms = List<u8>()
   for _ in 0..batch_size { forms.extend(form) }
 
-  Program { stages: mapping.moves.map(stage_for), line_size: form.size, batch_size, forms }
+  Program {
+    stages: mapping.moves.map(move => stage_for(move, form.size)),
+    line_size: form.size,
+    batch_size,
+    forms,
+  }
 }
 
-fn stage_for(move: Move) -> Stage {
+fn stage_for(move: Move, line_size: Size) -> Stage {
   plans = List.filled_by(move.field.width + 1, size => {
     if move.misfit(size) is not none { return List<Shuffle>() }
     pack(List.filled_by(move.width, column => move.origin(size, column)), move.at)
   })
 
-  Stage { move, plans }
+  Stage { move, line_size, plans }
 }
 
 // Gives each shuffle as many columns as one load can supply. It relies on a move's bytes being in
@@ -85,15 +92,13 @@ fn pack(origins: [Origin], first_column: Size) -> List<Shuffle> {
 
 // Adds a line to `output` for each record. Returns the rows that the mapping refuses, in order,
 // whose lines are left unfinished.
-pub fn Program.run(self, lines: Lines, edit output: List<u8>) -> List<Size> {
+pub fn Program.run(self, lines: Lines, survey: Survey, edit output: List<u8>) -> List<Size> {
   start = output.size
   output.extend(@forms[..lines.count * @line_size])
   output.grow_by(lanes, 0)
 
   var refused = List<Size>()
-  for stage in @stages {
-    stage.run(lines, edit output[start..], @line_size, edit refused)
-  }
+  for stage in @stages { stage.run(lines, survey, edit output[start..], edit refused) }
 
   output.truncate(output.size - lanes)
   refused.sort()
@@ -101,25 +106,61 @@ pub fn Program.run(self, lines: Lines, edit output: List<u8>) -> List<Size> {
   refused
 }
 
-simd fn Stage.run(
+fn Stage.run(self, lines: Lines, survey: Survey, edit output: [u8], edit refused: List<Size>) {
+  field = @move.field
+  width = field.width
+  match shapes.shape_of(@move, survey) {
+    :same(span) => {
+      for shuffle in @plans[span.size()] {
+        input = lines.bytes[field.at + span.start + shuffle.from..]
+        shuffle.repeat(lines.count, input, lines.stride, edit output[shuffle.to..], @line_size)
+      }
+
+      if @move.is_cut and span.end < width and survey.high[field.at + span.end] >= 0x80 {
+        @blank_split_characters(lines, edit output)
+      }
+    }
+    :left_aligned => @run_each(
+      lines,
+      edit output,
+      edit refused,
+      cell => scanning.find_left_aligned(width, cell[..reach]),
+    )
+    :zero_filled => @run_each(
+      lines,
+      edit output,
+      edit refused,
+      cell => scanning.find_zero_filled(width, cell[..reach]),
+    )
+    :ragged if width <= reach => @run_each(
+      lines,
+      edit output,
+      edit refused,
+      cell => scanning.find_narrow(field, cell[..reach]),
+    )
+    :ragged => @run_each(lines, edit output, edit refused, cell => scanning.find(field, cell, 0))
+  }
+}
+
+// `find` is given the bytes from the start of a cell onward.
+simd fn Stage.run_each(
   self,
   lines: Lines,
   edit output: [u8],
-  line_size: Size,
   edit refused: List<Size>,
+  find: fn([u8]) -> Span?,
 ) {
   for row in 0..lines.count {
-    cell = row * lines.stride + @move.field.at
-    span = scanning.find(@move.field, lines.bytes, cell) else {
+    cell = lines.bytes[row * lines.stride + @move.field.at..]
+    span = find(cell) else {
       refused.push(row)
       continue
     }
 
-    value = cell + span.start
-    plan = @plans[@kept_size(lines.bytes, value, span.size())]
+    plan = @plans[@kept_size(cell, span.start, span.size())]
     if plan.is_empty() { refused.push(row) }
     for shuffle in plan {
-      shuffle.apply(lines.bytes, value + shuffle.from, edit output, row * line_size + shuffle.to)
+      shuffle.apply(cell, span.start + shuffle.from, edit output, row * @line_size + shuffle.to)
     }
   }
 }
@@ -127,13 +168,40 @@ simd fn Stage.run(
 inline fn Stage.kept_size(self, input: [u8], value: Size, size: Size) -> Size {
   if not @move.is_cut { return size }
 
-  width = @move.width
-  may_split_character = (input[value + min(size, width)] & 0xc0) == 0x80
-  if may_split_character {
-    moves.cut_size(input[value..value + size], width)
+  kept = min(size, @move.width)
+  if is_inside_character(input[value + kept]) {
+    moves.cut_size(input[value..value + size], @move.width)
   } else {
-    min(size, width)
+    kept
   }
+}
+
+inline fn is_inside_character(byte: u8) -> Bool { (byte & 0xc0) == 0x80 }
+
+// Mends the lines where cutting a left-aligned text at the move's width has split a character.
+fn Stage.blank_split_characters(self, lines: Lines, edit output: [u8]) {
+  field = @move.field
+  for row in 0..lines.count {
+    if not is_inside_character(lines.bytes[row * lines.stride + field.at + @move.width]) {
+      continue
+    }
+
+    kept = moves.cut_size(field.cell(lines.bytes[row * lines.stride..]), @move.width)
+    output[row * @line_size + @move.at..][kept..@move.width].fill(' ')
+  }
+}
+
+simd fn Shuffle.repeat(
+  self,
+  count: Size,
+  input: [u8],
+  stride: Size,
+  edit output: [u8],
+  line_size: Size,
+) {
+  require (count - 1) * stride + lanes <= input.size, (count - 1) * line_size + lanes <= output.size
+
+  for row in 0..count { @apply(input, row * stride, edit output, row * line_size) }
 }
 
 // Each loop is one instruction. On x86-64 the second is vpshufb.

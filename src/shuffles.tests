@@ -1,9 +1,10 @@
 import sim
 import ./examples
-import ./layout { Field }
+import ./layout { Field, Kind, Point }
 import ./learn
 import ./mapping { LineEnding }
 import ./model
+import ./moves { Padding }
 import ./moves { Move }
 import ./samples
 
@@ -13,7 +14,9 @@ fn shuffled(mapping: Mapping, records: [List<u8>], ending: LineEnding = :lf) -> 
     + List.filled(scanning.reach, u8('7'))
   lines = Lines { bytes, stride: mapping.source_width + ending.bytes.size, count: records.size }
   var output = List<u8>()
-  refused = compile(mapping).run(lines, edit output)
+  var survey = Survey.new(mapping.source_width)
+  survey.measure(lines)
+  refused = compile(mapping).run(lines, survey, edit output)
   expect output.size == records.size * mapping.line_size()
 
   List.filled_by(records.size, row => if refused.has(row) {
@@ -46,6 +49,61 @@ test "the shuffles write what the plain code does, and refuse what it does" (
 
   records[Sim.below(8)][Sim.below(source.width)] = sim.one_of([stray, ' ', '.', '0', '\n', 0xa9])
   expect shuffled(mapping, records, ending) == plain(mapping, records)
+}
+
+// Mostly a cell that's aligned as `shapes` hopes, with a value of about `size` bytes.
+fn any_cell(field: Field, size: Size) -> List<u8> {
+  var cell = List<u8>()
+  if field.kind.is_numeric {
+    cell.grow_to(field.width - size, '0')
+    for _ in 0..size { cell.push(sim.one_of("01289".bytes)) }
+    if field.point is some(point) { cell[field.width - 1 - field.decimals] = point.byte }
+  } else {
+    while cell.size < size { cell.extend(sim.one_of(["A", "0", "b c", "é", "র", "😀"])) }
+    cell.grow_to(field.width, ' ')
+    cell.truncate(field.width)
+  }
+
+  if Sim.below(12) == 0 {
+    cell[Sim.below(cell.size)] = sim.one_of([' ', '.', '/', ':', '1', 0xa9])
+  }
+
+  cell
+}
+
+test "so they do for any move, whatever shape a batch has" (kind: Kind, padding: Padding) {
+  width = sim.one_of([16, 17, 32, 33, 3 + Sim.below(6), 3 + Sim.below(70)])
+  points: List<Point?> = if kind.is_money { [none, :period, :comma] } else { [none] }
+  decimals = if kind.is_money { 2 } else { 0 }
+  field = Field { name: "f", at: 1, width, kind, decimals, point: sim.one_of(points) }
+  move = Move {
+    field,
+    at: 1,
+    width: sim.one_of([width, 1 + Sim.below(width + 2)]),
+    padding,
+    point: sim.one_of(points),
+    is_cut: kind is :text and Sim.below(4) > 0,
+  }
+
+  wage = Move {
+    field: Field { name: "net", at: 0, width: 1, kind: :wage },
+    at: 0,
+    width: 1,
+    padding: :unknown,
+  }
+
+  mapping = Mapping {
+    source_width: 1 + width,
+    template: List.filled(move.end(), u8('?')),
+    moves: [wage, move],
+  }
+
+  longest = min(sim.one_of([move.width, move.width + 1, Sim.below(width + 1)]), width)
+  records = List.filled_by(1 + Sim.below(5), _ => {
+    concat(["7", any_cell(field, sim.one_of([longest, Sim.below(longest + 1)]))])
+  })
+
+  expect shuffled(mapping, records) == plain(mapping, records)
 }
 
 test "a name is cut between characters" {

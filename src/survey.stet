@@ -7,7 +7,7 @@ import ./scanning { reach }
 pub data Lines { bytes: [u8], stride: Size, count: Size }
   where stride > 0, count > 0, count * stride + reach <= bytes.size
 
-pub type Survey { low: List<u8>, high: List<u8> }
+pub type Survey { pub readonly low: List<u8>, pub readonly high: List<u8> }
 
 // For records of `width` columns.
 pub fn Survey.new(width: Size) -> Survey {
@@ -38,6 +38,8 @@ pub fn Survey.has_only(self, start: Size, end: Size, least: u8, most: u8) -> Boo
 pub fn Survey.is_always(self, column: Size, byte: u8) -> Bool {
   @low[column] == byte and @high[column] == byte
 }
+
+pub fn Survey.is_never_blank(self, column: Size) -> Bool { @low[column] > ' ' }
 
 // Whether every line is `width` columns with no control character, and then `ending`.
 pub fn Survey.has_records(self, width: Size, ending: LineEnding) -> Bool {
