@@ -7,9 +7,10 @@ import ./totals { Totals }
 
 pub data Balance { before: Totals = Totals {}, after: Totals = Totals {} }
 
-// A line that wasn't converted. `index` counts the block's lines from 0.
+// A line that wasn't converted. `index` counts the outcome's lines from 0.
 pub data Refusal { index: Size, record: List<u8> }
 
+// What some blocks in a row came to. The refusals are in no particular order.
 pub data Outcome {
   line_count: Size = 0,
   balance: Balance = Balance {},
@@ -18,9 +19,15 @@ pub data Outcome {
 
 // Adds the provider's lines to `output`. If any line is refused, neither they nor the balance mean
 // anything.
-pub fn convert(mapping: Mapping, program: Program, block: [u8], edit output: List<u8>) -> Outcome {
+pub fn Outcome.convert(
+  edit self,
+  mapping: Mapping,
+  program: Program,
+  block: [u8],
+  edit output: List<u8>,
+) {
   width = mapping.source_width
-  var outcome = Outcome {}, survey = Survey.new(width), at: Size = 0
+  var survey = Survey.new(width), at: Size = 0
   while at < block.size {
     ending: LineEnding = if block.get(at + width) == '\r' { :crlf } else { :lf }
     stride = width + ending.bytes.size
@@ -29,24 +36,21 @@ pub fn convert(mapping: Mapping, program: Program, block: [u8], edit output: Lis
       lines = Lines { bytes: block[at..], stride, count }
       survey.measure(lines)
       if survey.has_records(width, ending) {
-        first = outcome.line_count
-        outcome.shuffle(mapping, program, lines, survey, edit output, row => first + row)
-        outcome.line_count += count
+        first = @line_count
+        @shuffle(mapping, program, lines, survey, edit output, row => first + row)
+        @line_count += count
         at += count * stride
         continue
       }
     }
 
-    (records, indexes) = outcome.gather(block, edit at, width, program.batch_size)
+    (records, indexes) = @gather(block, edit at, width, program.batch_size)
     if indexes.is_empty() { continue }
 
     lines = Lines { bytes: records, stride: width + 1, count: indexes.size }
     survey.measure(lines)
-    outcome.shuffle(mapping, program, lines, survey, edit output, row => indexes[row])
+    @shuffle(mapping, program, lines, survey, edit output, row => indexes[row])
   }
-
-  outcome.refusals.sort_by(refusal => refusal.index)
-  outcome
 }
 
 // Copies up to `most` records into lines that all end with LF, and returns them with their indexes.

@@ -4,12 +4,14 @@ import io
 import system
 import ./blocks { Balance }
 import ./doubts { Doubtful }
+import ./drafts
 import ./examples { BadExamples }
 import ./layout { BadLayout }
 import ./learn { NoMapping }
 import ./mapping { Mapping }
 import ./payroll { BadPayroll }
 import ./reading
+import ./shares
 import ./totals { Totals }
 
 // Learns a payment provider's record from examples, and converts a payroll to it.
@@ -30,7 +32,8 @@ type Stop = out_is_an_input | not_approved
 fn run(options: Options) {
   // Nothing is written until the clerk approves.
   claim before io.save_with(_, _, _) { is_approved returned true }
-  claim never uses files except [files.read, io.save_with]
+  claim before shares.save(_, _, _, _, _) { is_approved returned true }
+  claim never uses files except [files.read, io.save_with, shares.save]
 
   out = options.out.path()
   for input in [options.fields.path(), options.examples.path(), options.payroll.path()] {
@@ -39,13 +42,21 @@ fn run(options: Options) {
 
   source = layout.parse(io.read_text(options.fields.path()))
   mapping = learn.learn(source, examples.parse(source, io.read(options.examples.path())))
-  var records = io.reader(options.payroll.path())
+  file = io.open(options.payroll.path())
+  var records = file.reader()
 
   io.write_stdout(reading.describe(mapping, source))
   if not is_approved(options) { fail Stop.not_approved }
 
   var balance = Balance {}
-  io.save_with(out, write => { balance = payroll.convert(mapping, edit records, write) })
+  if records.size() is some(size)
+      and shares.divide(mapping, size) is some(division)
+      and drafts.can_save(out) {
+    balance = shares.save(mapping, file, size, division, out)
+  } else {
+    io.save_with(out, write => { balance = payroll.convert(mapping, edit records, write) })
+  }
+
   io.write_stdout(
     "Before: {summary(balance.before, mapping)}\nAfter:  {summary(balance.after, mapping)}\n"
   )

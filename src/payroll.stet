@@ -1,6 +1,6 @@
 // Converts a whole payroll, a block at a time, and checks that it balances.
 import io
-import ./blocks { Balance }
+import ./blocks { Balance, Outcome }
 import ./doubts { Doubt, Doubtful }
 import ./mapping { Mapping }
 import ./shuffles
@@ -14,41 +14,67 @@ type Uncovered { line: Size, record: List<u8>, needed: Size }
 // For one move, the two records that would settle all the rest if they were examples.
 type Gaps { longest: Uncovered? = none, short: Uncovered? = none }
 
+// What the payroll has come to so far.
+pub type Progress { gaps: List<Gaps>, line_count: Size = 0, balance: Balance = Balance {} }
+
 // Passes the provider's lines to `write`. If this fails, what it has written must be thrown away.
 pub fn convert(mapping: Mapping, edit input: io.Reader, write: fn([u8]) fails io.Error) -> Balance {
   claim if succeeds { result.before == result.after }
 
   program = shuffles.compile(mapping)
-  var balance = Balance {}, gaps = List.filled(mapping.moves.size, Gaps {}), lines_before: Size = 0
-  var output = List<u8>()
-  _ = input.fill(3)
-  if input.buffered().starts_with("\u{feff}") { input.skip(3) }
-
+  var progress = Progress.new(mapping), output = List<u8>()
   while whole_lines(edit input) is some(size) {
+    block = input.buffered()[..size]
+    var outcome = Outcome {}
     output.clear()
-    outcome = blocks.convert(mapping, program, input.buffered()[..size], edit output)
+    outcome.convert(
+      mapping,
+      program,
+      if input.position() == 0 { without_mark(block) } else { block },
+      edit output,
+    )
     input.skip(size)
-    for refusal in outcome.refusals {
-      if is_covered(mapping, refusal.record, lines_before + refusal.index + 1, edit gaps) {
-        panic("the shuffles refuse only what the plain code does")
-      }
-    }
-
-    lines_before += outcome.line_count
-    balance.before = balance.before.plus(outcome.balance.before)
-    balance.after = balance.after.plus(outcome.balance.after)
+    progress.add(mapping, outcome)
     write(output)
   }
 
-  found = questions(mapping, gaps)
+  progress.finish(mapping)
+}
+
+// A payroll may start with a byte-order mark.
+pub fn without_mark(first_block: [u8]) -> [u8] {
+  first_block.strip_prefix("\u{feff}") else first_block
+}
+
+pub fn Progress.new(mapping: Mapping) -> Progress {
+  Progress { gaps: List.filled(mapping.moves.size, Gaps {}) }
+}
+
+// The plain code looks at each line that was refused, since it can say what's wrong.
+pub fn Progress.add(edit self, mapping: Mapping, outcome: Outcome) {
+  for refusal in outcome.refusals.sorted_by(refusal => refusal.index) {
+    if is_covered(mapping, refusal.record, @line_count + refusal.index + 1, edit @gaps) {
+      panic("the shuffles refuse only what the plain code does")
+    }
+  }
+
+  @line_count += outcome.line_count
+  @balance.before = @balance.before.plus(outcome.balance.before)
+  @balance.after = @balance.after.plus(outcome.balance.after)
+}
+
+pub fn Progress.finish(self, mapping: Mapping) -> Balance {
+  claim if succeeds { result.before == result.after }
+
+  found = questions(mapping, @gaps)
   if not found.is_empty() { fail Doubtful { doubts: found } }
-  if balance.before != balance.after {
+  if @balance.before != @balance.after {
     fail BadPayroll {
       message: "the converted payroll doesn't balance, which is a bug in this command",
     }
   }
 
-  balance
+  @balance
 }
 
 // Returns the size of the whole lines that are buffered, having read at least one.

@@ -5,6 +5,7 @@ import ./layout
 import ./learn
 import ./model
 import ./samples
+import ./shares { Division }
 import ./totals { Totals }
 
 with Fs, Disk, FileInfo, FileControl = FakeDisk.new()
@@ -62,6 +63,13 @@ fn plainly_converted(mapping: Mapping, payroll: Str) -> Text {
   output.utf8_lossy()
 }
 
+fn shared_out(mapping: Mapping, payroll: Str, share_size: Size, read_size: Size) -> Text {
+  io.save("payroll", payroll)
+  division = Division { cores: 3, share_size, read_size, sync_size: 100, looks: 2 }
+  _ = shares.save(mapping, io.open("payroll"), payroll.size, division, "out")
+  io.read("out").utf8_lossy()
+}
+
 fn answer(conversion: fn() -> Text fails BadPayroll | Doubtful | io.Error) -> Text {
   conversion() catch failure {
     match failure {
@@ -86,16 +94,20 @@ test "a payroll gets the plain version's answer, however it's damaged" (count: u
     payroll.add(if Sim.below(12) == 0 { odd } else { usual })
   }
 
-  expect answer(() => converted(mapping, payroll).0)
-    == answer(() => plainly_converted(mapping, payroll))
+  expected = answer(() => plainly_converted(mapping, payroll))
+  expect answer(() => converted(mapping, payroll).0) == expected
+  expect answer(() => shared_out(mapping, payroll, 1 + Sim.below(900), 1 + Sim.below(500)))
+    == expected
 }
 
 test "so does one that starts or ends oddly" {
   mapping = samples.bank()
   start = each("", "\u{feff}", "\u{feff}\u{feff}", "\n\u{feff}", "\r\n")
   payroll = start + good.repeat(each(0, 1, 4)).trim_end() + each("", "\r", "\n\r", "\r\n")
-  expect answer(() => converted(mapping, payroll).0)
-    == answer(() => plainly_converted(mapping, payroll))
+  expected = answer(() => plainly_converted(mapping, payroll))
+  expect answer(() => converted(mapping, payroll).0) == expected
+  expect answer(() => shared_out(mapping, payroll, each(1, 22, 23, 24), each(2, 23, 99)))
+    == expected
 }
 
 test "an empty payroll has no workers" { expect converted(samples.bank(), "") == ("", Totals {}) }

@@ -1,0 +1,77 @@
+import server/scenarios {
+  check_all_or_nothing, check_concurrent, read_file, run_command, write_file,
+}
+import sim
+import system { FakeDisk }
+import ./samples
+
+const tiny = Division { cores: 2, share_size: 30, read_size: 64, sync_size: 40, looks: 1 }
+
+fn records(count: Size) -> Text {
+  List.filled_by(count, index => "Li      123456L100000{index}\n").join("")
+}
+
+fn lines(count: Size) -> Text {
+  List.filled_by(count, index => "PAY00123456/  0.0{index} Li     \n").join("")
+}
+
+// Like the command, but it shares out even a small payroll.
+fn small_main() -> u8 {
+  [from] = Env.args() else panic("the tests name one payroll")
+  file = io.open("{from}") catch _ { return 1 }
+  _ = save(samples.bank(), file, file.size(), tiny, "out") catch _ { return 1 }
+  0
+}
+
+fn with_tool(scene: fn()) {
+  scenarios.run(small_main, autostart: false, files: [("out", "last week")], () => {
+    write_file("payroll", records(4))
+    scene()
+  })
+}
+
+test "whatever fails, the cores leave the old file or the whole new one" with scenarios {
+  with_tool(() => {
+    check_all_or_nothing("payroll")
+    expect run_command("payroll").exit_code == 0
+    expect read_file("out") == lines(4)
+  })
+}
+
+test "two conversions on several cores act as if one ran after the other" with scenarios {
+  with_tool(() => {
+    write_file("other", records(2))
+    check_concurrent("payroll", "other")
+  })
+}
+
+test "the shares stay in order, however the cores take turns"
+    with Fs, Disk, FileInfo, FileControl = FakeDisk.new() {
+  io.save("payroll", records(9))
+  io.save("out", "last week")
+  var is_saved = true
+  simulate(() => {
+    _ = save(samples.bank(), io.open("payroll"), records(9).size, tiny, "out") catch io.Error(_) {
+      is_saved = false
+    }
+  })
+
+  Disk.restart(Sim.below(9))
+  saved = io.read_text("out")
+  expect saved == lines(9) or (not is_saved and saved == "last week")
+}
+
+test "a payroll that shrinks is refused, and what one gains is left out"
+    with Fs, Disk, FileInfo, FileControl = FakeDisk.new() {
+  io.save("payroll", records(5))
+  file = io.open("payroll")
+  expect save(samples.bank(), file, records(6).size, tiny, "out") fails io.Error {
+    reason: :busy,
+    ..,
+  }
+
+  expect io.list_names(".") == ["payroll"]
+
+  expect save(samples.bank(), file, records(4).size, tiny, "out").after.workers == 4
+  expect io.read_text("out") == lines(4)
+}
