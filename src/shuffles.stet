@@ -3,6 +3,9 @@
 // Where a value's bytes go depends only on its size. So each move has a plan for each size, which
 // writes the value, its padding and its point, 16 bytes at a time. Records go through in batches,
 // one move at a time, so that each loop does one small thing.
+import arrays
+import hint
+import masks
 import ./mapping { Mapping }
 import ./moves { Move, Origin }
 import ./scanning { reach }
@@ -18,10 +21,21 @@ const no_pick: u8 = 0x80  // The shuffle instruction puts a zero in such a lane.
 const batch_bytes = 20 * 1024
 
 // One load, at `from` in the value, which is merged into the line at `to`. Unused lanes are zeros.
-type Shuffle { from: Size, to: Size, picks: [u8; lanes], fixed: [u8; lanes] }
+type Shuffle {
+  from: Size,
+  to: Size,
+  picks: [u8; lanes] = [no_pick; lanes],
+  fixed: [u8; lanes] = [0; lanes],
+}
 
-// `plans` is indexed by the value's size. A size that doesn't fit has an empty plan.
-type Stage { move: Move, line_size: Size, plans: List<List<Shuffle>> }
+// Both lists are indexed by the value's size.
+type Stage {
+  move: Move,
+  line_size: Size,
+  plans: List<List<Shuffle>>,  // A size that doesn't fit has an empty plan.
+  // If one vector holds the cell and the move, each plan for an aligned cell.
+  direct: List<Shuffle>,
+}
 
 pub type Program {
   stages: List<Stage>,
@@ -52,7 +66,27 @@ fn stage_for(move: Move, line_size: Size) -> Stage {
     pack(List.filled_by(move.width, column => move.origin(size, column)), move.at)
   })
 
-  Stage { move, line_size, plans }
+  is_small = move.field.width <= lanes and move.width <= lanes
+  direct = List.filled_by(if is_small { plans.size } else { 0 }, size => {
+    from_cell_start(
+      plans[size],
+      if move.field.kind.is_numeric { move.field.width - size } else { 0 },
+    )
+  })
+
+  Stage { move, line_size, plans, direct }
+}
+
+// Makes a plan of at most one shuffle load from the start of a cell, whose value is at `start`.
+fn from_cell_start(plan: [Shuffle], start: Size) -> Shuffle {
+  [shuffle] = plan else return Shuffle { from: 0, to: 0 }
+  picks = arrays.map(shuffle.picks, pick => if pick == no_pick {
+    pick
+  } else {
+    pick + u8(start + shuffle.from)
+  })
+
+  Shuffle { ..shuffle, from: 0, picks }
 }
 
 // Gives each shuffle as many columns as one load can supply. It relies on a move's bytes being in
@@ -67,13 +101,7 @@ fn pack(origins: [Origin], first_column: Size) -> List<Shuffle> {
       0
     }
 
-    var shuffle = Shuffle {
-      from,
-      to: first_column + done,
-      picks: [no_pick; lanes],
-      fixed: [u8(0); lanes],
-    }
-
+    var shuffle = Shuffle { from, to: first_column + done }
     for lane, origin in next {
       match origin {
         :fixed(byte) => shuffle.fixed[lane] = byte
@@ -109,7 +137,16 @@ pub fn Program.run(self, lines: Lines, survey: Survey, edit output: List<u8>) ->
 fn Stage.run(self, lines: Lines, survey: Survey, edit output: [u8], edit refused: List<Size>) {
   field = @move.field
   width = field.width
-  match shapes.shape_of(@move, survey) {
+  shape = shapes.shape_of(@move, survey)
+
+  // If a value doesn't fit, the general loop finds it. Merging the others again changes nothing.
+  if shape is :left_aligned | :zero_filled
+      and not @direct.is_empty()
+      and @run_direct(lines, edit output) {
+    return
+  }
+
+  match shape {
     :same(span) => {
       for shuffle in @plans[span.size()] {
         input = lines.bytes[field.at + span.start + shuffle.from..]
@@ -140,6 +177,53 @@ fn Stage.run(self, lines: Lines, survey: Survey, edit output: [u8], edit refused
     )
     :ragged => @run_each(lines, edit output, edit refused, cell => scanning.find(field, cell, 0))
   }
+}
+
+// Moves aligned values with one load each, and returns whether they all fit.
+fn Stage.run_direct(self, lines: Lines, edit output: [u8]) -> Bool {
+  width = @move.field.width
+  cells = lines.bytes[@move.field.at..]
+  edit columns = output[@move.at..]
+  last = u32(1) << (width - 1)
+  sizes = if @move.field.kind.is_numeric {
+    shuffle_by_size(@direct, lines.count, cells, lines.stride, edit columns, @line_size, cell => {
+      width - (u32(masks.bitmask_x16(lane => cell[lane] > '0')) | last).trailing_zeros()
+    })
+  } else {
+    in_field = last | (last - 1)
+    shuffle_by_size(@direct, lines.count, cells, lines.stride, edit columns, @line_size, cell => {
+      (~u32(masks.bitmask_x16(lane => cell[lane] == ' ')) & in_field).bit_width()
+    })
+  }
+
+  for size, plan in @plans {
+    if plan.is_empty() and (sizes >> size) & 1 == 1 { return false }
+  }
+
+  true
+}
+
+// Applies to each cell the shuffle for its value's size. Returns a bit for each size that came up.
+simd fn shuffle_by_size(
+  shuffles: [Shuffle],
+  count: Size,
+  cells: [u8],
+  stride: Size,
+  edit output: [u8],
+  line_size: Size,
+  size_of: fn([u8]) -> Int,
+) -> u64 {
+  require (count - 1) * stride + lanes <= cells.size, (count - 1) * line_size + lanes <= output.size
+  require shuffles.size <= lanes + 1
+
+  var sizes: u64 = 0
+  for row in 0..count {
+    size = size_of(cells[row * stride..row * stride + lanes])
+    shuffles[size].apply(cells, row * stride, edit output, row * line_size)
+    sizes |= u64(1) << size
+  }
+
+  sizes
 }
 
 // `find` is given the bytes from the start of a cell onward.
@@ -181,14 +265,31 @@ inline fn is_inside_character(byte: u8) -> Bool { (byte & 0xc0) == 0x80 }
 // Mends the lines where cutting a left-aligned text at the move's width has split a character.
 fn Stage.blank_split_characters(self, lines: Lines, edit output: [u8]) {
   field = @move.field
-  for row in 0..lines.count {
-    if not is_inside_character(lines.bytes[row * lines.stride + field.at + @move.width]) {
-      continue
+  for first in 0..lines.count by 64 {
+    after_cuts = lines.bytes[first * lines.stride + field.at + @move.width..]
+    var rows = rows_inside_characters(after_cuts, lines.stride, min(lines.count - first, 64))
+    while rows != 0 {
+      row = first + masks.first_set_bit(rows)
+      rows = masks.clear_first_set_bit(rows)
+      kept = moves.cut_size(field.cell(lines.bytes[row * lines.stride..]), @move.width)
+      output[row * @line_size + @move.at..][kept..@move.width].fill(' ')
     }
-
-    kept = moves.cut_size(field.cell(lines.bytes[row * lines.stride..]), @move.width)
-    output[row * @line_size + @move.at..][kept..@move.width].fill(' ')
   }
+}
+
+// Has a bit for each row that starts inside a character. Those come at random, so this doesn't
+// branch.
+fn rows_inside_characters(bytes: [u8], stride: Size, count: Size) -> u64 {
+  require count <= 64, (count - 1) * stride < bytes.size
+
+  hint.no_inline()
+
+  var rows: u64 = 0
+  for row in reverse 0..count {
+    rows = (rows <<% 1) | u64(is_inside_character(bytes[row * stride]))
+  }
+
+  rows
 }
 
 simd fn Shuffle.repeat(

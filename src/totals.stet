@@ -10,7 +10,9 @@ pub const max_wage_digits = 18
 pub data Totals { workers: Size = 0, wages: i128 = 0 }
 
 const lanes = 16
+const row_size = 128
 const no_digit: u8 = 10
+const worth: [u8; lanes] = [0, 1, 2, 3, 4, 5, 6, 7, 8, 9, 0, 0, 0, 0, 0, 0]
 const most_lines = 256  // The sum of a column of bytes has to fit in 16 bits.
 
 // Adds lines of `line_size` bytes, whose wages are in the `width` columns from `at`.
@@ -26,7 +28,33 @@ pub fn Totals.plus(self, other: Totals) -> Totals {
   Totals { workers: @workers + other.workers, wages: @wages + other.wages }
 }
 
-simd fn count_lines(lines: [u8]) -> Size { lines.count(byte => byte == '\n') }
+fn plain_count_lines(lines: [u8]) -> Size { lines.count(byte => byte == '\n') }
+
+// Keeps a count in each byte of a row, and adds those up before any can overflow.
+simd fn count_lines(lines: [u8]) -> Size {
+  tested claim same as plain_count_lines
+
+  var total: Size = 0, at: Size = 0
+  while lines.size - at >= row_size {
+    rows = min((lines.size - at) / row_size, 255)
+    var counts = [u8(0); row_size]
+    for row in 0..rows {
+      invariant every lane in 0..row_size { counts[lane] <= row }
+
+      bytes = lines[at + row * row_size..][..row_size]
+      for lane in 0..row_size {
+        invariant every k in 0..row_size { counts[k] <= row + Int(k < lane) }
+
+        counts[lane] += u8(bytes[lane] == '\n')
+      }
+    }
+
+    total += counts.sum(count => Int(count))
+    at += rows * row_size
+  }
+
+  total + plain_count_lines(lines[at..])
+}
 
 // Adds up the numbers in the first `width` of every `stride` bytes.
 fn plain_sum(cells: [u8], stride: Size, width: Size) -> i128 {
@@ -55,10 +83,7 @@ simd fn sum(cells: [u8], stride: Size, width: Size) -> i128 {
 
     var digits = digits_of(cells[row * stride..row * stride + lanes])
     misplaced |= gaps_in(digits) ^ gaps
-    for lane in 0..lanes {
-      digits[lane] = if digits[lane] == no_digit { 0 } else { digits[lane] }
-    }
-
+    for lane in 0..lanes { digits[lane] = worth[Int(digits[lane] & 15)] }
     for lane in 0..lanes {
       invariant every k in 0..lanes { columns[k] <= 255 * (row + Int(k < lane)) }
 

@@ -43,3 +43,8 @@ test "a long column of nines doesn't overflow" {
   totals.add("9999999999999999\n".repeat(workers), 17, 0, 16)
   expect totals == Totals { workers, wages: i128(9_999_999_999_999_999) * workers }
 }
+
+test "nor does a count of lines" {
+  count = 256 * row_size + 5
+  expect count_lines("\n".repeat(count)) == count
+}
