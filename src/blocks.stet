@@ -17,6 +17,20 @@ pub data Outcome {
   refusals: List<Refusal> = [],
 }
 
+// How much of the source to convert before writing, so that neither side is much over 256 KB.
+pub fn size_to_write(mapping: Mapping) -> Size {
+  stride = mapping.source_width + 1
+  (256 * 1024).ceil_div(max(stride, mapping.line_size())) * stride
+}
+
+// Returns an empty list that has room for what that much comes to.
+pub fn new_output(mapping: Mapping) -> List<u8> {
+  most_lines = size_to_write(mapping) / (mapping.source_width + 1)
+  var output = List<u8>()
+  output.reserve(most_lines * mapping.line_size() + reach)
+  output
+}
+
 // Adds the provider's lines to `output`. If any line is refused, neither they nor the balance mean
 // anything.
 pub fn Outcome.convert(
@@ -66,16 +80,18 @@ fn Outcome.gather(
   while at < block.size and indexes.size < most {
     (line, rest) = block[at..].cut('\n')
     record = if rest is none { line } else { line.strip_suffix("\r") else line }
+    index = @line_count
+    @line_count += 1
+    at = block.size - (rest?.size else 0)
     if record.size == width and record.all(byte => byte >= ' ') {
       records.extend(record)
       records.push('\n')
-      indexes.push(@line_count)
+      indexes.push(index)
     } else if not record.is_empty() {
-      @refusals.push(Refusal { index: @line_count, record })
+      // A broken line stops the whole conversion, so the rest of the block doesn't matter.
+      @refusals.push(Refusal { index, record })
+      at = block.size
     }
-
-    @line_count += 1
-    at = block.size - (rest?.size else 0)
   }
 
   records.grow_by(reach, 0)

@@ -23,7 +23,7 @@ pub fn convert(mapping: Mapping, edit input: io.Reader, write: fn([u8]) fails io
 
   program = shuffles.compile(mapping)
   var progress = Progress.new(mapping), output = List<u8>()
-  while whole_lines(edit input) is some(size) {
+  while whole_lines(edit input, blocks.size_to_write(mapping)) is some(size) {
     block = input.buffered()[..size]
     var outcome = Outcome {}
     output.clear()
@@ -77,12 +77,14 @@ pub fn Progress.finish(self, mapping: Mapping) -> Balance {
   @balance
 }
 
-// Returns the size of the whole lines that are buffered, having read at least one.
-fn whole_lines(edit input: io.Reader) -> Size? {
+// Reads at least one line, and returns the size of the whole lines among about `most` buffered
+// bytes.
+fn whole_lines(edit input: io.Reader, most: Size) -> Size? {
   var seen: Size = 0
   while input.fill(seen + 1) > seen {
-    if input.buffered()[seen..].find_last('\n') is some(last) { return seen + last + 1 }
-    seen = input.buffered().size
+    unseen = input.buffered()[seen..].first_items(most)
+    if unseen.find_last('\n') is some(last) { return seen + last + 1 }
+    seen += unseen.size
   }
 
   if seen > 0 { seen } else { none }

@@ -23,9 +23,7 @@ const most_cores = 3
 
 // Returns none if a file of `size` bytes is better left to one core.
 pub fn divide(mapping: Mapping, size: Size) -> Division? {
-  // Neither a share nor its output is much over 256 KB.
-  stride = mapping.source_width + 1
-  share_size = (256 * 1024).ceil_div(max(stride, mapping.line_size())) * stride
+  share_size = blocks.size_to_write(mapping)
   if size <= 4 * share_size or cores.count() == 1 { return none }
 
   Division { cores: min(cores.count(), most_cores), share_size }
@@ -91,7 +89,7 @@ fn convert_shares(
   division: Division,
   out: io.File,
 ) {
-  var buffer = List.filled(division.read_size, u8(0)), output = List<u8>()
+  var buffer = List.filled(division.read_size, u8(0)), output = blocks.new_output(mapping)
   while Shared.deal() is some(share) {
     start = share * division.share_size
     end = min(start + division.share_size, size)
@@ -163,7 +161,8 @@ fn each_block(
   while at < end {
     block = buffer[..read_into(file, at, size, edit buffer)]
     used = whole_lines(block, end - at, at + block.size == size) else {
-      buffer.grow_by(buffer.size, 0)
+      line_end = line_start(file, at + buffer.size, size, edit buffer)
+      buffer = List.filled(line_end - at, u8(0))
       continue
     }
 
@@ -172,15 +171,18 @@ fn each_block(
   }
 }
 
-const probe_size = 1024  // Most lines are shorter.
+const probe_size = 1024  // Most lines are shorter, so a search for an ending reads this much first.
 
 // The first place from `start` on where a line starts, or `end` if there's none before that.
 fn line_start(file: io.File, start: Size, end: Size, edit buffer: [u8]) -> Size {
   if start == 0 { return 0 }
 
-  for at in start - 1..end by min(buffer.size, probe_size) {
-    count = read_into(file, at, min(end, at + probe_size), edit buffer)
+  var at: Size = start - 1
+  while at < end {
+    count =
+      read_into(file, at, if at < start { min(end, at + probe_size) } else { end }, edit buffer)
     if buffer[..count].find('\n') is some(found) { return at + found + 1 }
+    at += count
   }
 
   end

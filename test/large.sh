@@ -38,6 +38,21 @@ tr -d ,. < shown | grep -qx "After:  1000000 workers wage total $(cat total)"
 cat payroll | "$PROGRAM" --yes fields examples /dev/stdin piped > shown
 cmp piped expected
 
+# On any number of cores, a link is followed and the file keeps its permissions.
+ln -s out link
+for cores in 1 4; do
+  for name in out link; do
+    echo "last week" > out
+    chmod 640 out
+    STET_CORES=$cores "$PROGRAM" --yes fields examples payroll $name > shown
+    cmp out expected
+    ls -l out | grep -q '^-rw-r-----'
+  done
+done
+
+# A payroll can be checked without saving it.
+"$PROGRAM" --yes fields examples payroll /dev/null | cmp - shown
+
 # A bad last record leaves the earlier output as it was.
 echo "cut short" >> payroll
 code=0
@@ -45,3 +60,4 @@ code=0
 test "$code" = 1
 grep -q 'line 1000001: expected 71 columns' refused
 cmp out expected
+test -z "$(ls -A | grep '^\.out')"
