@@ -2,9 +2,13 @@
 import io
 import system { FsError }
 
-// A link or a device is left to `io.save_with`.
+// A link, a device or a folder's name is left to `io.save_with`, which follows or refuses it.
 pub fn can_save(path: Path) -> Bool {
-  path.name() is not none and (io.stat_no_follow(path)?.kind else :file) is :file
+  name = path.name() else return false
+  text = path.display()
+  is_device =
+    text.starts_with("/sys/") or (text.starts_with("/dev/") and not text.starts_with("/dev/shm/"))
+  text.ends_with("{name}") and not is_device and (io.stat_no_follow(path)?.kind else :file) is :file
 }
 
 // `path` gets all that `fill` writes, durably, or else it keeps its old contents.

@@ -53,6 +53,12 @@ done
 # A payroll can be checked without saving it.
 "$PROGRAM" --yes fields examples payroll /dev/null | cmp - shown
 
+# A folder's name isn't taken for a file's.
+code=0
+"$PROGRAM" --yes fields examples payroll new/ > shown 2> refused || code=$?
+test "$code" = 2
+test ! -e new
+
 # A bad last record leaves the earlier output as it was.
 echo "cut short" >> payroll
 code=0
