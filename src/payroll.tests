@@ -155,3 +155,15 @@ test "the audit catches a mapping that makes two lines of one worker" {
     message: "the converted payroll doesn't balance, which is a bug in this command",
   }
 }
+
+test "names are cut between characters, and lines are counted, across several batches" {
+  mapping = samples.bank()
+  names = ["André B", "Li      ", "রহ  ", "Josefina", "Zoë    "]
+  count = shuffles.compile(mapping).batch_size + 70
+  payroll = List.filled_by(count, index => "{names[index % 5]}123456L1000005\n").join("")
+  expect converted(mapping, payroll).0 == plainly_converted(mapping, payroll)
+
+  spoiled = payroll + "Li            L1000005\n" + good.repeat(3)
+  expect answer(() => shared_out(mapping, spoiled, spoiled.size, spoiled.size))
+    == "line {count + 1}: account is blank"
+}
