@@ -1,6 +1,6 @@
 # Payroll File Rearranger
 
-Learns a payment provider's fixed-width record from a few examples, shows its reading for approval, and converts a whole payroll with SIMD byte shuffles. Five million 74-column records take about 0.4 seconds on one core.
+Learns a payment provider's fixed-width record from a few examples, shows its reading for approval, and converts a whole payroll with SIMD byte shuffles. Twenty million 74-column records (1.5 GB) take about 0.7 seconds and 3.6 MB on four cores, which is about as fast as the test machine's disk can save them.
 
     stet build -o tmp/rearrange
     tmp/rearrange demo/fields.txt demo/bank-examples.txt demo/payroll.txt tmp/bank.txt
@@ -48,6 +48,12 @@ If they fit two mappings, the command names the doubtful fields and asks for ano
 
 Exit codes: 0 converted, 1 a mistake in a file's contents, 2 a wrong argument or a file that can't be read or written, 3 another example is needed, 4 not approved.
 
+## Speed
+Records go through in batches. One pass finds the least and greatest byte in each of a batch's columns. That checks the lines, and often shows that one shuffle serves a field in every record. A payroll file of over about 1 MB is shared among three cores, while a fourth syncs the output. A pipe, or an OUT that's a link, gets one core.
+
+    python3 bench/payroll.py 20000000 > tmp/payroll
+    sh bench/time.sh tmp/payroll tmp/out tmp/rearrange
+
 ## How sure it is
 Proved, of the plain code that the shuffles are compiled from:
 - Reading a field leaves out only the spaces around it, and a number's leading zeros and any point among them.
@@ -61,5 +67,7 @@ Checked on every run: the worker count and the wage total are read from both the
 Only tested:
 - Good records are accepted. The proofs above only cover values that aren't refused.
 - Learning finds the provider's mapping or reports a doubt, and never converts a record differently from the provider. This uses generated layouts and a separate model.
-- The vector scans and the shuffles, which convert nearly every record, write what the plain code does. A script also compares a million records with awk's.
+- The vector scans and the shuffles, which convert every record, write and refuse what the plain code does. A script also compares a million records with awk's.
+- The vector code that counts workers and adds wages agrees with a plain version.
+- However a file is shared among cores, each record is written once, in its place.
 - After a kill, a power cut or a failing disk, the output is the old file or the whole new one. An input is never overwritten.
