@@ -3,8 +3,6 @@
 // Where a value's bytes go depends only on its size. So each move has a plan for each size, which
 // writes the value, its padding and its point, 16 bytes at a time. Records go through in batches,
 // one move at a time, so that each loop does one small thing.
-import arrays
-import hint
 import masks
 import ./mapping { Mapping }
 import ./moves { Move, Origin }
@@ -80,11 +78,10 @@ fn stage_for(move: Move, line_size: Size) -> Stage {
 // Makes a plan of at most one shuffle load from the start of a cell, whose value is at `start`.
 fn from_cell_start(plan: [Shuffle], start: Size) -> Shuffle {
   [shuffle] = plan else return Shuffle { from: 0, to: 0 }
-  picks = arrays.map(shuffle.picks, pick => if pick == no_pick {
-    pick
-  } else {
-    pick + u8(start + shuffle.from)
-  })
+  var picks = shuffle.picks
+  for edit pick in picks {
+    if pick != no_pick { pick += u8(start + shuffle.from) }
+  }
 
   Shuffle { ..shuffle, from: 0, picks }
 }
@@ -279,10 +276,8 @@ fn Stage.blank_split_characters(self, lines: Lines, edit output: [u8]) {
 
 // Has a bit for each row that starts inside a character. Those come at random, so this doesn't
 // branch.
-fn rows_inside_characters(bytes: [u8], stride: Size, count: Size) -> u64 {
+simd fn rows_inside_characters(bytes: [u8], stride: Size, count: Size) -> u64 {
   require count <= 64, (count - 1) * stride < bytes.size
-
-  hint.no_inline()
 
   var rows: u64 = 0
   for row in reverse 0..count {

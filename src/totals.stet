@@ -39,6 +39,7 @@ simd fn count_lines(lines: [u8]) -> Size {
     rows = min((lines.size - at) / row_size, 255)
     var counts = [u8(0); row_size]
     for row in 0..rows {
+      // These invariants keep an overflow guard out of the vector code.
       invariant every lane in 0..row_size { counts[lane] <= row }
 
       bytes = lines[at + row * row_size..][..row_size]
@@ -79,6 +80,7 @@ simd fn sum(cells: [u8], stride: Size, width: Size) -> i128 {
   gaps = gaps_in(digits_of(cells[..lanes]))
   var columns = [u16(0); lanes], misplaced: u32 = 0
   for row in 0..count {
+    // These invariants keep an overflow guard out of the vector code.
     invariant every lane in 0..lanes { columns[lane] <= 255 * row }
 
     var digits = digits_of(cells[row * stride..row * stride + lanes])
