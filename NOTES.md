@@ -23,4 +23,5 @@
 - A record with a tab or another control character is refused. The first bad record stops the conversion.
 - Payroll lines may end with LF or CR LF, and the last needs no ending. Empty lines and a byte-order mark are passed over. Every output line ends as the provider's lines in the examples do.
 - Each record counts as one worker, even if two are alike.
+- A payroll file that's edited or replaced after the command opens it, even while the question waits, is refused. That's judged by its size, its modification time and which file its name leads to.
 - An existing output file is replaced, once the whole payroll has been converted.

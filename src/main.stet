@@ -32,7 +32,7 @@ type Stop = out_is_an_input | not_approved
 fn run(options: Options) {
   // Nothing is written until the clerk approves.
   claim before io.save_with(_, _, _) { is_approved returned true }
-  claim before shares.save(_, _, _, _, _) { is_approved returned true }
+  claim before shares.save(_, _, _, _, _, _) { is_approved returned true }
   claim never uses files except [files.read, io.save_with, shares.save]
 
   out = options.out.path()
@@ -42,7 +42,9 @@ fn run(options: Options) {
 
   source = layout.parse(io.read_text(options.fields.path()))
   mapping = learn.learn(source, examples.parse(source, io.read(options.examples.path())))
-  file = io.open(options.payroll.path())
+  path = options.payroll.path()
+  file = io.open(path)
+  opened = file.stat()
   var records = file.reader()
 
   io.write_stdout(reading.describe(mapping, source))
@@ -52,9 +54,14 @@ fn run(options: Options) {
   if records.size() is some(size)
       and shares.divide(mapping, size) is some(division)
       and drafts.can_save(out) {
-    balance = shares.save(mapping, file, size, division, out)
+    balance = shares.save(mapping, file, size, division, out, () => {
+      payroll.check_unchanged(path, opened)
+    })
   } else {
-    io.save_with(out, write => { balance = payroll.convert(mapping, edit records, write) })
+    io.save_with(out, write => {
+      balance = payroll.convert(mapping, edit records, write)
+      payroll.check_unchanged(path, opened)
+    })
   }
 
   io.write_stdout(

@@ -1,6 +1,7 @@
 // These tests run the real main on a simulated machine.
 import server/scenarios {
-  CommandResult, check_all_or_nothing, check_concurrent, read_file, run_command, write_file,
+  CommandResult, becomes_true, check_all_or_nothing, check_concurrent, read_file, run_command,
+  start_command, write_file,
 }
 
 fn with_tool(scene: fn()) {
@@ -112,5 +113,19 @@ test "two conversions to one file act as if one ran after the other" with scenar
   with_tool(() => {
     write_file("other", "444400700\n")
     check_concurrent("{files} -y", "fields examples other out -y")
+  })
+}
+
+test "a payroll that changes while the question waits is refused" with scenarios {
+  changed = each("078 10000\n900100005\n444400700\n", "078 10000\n900100006\n")
+  with_tool(() => {
+    command = start_command(files)
+    expect becomes_true(1s, () => command.stdout() == shown + prompt)
+    write_file("payroll", changed)
+    command.type_text("y\n")
+    expect command.wait_for_exit(1s) == 1
+    expect command.stderr()
+      == "rearrange: payroll: it changed while the command was running. Nothing was written.\n"
+    expect read_file("out") == "last week"
   })
 }

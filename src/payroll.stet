@@ -41,6 +41,14 @@ pub fn convert(mapping: Mapping, edit input: io.Reader, write: fn([u8]) fails io
   progress.finish(mapping)
 }
 
+// Fails if the payroll has been edited or replaced since it was opened, since what was read may
+// then lack some workers. A pipe is read to its end, so it can't.
+pub fn check_unchanged(path: Path, opened: io.Stat) {
+  if opened.kind is :file and io.stat(path) != opened {
+    fail BadPayroll { message: "it changed while the command was running" }
+  }
+}
+
 // A payroll may start with a byte-order mark.
 pub fn without_mark(first_block: [u8]) -> [u8] {
   first_block.strip_prefix("\u{feff}") else first_block

@@ -66,7 +66,7 @@ fn plainly_converted(mapping: Mapping, payroll: Str) -> Text {
 fn shared_out(mapping: Mapping, payroll: Str, share_size: Size, read_size: Size) -> Text {
   io.save("payroll", payroll)
   division = Division { cores: 3, share_size, read_size, sync_size: 100, looks: 2 }
-  _ = shares.save(mapping, io.open("payroll"), payroll.size, division, "out")
+  _ = shares.save(mapping, io.open("payroll"), payroll.size, division, "out", () => {})
   io.read("out").utf8_lossy()
 }
 

@@ -46,9 +46,21 @@ const turn_passed = tasks.Notify.new()
 const sync_due = tasks.Notify.new()
 
 // Converts the first `size` bytes of `file`, and saves all of the result as `out`, or none of it.
-pub fn save(mapping: Mapping, file: io.File, size: Size, division: Division, out: Path) -> Balance {
+// `last_check` can still stop the save, once all has been read.
+pub fn save(
+  mapping: Mapping,
+  file: io.File,
+  size: Size,
+  division: Division,
+  out: Path,
+  last_check: fn() fails BadPayroll | io.Error,
+) -> Balance {
   var balance = Balance {}
-  drafts.save(out, draft => { balance = convert(mapping, file, size, division, draft) })
+  drafts.save(out, draft => {
+    balance = convert(mapping, file, size, division, draft)
+    last_check()
+  })
+
   balance
 }
 

@@ -19,7 +19,7 @@ fn lines(count: Size) -> Text {
 fn small_main() -> u8 {
   [from] = Env.args() else panic("the tests name one payroll")
   file = io.open("{from}") catch _ { return 1 }
-  _ = save(samples.bank(), file, file.size(), tiny, "out") catch _ { return 1 }
+  _ = save(samples.bank(), file, file.size(), tiny, "out", () => {}) catch _ { return 1 }
   0
 }
 
@@ -51,7 +51,14 @@ test "the shares stay in order, however the cores take turns"
   io.save("out", "last week")
   var is_saved = true
   simulate(() => {
-    _ = save(samples.bank(), io.open("payroll"), records(9).size, tiny, "out") catch io.Error(_) {
+    _ = save(
+      samples.bank(),
+      io.open("payroll"),
+      records(9).size,
+      tiny,
+      "out",
+      () => {},
+    ) catch io.Error(_) {
       is_saved = false
     }
   })
@@ -61,17 +68,17 @@ test "the shares stay in order, however the cores take turns"
   expect saved == lines(9) or (not is_saved and saved == "last week")
 }
 
-test "a payroll that shrinks is refused, and what one gains is left out"
+test "the cores take just the size that they're given, and refuse a file that's shorter"
     with Fs, Disk, FileInfo, FileControl = FakeDisk.new() {
   io.save("payroll", records(5))
   file = io.open("payroll")
-  expect save(samples.bank(), file, records(6).size, tiny, "out") fails io.Error {
+  expect save(samples.bank(), file, records(6).size, tiny, "out", () => {}) fails io.Error {
     reason: :busy,
     ..,
   }
 
   expect io.list_names(".") == ["payroll"]
 
-  expect save(samples.bank(), file, records(4).size, tiny, "out").after.workers == 4
+  expect save(samples.bank(), file, records(4).size, tiny, "out", () => {}).after.workers == 4
   expect io.read_text("out") == lines(4)
 }

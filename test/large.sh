@@ -38,6 +38,10 @@ tr -d ,. < shown | grep -qx "After:  1000000 workers wage total $(cat total)"
 cat payroll | "$PROGRAM" --yes fields examples /dev/stdin piped > shown
 cmp piped expected
 
+# Standard input can also be the file itself.
+"$PROGRAM" --yes fields examples /dev/stdin piped < payroll > shown
+cmp piped expected
+
 # On any number of cores, a link is followed and the file keeps its permissions.
 ln -s out link
 for cores in 1 4; do
@@ -58,6 +62,23 @@ code=0
 "$PROGRAM" --yes fields examples payroll new/ > shown 2> refused || code=$?
 test "$code" = 2
 test ! -e new
+
+# A payroll that grows or is replaced while the question waits is refused, whatever its size.
+for workers in 100 100000; do
+  for change in 'tail -5 payroll >> changing' 'tail -105 payroll > newer; mv newer changing'; do
+    head -$workers payroll > changing
+    : > asked
+    code=0
+    {
+      for _ in $(seq 600); do grep -q 'y/N' asked && break || sleep 0.1; done
+      eval "$change"
+      echo y
+    } | "$PROGRAM" fields examples changing out > asked 2> refused || code=$?
+    test "$code" = 1
+    grep -q 'it changed while the command was running' refused
+    cmp out expected
+  done
+done
 
 # A bad last record leaves the earlier output as it was.
 echo "cut short" >> payroll
