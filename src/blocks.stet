@@ -13,6 +13,7 @@ pub data Refusal { index: Size, record: List<u8> }
 // What some blocks in a row came to. The refusals are in no particular order.
 pub data Outcome {
   line_count: Size = 0,
+  passed_over: Size = 0,  // The bytes that are in no record: line endings and a byte-order mark.
   balance: Balance = Balance {},
   refusals: List<Refusal> = [],
 }
@@ -32,8 +33,21 @@ pub fn new_output(mapping: Mapping) -> List<u8> {
 }
 
 // Adds the provider's lines to `output`. If any line is refused, neither they nor the balance mean
-// anything.
+// anything. The payroll's first block may start with a byte-order mark.
 pub fn Outcome.convert(
+  edit self,
+  mapping: Mapping,
+  program: Program,
+  block: [u8],
+  is_first: Bool,
+  edit output: List<u8>,
+) {
+  text = if is_first { block.strip_prefix("\u{feff}") else block } else { block }
+  @passed_over += block.size - text.size
+  @convert_lines(mapping, program, text, edit output)
+}
+
+fn Outcome.convert_lines(
   edit self,
   mapping: Mapping,
   program: Program,
@@ -53,6 +67,7 @@ pub fn Outcome.convert(
         first = @line_count
         @shuffle(mapping, program, lines, survey, edit output, row => first + row)
         @line_count += count
+        @passed_over += count * ending.bytes.size
         at += count * stride
         continue
       }
@@ -82,6 +97,7 @@ fn Outcome.gather(
     record = if rest is none { line } else { line.strip_suffix("\r") else line }
     index = @line_count
     @line_count += 1
+    @passed_over += line.size - record.size + Int(rest is not none)
     at = block.size - (rest?.size else 0)
     if record.size == width and record.all(byte => byte >= ' ') {
       records.extend(record)

@@ -15,7 +15,12 @@ type Uncovered { line: Size, record: List<u8>, needed: Size }
 type Gaps { longest: Uncovered? = none, short: Uncovered? = none }
 
 // What the payroll has come to so far.
-pub type Progress { gaps: List<Gaps>, line_count: Size = 0, balance: Balance = Balance {} }
+pub type Progress {
+  gaps: List<Gaps>,
+  line_count: Size = 0,
+  passed_over: Size = 0,
+  balance: Balance = Balance {},
+}
 
 // Passes the provider's lines to `write`. If this fails, what it has written must be thrown away.
 pub fn convert(mapping: Mapping, edit input: io.Reader, write: fn([u8]) fails io.Error) -> Balance {
@@ -27,18 +32,13 @@ pub fn convert(mapping: Mapping, edit input: io.Reader, write: fn([u8]) fails io
     block = input.buffered()[..size]
     var outcome = Outcome {}
     output.clear()
-    outcome.convert(
-      mapping,
-      program,
-      if input.position() == 0 { without_mark(block) } else { block },
-      edit output,
-    )
+    outcome.convert(mapping, program, block, input.position() == 0, edit output)
     input.skip(size)
     progress.add(mapping, outcome)
     write(output)
   }
 
-  progress.finish(mapping)
+  progress.finish(mapping, input.size() else input.position())
 }
 
 // Fails if the payroll has been edited or replaced since it was opened, since what was read may
@@ -47,11 +47,6 @@ pub fn check_unchanged(path: Path, opened: io.Stat) {
   if opened.kind is :file and io.stat(path) != opened {
     fail BadPayroll { message: "it changed while the command was running" }
   }
-}
-
-// A payroll may start with a byte-order mark.
-pub fn without_mark(first_block: [u8]) -> [u8] {
-  first_block.strip_prefix("\u{feff}") else first_block
 }
 
 pub fn Progress.new(mapping: Mapping) -> Progress {
@@ -67,21 +62,27 @@ pub fn Progress.add(edit self, mapping: Mapping, outcome: Outcome) {
   }
 
   @line_count += outcome.line_count
+  @passed_over += outcome.passed_over
   @balance.before = @balance.before.plus(outcome.balance.before)
   @balance.after = @balance.after.plus(outcome.balance.after)
 }
 
-pub fn Progress.finish(self, mapping: Mapping) -> Balance {
+pub fn unbalanced() -> BadPayroll {
+  BadPayroll { message: "the converted payroll doesn't balance, which is a bug in this command" }
+}
+
+// Audits a payroll of `size` bytes. A record that was dropped or repeated on its way in would
+// change both sides of the balance alike, so the workers also have to account for that size.
+pub fn Progress.finish(self, mapping: Mapping, size: Size) -> Balance {
   claim if succeeds { result.before == result.after }
+  claim if succeeds {
+    result.after.workers * mapping.source_width + @passed_over == size
+  }
 
   found = questions(mapping, @gaps)
   if not found.is_empty() { fail Doubtful { doubts: found } }
-  if @balance.before != @balance.after {
-    fail BadPayroll {
-      message: "the converted payroll doesn't balance, which is a bug in this command",
-    }
-  }
-
+  if @balance.before != @balance.after { fail unbalanced() }
+  if @balance.before.workers * mapping.source_width + @passed_over != size { fail unbalanced() }
   @balance
 }
 

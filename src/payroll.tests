@@ -167,3 +167,15 @@ test "names are cut between characters, and lines are counted, across several ba
   expect answer(() => shared_out(mapping, spoiled, spoiled.size, spoiled.size))
     == "line {count + 1}: account is blank"
 }
+
+test "the audit catches a record that was dropped or repeated, and a wage that changed" {
+  mapping = samples.bank()
+  var outcome = Outcome {}, output = List<u8>(), progress = Progress.new(mapping)
+  outcome.convert(mapping, shuffles.compile(mapping), good.repeat(5), true, edit output)
+  progress.add(mapping, outcome)
+  expect progress.finish(mapping, 5 * good.size).after == Totals { workers: 5, wages: 25 }
+  expect answer(() => "{progress.finish(mapping, each(4, 6) * good.size)}") == unbalanced().message
+
+  progress.balance.after.wages += 1
+  expect answer(() => "{progress.finish(mapping, 5 * good.size)}") == unbalanced().message
+}

@@ -89,7 +89,12 @@ fn convert(
       }
     })
 
-    Shared.so_far().finish(mapping)
+    balance = Shared.so_far().finish(mapping, size)
+
+    // The balance was read before the shares had their places, so it can't show an overlap or a
+    // gap.
+    if out.size() != balance.after.workers * mapping.line_size() { fail payroll.unbalanced() }
+    balance
   }
 }
 
@@ -107,8 +112,8 @@ fn convert_shares(
     end = min(start + division.share_size, size)
     var outcome = Outcome {}
     output.clear()
-    each_block(file, size, start, end, edit buffer, block => {
-      outcome.convert(mapping, program, block, edit output)
+    each_block(file, size, start, end, edit buffer, (at, block) => {
+      outcome.convert(mapping, program, block, at == 0, edit output)
     })
 
     if not wait_for_turn(share, division.looks) { fail file.error(:canceled) }
@@ -161,13 +166,14 @@ fn Ledger.start_sync(edit self) -> Bool {
 fn Ledger.so_far(self) -> Progress { @progress }
 
 // Passes on the lines that start from `start` up to `end`, several at a time, and each one whole.
+// Each block comes with its place in the file.
 fn each_block(
   file: io.File,
   size: Size,
   start: Size,
   end: Size,
   edit buffer: List<u8>,
-  handle: fn([u8]),
+  handle: fn(Size, [u8]),
 ) {
   var at = line_start(file, start, end, edit buffer)
   while at < end {
@@ -178,7 +184,7 @@ fn each_block(
       continue
     }
 
-    handle(if at == 0 { payroll.without_mark(block[..used]) } else { block[..used] })
+    handle(at, block[..used])
     at += used
   }
 }

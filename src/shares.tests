@@ -82,3 +82,18 @@ test "the cores take just the size that they're given, and refuse a file that's 
   expect save(samples.bank(), file, records(4).size, tiny, "out", () => {}).after.workers == 4
   expect io.read_text("out") == lines(4)
 }
+
+test "the audit catches a file that isn't the size of its workers' lines"
+    with Fs, Disk, FileInfo, FileControl = FakeDisk.new() {
+  io.save("payroll", records(4))
+  io.save("draft", lines(5))
+  expect convert(
+    samples.bank(),
+    io.open("payroll"),
+    records(4).size,
+    tiny,
+    io.open_to_write("draft"),
+  ) fails BadPayroll {
+    message: "the converted payroll doesn't balance, which is a bug in this command",
+  }
+}
