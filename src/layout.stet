@@ -26,7 +26,7 @@ pub data Field {
   kind: Kind,
   decimals: Decimals = 0,
   point: Point? = none,  // This is none if the decimals are only implied.
-}
+} where point is none or decimals > 0
 
 pub fn Field.cell(self, record: [u8]) -> [u8] { record[@at..@at + @width] }
 

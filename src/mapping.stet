@@ -16,14 +16,45 @@ pub data Mapping {
     moves.all(
       move => move.end() <= template.size and move.field.at + move.field.width <= source_width
     ),
-    every i in 1..moves.size { moves[i - 1].end() <= moves[i].at }
+    every j in 0..moves.size {
+      every i in 0..j { moves[i].end() <= moves[j].at }
+    }
+
+// Whether `line` is the provider's for `record`. It leaves open what's in a cut text's columns.
+pub spec fn Mapping.gives(self, record: [u8], line: [u8]) -> Bool {
+  record.size == @source_width
+    and line.size == @blank_line().size
+    and (every move in @moves {
+      move.is_cut or move.writes(move.field.cell(record), line[move.at..move.end()])
+    })
+    and every column in 0..line.size { @is_moved(column) or line[column] == @blank_line()[column] }
+}
+
+pub spec fn Mapping.blank_line(self) -> [u8] { @template + @ending.bytes.bytes }
+
+pub spec fn Mapping.is_moved(self, column: Int) -> Bool {
+  any move in @moves { move.at <= column < move.at + move.width }
+}
 
 // Returns the provider's line for a source record. Fails with a Misfit.
 pub fn Mapping.rearrange(self, record: [u8]) -> List<u8> {
   require record.size == @source_width
+  claim if succeeds { @gives(record, result) }
 
   var line = concat([@template, @ending.bytes])
-  for move in @moves { line[move.at..move.end()].copy_from(move.write(record)) }
+  for index, move in @moves {
+    invariant line.size == @blank_line().size
+    invariant every done in @moves[..index] {
+      done.is_cut or done.writes(done.field.cell(record), line[done.at..done.end()])
+    }
+
+    invariant every column in 0..line.size {
+      @is_moved(column) or line[column] == @blank_line()[column]
+    }
+
+    line[move.at..move.end()].copy_from(move.write(record))
+  }
+
   line
 }
 

@@ -1,6 +1,9 @@
 // How one source field is written into the provider's record.
+part proofs/moves
+
 import ./layout { Field, Point }
-import ./values { Span }
+import ./totals { number_in }
+import ./values { Span, value_size, value_start }
 
 pub table Padding | byte: u8 {
   unknown         | ' '  // No example shows it, so a value has to fill its columns or be blank.
@@ -16,7 +19,10 @@ pub data Move {
   padding: Padding,
   point: Point? = none,  // The provider's decimal point.
   is_cut: Bool = false,  // If this is true, a longer value loses its end.
-} where not is_cut or field.kind is :text
+}
+  where not is_cut or field.kind is :text,
+    point is none or field.decimals > 0,
+    field.kind.is_numeric or (point is none and field.point is none)
 
 // Why a move can't write a value. The sizes are the columns that the value needs.
 pub type Misfit = unreadable | too_long(Size) | too_short(Size)
@@ -104,6 +110,8 @@ pub fn Move.span_in(self, cell: [u8]) -> Span {
   // Anything but text is written whole or not at all.
   claim if succeeds and @field.kind is not :text { values.find(@field, cell) == result }
   claim if succeeds { @misfit(result.size()) is none }
+  claim if succeeds and not @is_cut { values.is_value(@field, cell, result) }
+  claim if not @is_cut and cell.size == @field.width { succeeds == @takes(cell) }
 
   whole = values.find(@field, cell) else fail Misfit.unreadable
   span = if @is_cut {
@@ -122,8 +130,65 @@ pub fn cut_size(text: [u8], width: Size) -> Size {
   if text.utf8() is none { width } else { text[..width].trim_partial_char().size }
 }
 
+pub spec fn Move.fits(self, size: Int) -> Bool {
+  0 <= size <= @field.width and @misfit(size) is none
+}
+
+// Whether a cell's whole value can be written.
+pub spec fn Move.takes(self, cell: [u8]) -> Bool {
+  cell.size == @field.width and values.is_readable(@field, cell) and @fits(value_size(@field, cell))
+}
+
+// What a column gets, if the `size` bytes from `start` are written.
+pub spec fn Move.byte_from(self, bytes: [u8], start: Int, size: Int, column: Int) -> u8 {
+  if not (@fits(size) and 0 <= column < @width) { return 0 }
+  match @origin(size, column) {
+    :moved(offset) => bytes.get(start + offset) else 0
+    :fixed(byte) => byte
+  }
+}
+
+pub spec fn Move.byte_for(self, cell: [u8], column: Int) -> u8 {
+  @byte_from(cell, value_start(@field, cell), value_size(@field, cell), column)
+}
+
+// Whether `columns` are exactly what the move makes of a cell's whole value.
+pub spec fn Move.writes(self, cell: [u8], columns: [u8]) -> Bool {
+  @takes(cell)
+    and columns.size == @width
+    and every column in 0..@width { columns[column] == @byte_for(cell, column) }
+}
+
+// Rule 1, as someone who compares a cell with its columns would check it. A number's digits spell
+// the same number, with any point in its place. Anything else is there whole, among padding.
+pub spec fn Move.keeps(self, cell: [u8], columns: [u8]) -> Bool {
+  if @field.kind.is_numeric {
+    point_at = values.value_end(columns) - 1 - @field.decimals
+    return number_in(columns) == number_in(cell)
+      and (@point is none or columns.get(point_at) == @point?.byte)
+  }
+
+  start = values.filled_start(cell)
+  size = values.value_end(cell) - start
+  at = if @padding is :spaces_after { 0 } else { columns.size - size }
+  0 <= size <= columns.size and every column, byte in columns {
+    byte == if at <= column < at + size { cell[start + column - at] } else { @padding.byte }
+  }
+}
+
+pub proof fn no_digit_is_lost(move: Move, cell: [u8], columns: [u8]) {
+  require move.writes(cell, columns)
+  claim move.keeps(cell, columns)
+
+  if move.field.kind.is_numeric { number_is_kept(move, cell, columns) }
+}
+
 // Returns the move's columns for a source record. Fails with a Misfit.
 pub fn Move.write(self, record: [u8]) -> List<u8> {
+  claim if succeeds { result.size == @width }
+  claim if succeeds and not @is_cut { @writes(@field.cell(record), result) }
+  claim if not @is_cut and @takes(@field.cell(record)) { succeeds }
+
   cell = @field.cell(record)
   span = @span_in(cell)
   List.filled_by(@width, column => match @origin(span.size(), column) {

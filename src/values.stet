@@ -8,8 +8,57 @@ pub data Span { start: Size, end: Size } where start <= end
 
 pub fn Span.size(self) -> Size { @end - @start }
 
+// Where the spaces at the end of a cell start.
+pub spec fn value_end(cell: [u8]) -> Int {
+  claim 0 <= result <= cell.size
+  claim result == 0 or cell[result - 1] != ' '
+  claim every i in result..cell.size { cell[i] == ' ' }
+
+  if cell.last() == ' ' { value_end(cell[..cell.size - 1]) } else { cell.size }
+}
+
+// Where the spaces at the start of a cell end. It's 0 for a blank cell.
+pub spec fn filled_start(cell: [u8]) -> Int { cell.find_where(byte => byte != ' ') else 0 }
+
+pub spec fn value_start(field: Field, cell: [u8]) -> Int {
+  claim 0 <= result <= value_end(cell)
+
+  if not field.kind.is_numeric { return filled_start(cell) }
+  cell.find_where(byte => '1' <= byte <= '9') else max(value_end(cell) - 1, 0)
+}
+
+pub spec fn value_size(field: Field, cell: [u8]) -> Int {
+  value_end(cell) - value_start(field, cell)
+}
+
+// Whether a cell holds what its field should.
+pub spec fn is_readable(field: Field, cell: [u8]) -> Bool {
+  (value_end(cell) > 0 or field.kind.may_be_blank)
+    and (not field.kind.is_numeric or has_number(field, cell, filled_start(cell), value_end(cell)))
+}
+
+// From `start` up to `end` are only digits, and any point that the field has, in its place.
+pub spec fn has_number(field: Field, cell: [u8], start: Int, end: Int) -> Bool {
+  point_at = if field.point is none { end } else { end - 1 - field.decimals }
+  0 <= start <= point_at and end <= cell.size and every i in start..end {
+    if i == point_at { cell[i] == field.point?.byte } else { '0' <= cell[i] <= '9' }
+  }
+}
+
+pub spec fn is_value(field: Field, cell: [u8], span: Span) -> Bool {
+  is_readable(field, cell)
+    and span.start == value_start(field, cell)
+    and span.end == value_end(cell)
+}
+
 // Returns the value in `cell`, a field's bytes, or none if it isn't what the field should hold.
 pub fn find(field: Field, cell: [u8]) -> Span? {
+  claim if result is some(span) {
+    is_value(field, cell, span)
+  } else {
+    not is_readable(field, cell)
+  }
+
   // Only padding is left out.
   claim if result is some(span) {
     span.end <= cell.size
@@ -25,7 +74,7 @@ pub fn find(field: Field, cell: [u8]) -> Span? {
   trimmed = without_spaces(cell)
   if trimmed.size() == 0 and not field.kind.may_be_blank { return none }
   if not field.kind.is_numeric { return trimmed }
-  if not is_number(field, cell[trimmed.start..trimmed.end]) { return none }
+  if not is_number(field, cell, trimmed) { return none }
 
   var start = trimmed.start
   while start < trimmed.end - 1 and cell[start] is '0' | '.' | ',' { start += 1 }
@@ -37,16 +86,35 @@ spec fn may_lead(field: Field, byte: u8) -> Bool {
 }
 
 fn without_spaces(cell: [u8]) -> Span {
+  claim result.start == filled_start(cell) and result.end == value_end(cell)
+
   var start: Size = 0, end: Size = cell.size
   while end > 0 and cell[end - 1] == ' ' { end -= 1 }
   while start < end and cell[start] == ' ' { start += 1 }
   Span { start, end }
 }
 
-fn is_number(field: Field, written: [u8]) -> Bool {
-  others = written.count(byte => not byte.is_digit())
-  point = field.point else return others == 0
-  others == 1 and written.get(written.size - 1 - field.decimals) == point.byte
+fn is_number(field: Field, cell: [u8], span: Span) -> Bool {
+  require span.end <= cell.size
+  claim result == has_number(field, cell, span.start, span.end)
+
+  point = field.point else return are_digits(cell, span.start, span.end)
+  point_at = span.end - 1 - field.decimals
+  point_at >= span.start
+    and are_digits(cell, span.start, point_at)
+    and cell[point_at] == point.byte
+    and are_digits(cell, point_at + 1, span.end)
+}
+
+fn are_digits(cell: [u8], start: Size, end: Size) -> Bool {
+  require start <= end <= cell.size
+  claim result == every i in start..end { '0' <= cell[i] <= '9' }
+
+  for at in start..end {
+    if not cell[at].is_digit() { return false }
+  }
+
+  true
 }
 
 // Says why `find` refused a cell.
