@@ -7,6 +7,20 @@ import ./scanning { reach }
 pub data Lines { bytes: [u8], stride: Size, count: Size }
   where stride > 0, count > 0, count * stride + reach <= bytes.size
 
+pub spec fn Lines.byte(self, row: Int, column: Int) -> u8 {
+  @bytes.get(row * @stride + column) else 0
+}
+
+// The `width` bytes from column `at` of a row.
+pub spec fn Lines.part(self, row: Int, at: Int, width: Int) -> [u8] {
+  opaque
+
+  claim result.size == max(width, 0)
+  claim every i in 0..width { result[i] == @byte(row, at + i) }
+
+  range_list(0, width).map(i => @byte(row, at + i))
+}
+
 pub type Survey { pub readonly low: List<u8>, pub readonly high: List<u8> }
 
 // For records of `width` columns.
@@ -15,10 +29,27 @@ pub fn Survey.new(width: Size) -> Survey {
   Survey { low: List.filled(size, u8(0)), high: List.filled(size, u8(0)) }
 }
 
+// Whether the first `end` columns of every line are within the survey's limits.
+pub spec fn Survey.bounds(self, lines: Lines, end: Int) -> Bool {
+  end <= @low.size and end <= @high.size and every row in 0..lines.count {
+    every column in 0..end { @low[column] <= lines.byte(row, column) <= @high[column] }
+  }
+}
+
 pub simd fn Survey.measure(edit self, lines: Lines) {
+  claim @bounds(lines, lines.stride)
+
   for column in 0..lines.stride by reach {
+    invariant @bounds(lines, column)
+
     var low = [u8(255); reach], high = [u8(0); reach]
     for row in 0..lines.count {
+      invariant every done in 0..row {
+        every k in column..column + reach {
+          low[k - column] <= lines.byte(done, k) <= high[k - column]
+        }
+      }
+
       at = row * lines.stride + column
       window = lines.bytes[at..at + reach]
       for lane in 0..reach { low[lane] = min(low[lane], window[lane]) }
@@ -32,6 +63,10 @@ pub simd fn Survey.measure(edit self, lines: Lines) {
 
 // Whether every line has only bytes from `least` to `most` in the columns from `start` up to `end`.
 pub fn Survey.has_only(self, start: Size, end: Size, least: u8, most: u8) -> Bool {
+  claim if result {
+    every i in start..end { least <= @low[i] and @high[i] <= most }
+  }
+
   @low[start..end].all(byte => byte >= least) and @high[start..end].all(byte => byte <= most)
 }
 
