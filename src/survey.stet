@@ -36,6 +36,12 @@ pub spec fn Survey.bounds(self, lines: Lines, end: Int) -> Bool {
   }
 }
 
+// Whether a line could have `cell` from column `at` on.
+pub spec fn Survey.allows(self, at: Size, cell: [u8]) -> Bool {
+  at + cell.size <= min(@low.size, @high.size)
+    and every i, byte in cell { @low[at + i] <= byte <= @high[at + i] }
+}
+
 pub simd fn Survey.measure(edit self, lines: Lines) {
   claim @bounds(lines, lines.stride)
 
@@ -64,7 +70,7 @@ pub simd fn Survey.measure(edit self, lines: Lines) {
 // Whether every line has only bytes from `least` to `most` in the columns from `start` up to `end`.
 pub fn Survey.has_only(self, start: Size, end: Size, least: u8, most: u8) -> Bool {
   claim if result {
-    every i in start..end { least <= @low[i] and @high[i] <= most }
+    start <= end and every i in start..end { least <= @low[i] and @high[i] <= most }
   }
 
   @low[start..end].all(byte => byte >= least) and @high[start..end].all(byte => byte <= most)
