@@ -3,12 +3,15 @@
 // Where a value's bytes go depends only on its size. So each move has a plan for each size, which
 // writes the value, its padding and its point, 16 bytes at a time. Records go through in batches,
 // one move at a time, so that each loop does one small thing.
+part proofs/plans
+
+import arrays
 import masks
 import ./mapping { Mapping }
-import ./moves { Move, Origin }
+import ./moves { Move }
 import ./scanning { reach }
 import ./shapes
-import ./survey { Lines, Survey }
+import ./survey { Lines, Survey, byte_at }
 import ./values { Span }
 
 const lanes = 16
@@ -18,10 +21,12 @@ const no_pick: u8 = 0x80  // The shuffle instruction puts a zero in such a lane.
 // cache.
 const batch_bytes = 20 * 1024
 
-// One load, at `from` in the value, which is merged into the line at `to`. Unused lanes are zeros.
+// One load, at `from` in the value, which fills `width` columns of the line from `to` on. The other
+// lanes are zeros.
 type Shuffle {
   from: Size,
   to: Size,
+  width: Size = 0,
   picks: [u8; lanes] = [no_pick; lanes],
   fixed: [u8; lanes] = [0; lanes],
 }
@@ -34,23 +39,42 @@ type Stage {
   // If one vector holds the cell and the move, each plan for an aligned cell.
   direct: List<Shuffle>,
 }
+  claim @move.end() <= @line_size
+  claim @plans.size == @move.field.width + 1
+  claim every size, plan in @plans { is_plan(plan, @move, size) }
+  claim every size, shuffle in @direct {
+    size < @plans.size and is_direct(shuffle, @plans[size], @move, size)
+  }
+  claim @direct.is_empty() or @move.field.width <= lanes
 
 pub type Program {
+  pub readonly mapping: ProofOnly<Mapping>,
   stages: List<Stage>,
   line_size: Size,
   pub readonly batch_size: Size,  // The most records that one run takes.
   forms: List<u8>,  // That many lines of fixed text, with zero bytes where the values go.
 }
+  claim @line_size == @mapping.blank_line().size and @stages.size == @mapping.moves.size
+  claim every i, stage in @stages {
+    stage.move == @mapping.moves[i] and stage.line_size == @line_size
+  }
+  claim are_forms(@forms, @mapping, @batch_size)
 
 pub fn compile(mapping: Mapping) -> Program {
-  var form = concat([mapping.template, mapping.ending.bytes])
-  for move in mapping.moves { form[move.at..move.end()].fill(0) }
+  claim result.mapping == mapping
 
+  form = form_for(mapping)
   batch_size = batch_bytes.ceil_div(mapping.source_width + form.size)
   var forms = List<u8>()
-  for _ in 0..batch_size { forms.extend(form) }
+  for row in 0..batch_size {
+    invariant are_forms(forms, mapping, row)
+
+    proof one_more_form(forms, form, mapping, row)
+    forms.extend(form)
+  }
 
   Program {
+    mapping: proof_only(mapping),
     stages: mapping.moves.map(move => stage_for(move, form.size)),
     line_size: form.size,
     batch_size,
@@ -58,61 +82,103 @@ pub fn compile(mapping: Mapping) -> Program {
   }
 }
 
-fn stage_for(move: Move, line_size: Size) -> Stage {
-  plans = List.filled_by(move.field.width + 1, size => {
-    if move.misfit(size) is not none { return List<Shuffle>() }
-    pack(List.filled_by(move.width, column => move.origin(size, column)), move.at)
-  })
+fn form_for(mapping: Mapping) -> List<u8> {
+  claim is_form(result, mapping)
 
+  var form = concat([mapping.template, mapping.ending.bytes])
+  for index, move in mapping.moves {
+    invariant form.size == mapping.blank_line().size
+    invariant every column in 0..form.size {
+      mapping.is_moved(column) or form[column] == mapping.blank_line()[column]
+    }
+
+    invariant every done in mapping.moves[..index] {
+      every column in done.at..done.end() { form[column] == 0 }
+    }
+
+    form[move.at..move.end()].fill(0)
+  }
+
+  form
+}
+
+fn stage_for(move: Move, line_size: Size) -> Stage {
+  require move.end() <= line_size
+  claim result.move == move and result.line_size == line_size
+
+  plans = List.filled_by(move.field.width + 1, size => plan_for(move, size))
   is_small = move.field.width <= lanes and move.width <= lanes
   direct = List.filled_by(if is_small { plans.size } else { 0 }, size => {
-    from_cell_start(
-      plans[size],
-      if move.field.kind.is_numeric { move.field.width - size } else { 0 },
-    )
+    from_cell_start(plans[size], move, size)
   })
 
   Stage { move, line_size, plans, direct }
 }
 
-// Makes a plan of at most one shuffle load from the start of a cell, whose value is at `start`.
-fn from_cell_start(plan: [Shuffle], start: Size) -> Shuffle {
-  [shuffle] = plan else return Shuffle { from: 0, to: 0 }
-  var picks = shuffle.picks
-  for edit pick in picks {
-    if pick != no_pick { pick += u8(start + shuffle.from) }
-  }
+// Gives each shuffle as many columns as one load can supply.
+fn plan_for(move: Move, size: Size) -> List<Shuffle> {
+  require size <= move.field.width
+  claim is_plan(result, move, size)
 
-  Shuffle { ..shuffle, from: 0, picks }
-}
-
-// Gives each shuffle as many columns as one load can supply. It relies on a move's bytes being in
-// order, so that the load can start at the first of them.
-fn pack(origins: [Origin], first_column: Size) -> List<Shuffle> {
   var plan = List<Shuffle>(), done: Size = 0
-  while done < origins.size {
-    next = origins[done..].first_items(lanes)
-    from = if next.first_where(origin => origin is :moved(_)) is some(:moved(offset)) {
-      offset
-    } else {
-      0
-    }
+  if move.misfit(size) is not none { return plan }
+  while done < move.width {
+    invariant done <= move.width and fills(plan, move, size, move.at + done)
 
-    var shuffle = Shuffle { from, to: first_column + done }
-    for lane, origin in next {
-      match origin {
-        :fixed(byte) => shuffle.fixed[lane] = byte
-        :moved(offset) if offset - from < lanes => shuffle.picks[lane] = u8(offset - from)
-        :moved(_) => break
-      }
-
-      done += 1
-    }
-
+    shuffle = shuffle_for(move, size, done)
     plan.push(shuffle)
+    done += shuffle.width
   }
 
   plan
+}
+
+// A move's bytes are in order, so the load can start at the first of them.
+fn shuffle_for(move: Move, size: Size, column: Size) -> Shuffle {
+  require size <= move.field.width, move.misfit(size) is none, column < move.width
+  claim result.is_part_of(move, size, 0) and result.to == move.at + column
+
+  origins =
+    List.filled_by(min(move.width - column, lanes), lane => move.origin(size, column + lane))
+  first = origins.first_where(origin => origin is :moved(_))
+  var shuffle = Shuffle {
+    from: if first is some(:moved(offset)) { offset } else { 0 },
+    to: move.at + column,
+  }
+
+  for lane, origin in origins {
+    invariant shuffle.is_part_of(move, size, 0)
+      and shuffle.to == move.at + column
+      and shuffle.width == lane
+
+    match origin {
+      :fixed(byte) => shuffle.fixed[lane] = byte
+      :moved(offset) if offset - shuffle.from < lanes =>
+        shuffle.picks[lane] = u8(offset - shuffle.from)
+      :moved(_) => break
+    }
+
+    shuffle.width += 1
+  }
+
+  shuffle
+}
+
+// Makes a plan of one shuffle load from the start of an aligned cell. Any other gets an idle one.
+fn from_cell_start(plan: [Shuffle], move: Move, size: Size) -> Shuffle {
+  require size <= move.field.width <= lanes
+  proved require is_plan(plan, move, size)
+  claim is_direct(result, plan, move, size)
+
+  [shuffle] = plan else return Shuffle { from: 0, to: move.at }
+  start = if move.field.kind.is_numeric { move.field.width - size } else { 0 }
+  picks = arrays.map(shuffle.picks, pick => if pick == no_pick {
+    pick
+  } else {
+    u8(start + shuffle.from + pick)
+  })
+
+  Shuffle { ..shuffle, from: 0, picks }
 }
 
 // Adds a line to `output` for each record. Returns the rows that the mapping refuses, in order,
@@ -194,7 +260,7 @@ fn Stage.run_direct(self, lines: Lines, edit output: [u8]) -> Bool {
   }
 
   for size, plan in @plans {
-    if plan.is_empty() and (sizes >> size) & 1 == 1 { return false }
+    if plan.size != 1 and (sizes >> size) & 1 == 1 { return false }
   }
 
   true

@@ -7,18 +7,25 @@ import ./scanning { reach }
 pub data Lines { bytes: [u8], stride: Size, count: Size }
   where stride > 0, count > 0, count * stride + reach <= bytes.size
 
-pub spec fn Lines.byte(self, row: Int, column: Int) -> u8 {
-  @bytes.get(row * @stride + column) else 0
+// A byte of some lines of `stride` bytes.
+pub spec fn byte_at(bytes: [u8], stride: Int, row: Int, column: Int) -> u8 {
+  bytes.get(row * stride + column) else 0
 }
 
 // The `width` bytes from column `at` of a row.
-pub spec fn Lines.part(self, row: Int, at: Int, width: Int) -> [u8] {
+pub spec fn part_at(bytes: [u8], stride: Int, row: Int, at: Int, width: Int) -> [u8] {
   opaque
 
   claim result.size == max(width, 0)
-  claim every i in 0..width { result[i] == @byte(row, at + i) }
+  claim every i in 0..width { result[i] == byte_at(bytes, stride, row, at + i) }
 
-  range_list(0, width).map(i => @byte(row, at + i))
+  range_list(0, width).map(i => byte_at(bytes, stride, row, at + i))
+}
+
+pub spec fn Lines.byte(self, row: Int, column: Int) -> u8 { byte_at(@bytes, @stride, row, column) }
+
+pub spec fn Lines.part(self, row: Int, at: Int, width: Int) -> [u8] {
+  part_at(@bytes, @stride, row, at, width)
 }
 
 pub type Survey { pub readonly low: List<u8>, pub readonly high: List<u8> }
