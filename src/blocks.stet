@@ -42,6 +42,8 @@ pub fn Outcome.convert(
   is_first: Bool,
   edit output: List<u8>,
 ) {
+  proved require program.mapping == mapping
+
   text = if is_first { block.strip_prefix("\u{feff}") else block } else { block }
   @passed_over += block.size - text.size
   @convert_lines(mapping, program, text, edit output)
@@ -54,6 +56,8 @@ fn Outcome.convert_lines(
   block: [u8],
   edit output: List<u8>,
 ) {
+  proved require program.mapping == mapping
+
   width = mapping.source_width
   var survey = Survey.new(width), at: Size = 0
   while at < block.size {
@@ -124,6 +128,9 @@ fn Outcome.shuffle(
   edit output: List<u8>,
   index_of: fn(Size) -> Size,
 ) {
+  proved require program.mapping == mapping
+  proved require mapping.source_width < lines.stride and survey.bounds(lines, lines.stride)
+
   start = output.size
   for row in program.run(lines, survey, edit output) {
     record = lines.bytes[row * lines.stride..][..mapping.source_width]

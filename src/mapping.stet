@@ -25,7 +25,8 @@ pub spec fn Mapping.gives(self, record: [u8], line: [u8]) -> Bool {
   record.size == @source_width
     and line.size == @blank_line().size
     and (every move in @moves {
-      move.is_cut or move.writes(move.field.cell(record), line[move.at..move.end()])
+      move.is_cut
+        or move.writes(record[move.field.at..][..move.field.width], line[move.at..][..move.width])
     })
     and every column in 0..line.size { @is_moved(column) or line[column] == @blank_line()[column] }
 }

@@ -96,6 +96,27 @@ pub inline fn find_zero_filled(width: Width, window: [u8]) -> Span {
   Span { start: first_significant(window, width), end: width }
 }
 
+// The size of a zero-filled or a left-aligned value, in a cell that fits in half a window.
+pub inline fn aligned_size(is_zero_filled: Bool, width: Width, half: [u8]) -> Size {
+  require width <= 16, half.size == 16
+  claim if is_zero_filled {
+    starts_number(half[..width], width - result)
+  } else {
+    result == value_end(half[..width])
+  }
+
+  if is_zero_filled {
+    significant = masks.bitmask_x16(lane => half[lane] > '0')
+    marked = with_bit(significant, width - 1)
+    proof mask_ends(marked)
+    return width - marked.trailing_zeros()
+  }
+
+  filled = common_bits(masks.bitmask_x16(lane => half[lane] != ' '), bits_between(0, width))
+  proof mask_ends(filled)
+  filled.bit_width()
+}
+
 // Has a bit for each byte that passes the test.
 inline fn mask_of(window: [u8], test: fn(u8) -> Bool) -> u64 {
   require window.size == reach
@@ -114,6 +135,13 @@ inline fn common_bits(a: u64, b: u64) -> u64 {
   claim every k in 0..64 { has_bit(result, k) == (has_bit(a, k) and has_bit(b, k)) }
 
   a & b
+}
+
+pub inline fn with_bit(mask: u64, bit: Size) -> u64 {
+  require bit < 64
+  claim every k in 0..64 { has_bit(result, k) == (has_bit(mask, k) or k == bit) }
+
+  mask | (u64(1) << bit)
 }
 
 inline fn without_bit(mask: u64, bit: Size) -> u64 {

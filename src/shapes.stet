@@ -52,6 +52,19 @@ pub fn shape_of(move: Move, survey: Survey) -> Shape {
   if field.kind.is_numeric { :zero_filled } else { :left_aligned }
 }
 
+// Finds the value of the cell that `input` starts with, looking no more than the shape needs.
+pub inline fn Shape.find(self, move: Move, input: [u8]) -> Span? {
+  require move.field.width <= input.size
+  proved require input.size < move.field.width or @suits(move, input[..move.field.width])
+  claim scanning.is_answer(move.field, input[..move.field.width], result)
+
+  match self {
+    :left_aligned => scanning.find_left_aligned(move.field.width, input[..scanning.reach])
+    :zero_filled => scanning.find_zero_filled(move.field.width, input[..scanning.reach])
+    else => scanning.find(move.field, input, 0)
+  }
+}
+
 // Whether any point is in the same column of every line.
 spec fn has_steady_point(field: Field, survey: Survey) -> Bool {
   point = field.point else return true

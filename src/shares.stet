@@ -106,6 +106,8 @@ fn convert_shares(
   division: Division,
   out: io.File,
 ) {
+  proved require program.mapping == mapping
+
   var buffer = List.filled(division.read_size, u8(0)), output = blocks.new_output(mapping)
   while Shared.deal() is some(share) {
     start = share * division.share_size

@@ -3,16 +3,16 @@
 // Where a value's bytes go depends only on its size. So each move has a plan for each size, which
 // writes the value, its padding and its point, 16 bytes at a time. Records go through in batches,
 // one move at a time, so that each loop does one small thing.
-part proofs/plans
+part proofs/plans, proofs/runs
 
 import arrays
 import masks
 import ./mapping { Mapping }
 import ./moves { Move }
 import ./scanning { reach }
-import ./shapes
-import ./survey { Lines, Survey, byte_at }
-import ./values { Span }
+import ./shapes { Shape }
+import ./survey { Lines, Survey, byte_at, part_at }
+import ./values { Span, value_size }
 
 const lanes = 16
 const no_pick: u8 = 0x80  // The shuffle instruction puts a zero in such a lane.
@@ -184,82 +184,153 @@ fn from_cell_start(plan: [Shuffle], move: Move, size: Size) -> Shuffle {
 // Adds a line to `output` for each record. Returns the rows that the mapping refuses, in order,
 // whose lines are left unfinished.
 pub fn Program.run(self, lines: Lines, survey: Survey, edit output: List<u8>) -> List<Size> {
+  require lines.count <= @batch_size
+  proved require @mapping.source_width < lines.stride and survey.bounds(lines, lines.stride)
+
+  spec size = @mapping.blank_line().size
+  claim output.size == old output.size + lines.count * size
+    and output[..old output.size] == old output
+  claim if result.is_empty() {
+    every row in 0..lines.count {
+      @mapping.gives(
+        lines.part(row, 0, @mapping.source_width),
+        part_at(output[old output.size..], size, row, 0, size),
+      )
+    }
+  }
+
   start = output.size
   output.extend(@forms[..lines.count * @line_size])
   output.grow_by(lanes, 0)
+  proof starts_as_forms(self, lines, output[start..])
+  var refused = @run_stages(lines, survey, edit output[start..])
 
-  var refused = List<Size>()
-  for stage in @stages { stage.run(lines, survey, edit output[start..], edit refused) }
-
+  proof ends_as_lines(self, lines, output[start..], refused.is_empty())
   output.truncate(output.size - lanes)
   refused.sort()
   refused.dedup()
   refused
 }
 
-fn Stage.run(self, lines: Lines, survey: Survey, edit output: [u8], edit refused: List<Size>) {
-  field = @move.field
-  width = field.width
-  shape = shapes.shape_of(@move, survey)
+fn Program.run_stages(self, lines: Lines, survey: Survey, edit output: [u8]) -> List<Size> {
+  proved require @mapping.source_width < lines.stride and survey.bounds(lines, lines.stride)
+  proved require @has_run(lines, output, 0, true)
+  claim @has_run(lines, output, @stages.size, result.is_empty())
 
-  // If a value doesn't fit, the general loop finds it. Merging the others again changes nothing.
-  if shape is :left_aligned | :zero_filled
-      and not @direct.is_empty()
-      and @run_direct(lines, edit output) {
+  var refused = List<Size>()
+  for index, stage in @stages {
+    invariant @has_run(lines, output, index, refused.is_empty())
+
+    spec before = output
+    spec was_whole = refused.is_empty()
+    proof before_stage(self, lines, output, index, was_whole)
+    stage.run(lines, survey, edit output, edit refused)
+    proof after_stage(self, lines, before, output, index, was_whole, refused.is_empty())
+  }
+
+  refused
+}
+
+fn Stage.run(self, lines: Lines, survey: Survey, edit output: [u8], edit refused: List<Size>) {
+  proved require @move.field.at + @move.field.width < lines.stride
+    and survey.bounds(lines, lines.stride)
+  proved require @is_clean(lines, output)
+  claim @advances(lines, old output, output)
+  claim if refused.is_empty() {
+    (old refused).is_empty() and @is_done(lines, output, lines.count)
+  }
+
+  field = @move.field
+  shape = shapes.shape_of(@move, survey)
+  prove every row in 0..lines.count { shape.suits(@move, @cell(lines, row)) } by {
+    prove survey.allows(field.at, @cell(lines, row))
+  }
+
+  if shape is :same(span) {
+    @run_same(span, lines, edit output)
+    if @move.is_cut and span.end < field.width and survey.high[field.at + span.end] >= 0x80 {
+      @blank_split_characters(lines, edit output)
+    }
+
     return
   }
 
-  match shape {
-    :same(span) => {
-      for shuffle in @plans[span.size()] {
-        input = lines.bytes[field.at + span.start + shuffle.from..]
-        shuffle.repeat(lines.count, input, lines.stride, edit output[shuffle.to..], @line_size)
-      }
+  // If a value doesn't fit, the general loop finds it. Merging the others again changes nothing.
+  if shape is not :ragged and not @direct.is_empty() and @run_direct(shape, lines, edit output) {
+    return
+  }
 
-      if @move.is_cut and span.end < width and survey.high[field.at + span.end] >= 0x80 {
-        @blank_split_characters(lines, edit output)
-      }
+  @run_each(shape, lines, edit output, edit refused)
+}
+
+// Moves the same span of every cell.
+fn Stage.run_same(self, span: Span, lines: Lines, edit output: [u8]) {
+  proved require @is_clean(lines, output) and @suits(:same(span), lines)
+  claim @advances(lines, old output, output) and @is_done(lines, output, lines.count)
+
+  plan = @plans[span.size()]
+  prove @move.fits(span.size()) by { prove Shape.same(span).suits(@move, @cell(lines, 0)) }
+  for index, shuffle in plan {
+    invariant @advances(lines, old output, output)
+    invariant every row in 0..lines.count {
+      @has_columns(lines, output, row, @move.at, reached(plan, @move, index))
     }
-    :left_aligned => @run_each(
-      lines,
+
+    prove every row in 0..lines.count { @supplies(shuffle, lines, row, span.start) } by {
+      part_supplies(self, shuffle, lines, row, span, span.start)
+    }
+
+    @repeat(shuffle, span.start, lines, edit output)
+  }
+}
+
+// Applies one shuffle to the value that's at `start` in every cell.
+simd fn Stage.repeat(self, shuffle: Shuffle, start: Size, lines: Lines, edit output: [u8]) {
+  require (lines.count - 1) * lines.stride + @move.field.at + start + shuffle.from + lanes
+    <= lines.bytes.size
+  require (lines.count - 1) * @line_size + shuffle.to + lanes <= output.size
+  proved require @is_clean(lines, output)
+  proved require every row in 0..lines.count { @supplies(shuffle, lines, row, start) }
+  claim @advances(lines, old output, output)
+  claim every row in 0..lines.count {
+    @has_columns(lines, output, row, shuffle.to, shuffle.to + shuffle.width)
+  }
+
+  for row in 0..lines.count {
+    invariant @advances(lines, old output, output)
+    invariant every done in 0..row {
+      @has_columns(lines, output, done, shuffle.to, shuffle.to + shuffle.width)
+    }
+
+    spec before = output
+    shuffle.apply(
+      lines.bytes,
+      row * lines.stride + @move.field.at + start + shuffle.from,
       edit output,
-      edit refused,
-      cell => scanning.find_left_aligned(width, cell[..reach]),
+      row * @line_size + shuffle.to,
     )
-    :zero_filled => @run_each(
-      lines,
-      edit output,
-      edit refused,
-      cell => scanning.find_zero_filled(width, cell[..reach]),
-    )
-    :ragged if width <= reach => @run_each(
-      lines,
-      edit output,
-      edit refused,
-      cell => scanning.find_narrow(field, cell[..reach]),
-    )
-    :ragged => @run_each(lines, edit output, edit refused, cell => scanning.find(field, cell, 0))
+    proof merge_advances(self, shuffle, lines, row, start, before, output)
   }
 }
 
 // Moves aligned values with one load each, and returns whether they all fit.
-fn Stage.run_direct(self, lines: Lines, edit output: [u8]) -> Bool {
-  width = @move.field.width
-  cells = lines.bytes[@move.field.at..]
-  edit columns = output[@move.at..]
-  last = u32(1) << (width - 1)
-  sizes = if @move.field.kind.is_numeric {
-    shuffle_by_size(@direct, lines.count, cells, lines.stride, edit columns, @line_size, cell => {
-      width - (u32(masks.bitmask_x16(lane => cell[lane] > '0')) | last).trailing_zeros()
-    })
+simd fn Stage.run_direct(self, shape: Shape, lines: Lines, edit output: [u8]) -> Bool {
+  require @move.field.width <= lanes
+  proved require @is_clean(lines, output)
+    and @suits(shape, lines)
+    and shape is :left_aligned | :zero_filled
+  claim @advances(lines, old output, output)
+  claim if result { @is_done(lines, output, lines.count) }
+
+  sizes = if shape is :zero_filled {
+    @shuffle_by_size(:zero_filled, lines, edit output)
   } else {
-    in_field = last | (last - 1)
-    shuffle_by_size(@direct, lines.count, cells, lines.stride, edit columns, @line_size, cell => {
-      (~u32(masks.bitmask_x16(lane => cell[lane] == ' ')) & in_field).bit_width()
-    })
+    @shuffle_by_size(:left_aligned, lines, edit output)
   }
 
   for size, plan in @plans {
+    invariant every k in 0..size { not has_bit(sizes, k) or @plans[k].size == 1 }
+
     if plan.size != 1 and (sizes >> size) & 1 == 1 { return false }
   }
 
@@ -267,52 +338,113 @@ fn Stage.run_direct(self, lines: Lines, edit output: [u8]) -> Bool {
 }
 
 // Applies to each cell the shuffle for its value's size. Returns a bit for each size that came up.
-simd fn shuffle_by_size(
-  shuffles: [Shuffle],
-  count: Size,
-  cells: [u8],
-  stride: Size,
-  edit output: [u8],
-  line_size: Size,
-  size_of: fn([u8]) -> Int,
-) -> u64 {
-  require (count - 1) * stride + lanes <= cells.size, (count - 1) * line_size + lanes <= output.size
-  require shuffles.size <= lanes + 1
+inline fn Stage.shuffle_by_size(self, shape: Shape, lines: Lines, edit output: [u8]) -> u64 {
+  require (lines.count - 1) * lines.stride + @move.field.at + lanes <= lines.bytes.size
+  require (lines.count - 1) * @line_size + @move.at + lanes <= output.size
+  require @move.field.width <= lanes
+  proved require @is_clean(lines, output)
+    and @suits(shape, lines)
+    and shape is :left_aligned | :zero_filled
+  claim @advances(lines, old output, output)
+  claim if @all_fit(result) { @is_done(lines, output, lines.count) }
 
   var sizes: u64 = 0
-  for row in 0..count {
-    size = size_of(cells[row * stride..row * stride + lanes])
-    shuffles[size].apply(cells, row * stride, edit output, row * line_size)
-    sizes |= u64(1) << size
+  for row in 0..lines.count {
+    invariant @advances(lines, old output, output)
+    invariant if @all_fit(sizes) { @is_done(lines, output, row) }
+
+    at = row * lines.stride + @move.field.at
+    size =
+      scanning.aligned_size(shape is :zero_filled, @move.field.width, lines.bytes[at..at + lanes])
+    proof cell_is_slice(self, lines, row)
+    prove lines.bytes[at..at + lanes][..@move.field.width] == @cell(lines, row)
+    proof direct_supplies(self, shape, lines, row, size)
+    spec before = output
+    @direct[size].apply(lines.bytes, at, edit output, row * @line_size + @move.at)
+    proof merge_advances(self, @direct[size], lines, row, 0, before, output)
+    sizes = scanning.with_bit(sizes, size)
   }
 
   sizes
 }
 
-// `find` is given the bytes from the start of a cell onward.
+// Each shape gets a loop of its own.
 simd fn Stage.run_each(
   self,
+  shape: Shape,
   lines: Lines,
   edit output: [u8],
   edit refused: List<Size>,
-  find: fn([u8]) -> Span?,
 ) {
-  for row in 0..lines.count {
-    cell = lines.bytes[row * lines.stride + @move.field.at..]
-    span = find(cell) else {
-      refused.push(row)
-      continue
-    }
+  proved require @is_clean(lines, output) and @suits(shape, lines)
+  claim @advances(lines, old output, output)
+  claim if refused.is_empty() {
+    (old refused).is_empty() and @is_done(lines, output, lines.count)
+  }
 
-    plan = @plans[@kept_size(cell, span.start, span.size())]
-    if plan.is_empty() { refused.push(row) }
-    for shuffle in plan {
-      shuffle.apply(cell, span.start + shuffle.from, edit output, row * @line_size + shuffle.to)
-    }
+  match shape {
+    :left_aligned => @search_rows(:left_aligned, lines, edit output, edit refused)
+    :zero_filled => @search_rows(:zero_filled, lines, edit output, edit refused)
+    else => @search_rows(:ragged, lines, edit output, edit refused)
   }
 }
 
+inline fn Stage.search_rows(
+  self,
+  shape: Shape,
+  lines: Lines,
+  edit output: [u8],
+  edit refused: List<Size>,
+) {
+  proved require @is_clean(lines, output) and @suits(shape, lines)
+  claim @advances(lines, old output, output)
+  claim if refused.is_empty() {
+    (old refused).is_empty() and @is_done(lines, output, lines.count)
+  }
+
+  for row in 0..lines.count {
+    invariant @advances(lines, old output, output)
+    invariant if refused.is_empty() { (old refused).is_empty() and @is_done(lines, output, row) }
+
+    if not @move_cell(shape, lines, row, edit output) { refused.push(row) }
+  }
+}
+
+// Returns false if the row's cell is refused.
+inline fn Stage.move_cell(self, shape: Shape, lines: Lines, row: Size, edit output: [u8]) -> Bool {
+  require row < lines.count
+  proved require @is_clean(lines, output) and shape.suits(@move, @cell(lines, row))
+  claim @advances(lines, old output, output)
+  claim if result { @has_row(lines, output, row) }
+
+  cell = lines.bytes[row * lines.stride + @move.field.at..]
+  proof cell_is_slice(self, lines, row)
+  whole = shape.find(@move, cell) else return false
+  size = @kept_size(cell, whole.start, whole.size())
+  plan = @plans[size]
+  for index, shuffle in plan {
+    invariant @advances(lines, old output, output)
+    invariant @has_columns(lines, output, row, @move.at, reached(plan, @move, index))
+
+    proof part_supplies(
+      self,
+      shuffle,
+      lines,
+      row,
+      Span { start: whole.start, end: whole.start + size },
+      whole.start,
+    )
+    spec before = output
+    shuffle.apply(cell, whole.start + shuffle.from, edit output, row * @line_size + shuffle.to)
+    proof merge_advances(self, shuffle, lines, row, whole.start, before, output)
+  }
+
+  not plan.is_empty()
+}
+
 inline fn Stage.kept_size(self, input: [u8], value: Size, size: Size) -> Size {
+  claim result <= size and (@move.is_cut or result == size)
+
   if not @move.is_cut { return size }
 
   kept = min(size, @move.width)
@@ -327,15 +459,25 @@ inline fn is_inside_character(byte: u8) -> Bool { (byte & 0xc0) == 0x80 }
 
 // Mends the lines where cutting a left-aligned text at the move's width has split a character.
 fn Stage.blank_split_characters(self, lines: Lines, edit output: [u8]) {
+  require @move.is_cut
+  claim @advances(lines, old output, output)
+
   field = @move.field
   for first in 0..lines.count by 64 {
+    invariant @advances(lines, old output, output)
+
     after_cuts = lines.bytes[first * lines.stride + field.at + @move.width..]
     var rows = rows_inside_characters(after_cuts, lines.stride, min(lines.count - first, 64))
     while rows != 0 {
+      invariant @advances(lines, old output, output)
+
       row = first + masks.first_set_bit(rows)
       rows = masks.clear_first_set_bit(rows)
       kept = moves.cut_size(field.cell(lines.bytes[row * lines.stride..]), @move.width)
-      output[row * @line_size + @move.at..][kept..@move.width].fill(' ')
+      at = row * @line_size + @move.at
+      spec before = output
+      output[at + kept..at + @move.width].fill(' ')
+      proof other_columns_stay(before, output, @line_size, row, @move.at, @move.end())
     }
   }
 }
@@ -353,22 +495,10 @@ simd fn rows_inside_characters(bytes: [u8], stride: Size, count: Size) -> u64 {
   rows
 }
 
-simd fn Shuffle.repeat(
-  self,
-  count: Size,
-  input: [u8],
-  stride: Size,
-  edit output: [u8],
-  line_size: Size,
-) {
-  require (count - 1) * stride + lanes <= input.size, (count - 1) * line_size + lanes <= output.size
-
-  for row in 0..count { @apply(input, row * stride, edit output, row * line_size) }
-}
-
 // Each loop is one instruction. On x86-64 the second is vpshufb.
 inline fn Shuffle.apply(self, input: [u8], from: Size, edit output: [u8], to: Size) {
   require from + lanes <= input.size, to + lanes <= output.size
+  claim @merges(input[from..from + lanes], old output, output, to)
 
   var loaded = [u8(0); lanes], picked = [u8(0); lanes]
   for lane in 0..lanes { loaded[lane] = input[from + lane] }
