@@ -1,5 +1,6 @@
 // Converts a block of whole lines, which needs nothing from the rest of the payroll.
 import ./mapping { LineEnding, Mapping }
+import ./records { adds_up, are_lines, are_records, records_in }
 import ./scanning { reach }
 import ./shuffles { Program }
 import ./survey { Lines, Survey }
@@ -16,6 +17,43 @@ pub data Outcome {
   passed_over: Size = 0,  // The bytes that are in no record: line endings and a byte-order mark.
   balance: Balance = Balance {},
   refusals: List<Refusal> = [],
+}
+
+// Whether an outcome and its output have grown by just `taken`, unless a line has been refused.
+pub spec fn Outcome.has_taken(
+  self,
+  earlier: Outcome,
+  mapping: Mapping,
+  taken: [[u8]],
+  had: [u8],
+  output: [u8],
+) -> Bool {
+  had.is_prefix_of(output)
+    and if @refusals.is_empty() {
+      earlier.refusals.is_empty()
+        and adds_up(mapping, taken, earlier.balance.before, @balance.before)
+        and are_lines(mapping, taken, output[had.size..])
+    }
+}
+
+pub proof fn takings_join(
+  mapping: Mapping,
+  a: Outcome,
+  b: Outcome,
+  c: Outcome,
+  first: [[u8]],
+  second: [[u8]],
+  x: [u8],
+  y: [u8],
+  z: [u8],
+) {
+  require b.has_taken(a, mapping, first, x, y), c.has_taken(b, mapping, second, y, z)
+  claim c.has_taken(a, mapping, first + second, x, z)
+
+  if c.refusals.is_empty() {
+    records.lines_join(mapping, first, y[x.size..], second, z[y.size..])
+    prove z[x.size..] == y[x.size..] + z[y.size..]
+  }
 }
 
 // How much of the source to convert before writing, so that neither side is much over 256 KB.
@@ -44,6 +82,9 @@ pub fn Outcome.convert(
 ) {
   proved require program.mapping == mapping
 
+  spec taken = records_in(if is_first { records.without_mark(block) } else { block })
+  claim @has_taken(old self, mapping, taken, old output, output)
+
   text = if is_first { block.strip_prefix("\u{feff}") else block } else { block }
   @passed_over += block.size - text.size
   @convert_lines(mapping, program, text, edit output)
@@ -58,32 +99,63 @@ fn Outcome.convert_lines(
 ) {
   proved require program.mapping == mapping
 
-  width = mapping.source_width
-  var survey = Survey.new(width), at: Size = 0
+  claim @has_taken(old self, mapping, records_in(block), old output, output)
+
+  var survey = Survey.new(mapping.source_width), at: Size = 0
+  spec var taken: [[u8]] = []
   while at < block.size {
-    ending: LineEnding = if block.get(at + width) == '\r' { :crlf } else { :lf }
-    stride = width + ending.bytes.size
-    count = min(program.batch_size, max(block.size - at - reach, 0) / stride)
-    if count > 0 {
-      lines = Lines { bytes: block[at..], stride, count }
-      survey.measure(lines)
-      if survey.has_records(width, ending) {
-        first = @line_count
-        @shuffle(mapping, program, lines, survey, edit output, row => first + row)
-        @line_count += count
-        @passed_over += count * ending.bytes.size
-        at += count * stride
-        continue
-      }
-    }
+    invariant at <= block.size and @has_taken(old self, mapping, taken, old output, output)
+    invariant if @refusals.is_empty() { taken + records_in(block[at..]) == records_in(block) }
 
-    (records, indexes) = @gather(block, edit at, width, program.batch_size)
-    if indexes.is_empty() { continue }
-
-    lines = Lines { bytes: records, stride: width + 1, count: indexes.size }
-    survey.measure(lines)
-    @shuffle(mapping, program, lines, survey, edit output, row => indexes[row])
+    spec (earlier, had, rest) = (self, output, block[at..])
+    size = @convert_batch(mapping, program, block[at..], edit survey, edit output)
+    spec batch = records_in(rest[..size])
+    proof takings_join(mapping, old self, earlier, self, taken, batch, old output, had, output)
+    proof records.records_split(rest, size)
+    spec taken = taken + batch
+    at += size
   }
+}
+
+// Converts the first lines of `text`, and returns their size.
+fn Outcome.convert_batch(
+  edit self,
+  mapping: Mapping,
+  program: Program,
+  text: [u8],
+  edit survey: Survey,
+  edit output: List<u8>,
+) -> Size {
+  proved require program.mapping == mapping
+  claim result <= text.size and records.is_line_start(text, result)
+  claim @has_taken(old self, mapping, records_in(text[..result]), old output, output)
+
+  width = mapping.source_width
+  ending: LineEnding = if text.get(width) == '\r' { :crlf } else { :lf }
+  stride = width + ending.bytes.size
+  count = min(program.batch_size, max(text.size - reach, 0) / stride)
+  if count > 0 {
+    lines = Lines { bytes: text, stride, count }
+    survey.measure(lines)
+    if survey.has_records(width, ending) {
+      prove are_records(text, stride, width, count)
+      prove lines.byte(count - 1, stride - 1) == '\n'
+      first = @line_count
+      @shuffle(mapping, program, lines, survey, edit output, row => first + row)
+      @line_count += count
+      @passed_over += count * ending.bytes.size
+      return count * stride
+    }
+  }
+
+  var size: Size = 0
+  (gathered, indexes) = @gather(text, edit size, width, program.batch_size)
+  if indexes.is_empty() { return size }
+
+  lines = Lines { bytes: gathered, stride: width + 1, count: indexes.size }
+  survey.measure(lines)
+  @shuffle(mapping, program, lines, survey, edit output, row => indexes[row])
+  size
 }
 
 // Copies up to `most` records into lines that all end with LF, and returns them with their indexes.
@@ -95,17 +167,35 @@ fn Outcome.gather(
   width: Size,
   most: Size,
 ) -> (List<u8>, List<Size>) {
-  var records = List<u8>(), indexes = List<Size>()
+  require at == 0, width > 0
+  claim at <= block.size and records.is_line_start(block, at) and @balance == old @balance
+  claim are_records(result.0, width + 1, width, result.1.size)
+  claim if @refusals.is_empty() {
+    (old @refusals).is_empty()
+      and records_in(result.0[..result.1.size * (width + 1)]) == records_in(block[..at])
+  }
+
+  var gathered = List<u8>(), indexes = List<Size>()
   while at < block.size and indexes.size < most {
-    (line, rest) = block[at..].cut('\n')
-    record = if rest is none { line } else { line.strip_suffix("\r") else line }
+    invariant at <= block.size and records.is_line_start(block, at) and @balance == old @balance
+    invariant gathered.size == indexes.size * (width + 1)
+      and are_records(gathered, width + 1, width, indexes.size)
+    invariant if @refusals.is_empty() {
+      (old @refusals).is_empty() and records_in(gathered) == records_in(block[..at])
+    }
+
+    (record, size) = first_line(block[at..])
+    proof records.records_split(block[..at + size], at)
+    prove block[..at + size][..at] == block[..at]
+      and block[..at + size][at..] == block[at..][..size]
     index = @line_count
     @line_count += 1
-    @passed_over += line.size - record.size + Int(rest is not none)
-    at = block.size - (rest?.size else 0)
+    @passed_over += size - record.size
+    at += size
     if record.size == width and record.all(byte => byte >= ' ') {
-      records.extend(record)
-      records.push('\n')
+      proof records.one_more_record(gathered, record, indexes.size)
+      gathered.extend(record)
+      gathered.push('\n')
       indexes.push(index)
     } else if not record.is_empty() {
       // A broken line stops the whole conversion, so the rest of the block doesn't matter.
@@ -114,8 +204,22 @@ fn Outcome.gather(
     }
   }
 
-  records.grow_by(reach, 0)
-  (records, indexes)
+  spec unpadded = gathered
+  gathered.grow_by(reach, 0)
+  proof records.records_stay(unpadded, gathered, width + 1, width, indexes.size)
+  prove gathered[..unpadded.size] == unpadded
+  (gathered, indexes)
+}
+
+// The first line without its ending, and its size with it.
+fn first_line(text: [u8]) -> ([u8], Size) {
+  require not text.is_empty()
+  claim 0 < result.1 <= text.size and records.is_line_start(text, result.1)
+  claim records_in(text[..result.1]) == if result.0.is_empty() { [] } else { [result.0] }
+
+  end = text.find('\n') else return (text, text.size)
+  prove text[..end + 1].find_where(byte => byte == '\n') == end
+  (text[..end].strip_suffix("\r") else text[..end], end + 1)
 }
 
 // Converts some records, and adds up both sides while they're still in the cache.
@@ -130,9 +234,16 @@ fn Outcome.shuffle(
 ) {
   proved require program.mapping == mapping
   proved require mapping.source_width < lines.stride and survey.bounds(lines, lines.stride)
+  proved require are_records(lines.bytes, lines.stride, mapping.source_width, lines.count)
+
+  spec taken = records_in(lines.bytes[..lines.count * lines.stride])
+  claim @has_taken(old self, mapping, taken, old output, output)
 
   start = output.size
-  for row in program.run(lines, survey, edit output) {
+  refused = program.run(lines, survey, edit output)
+  for index, row in refused {
+    invariant @refusals.size == old @refusals.size + index
+
     record = lines.bytes[row * lines.stride..][..mapping.source_width]
     @refusals.push(Refusal { index: index_of(row), record })
   }
@@ -140,6 +251,15 @@ fn Outcome.shuffle(
   if not @refusals.is_empty() { return }
 
   wage = mapping.wage()
+  proof records.rows_are_records(
+    lines.bytes,
+    lines.stride,
+    mapping.source_width,
+    lines.count,
+    0,
+    wage.field.at,
+    wage.field.width,
+  )
   source = lines.bytes[..lines.count * lines.stride]
   @balance.before.add(source, lines.stride, wage.field.at, wage.field.width)
   @balance.after.add(output[start..], mapping.line_size(), wage.at, wage.width)

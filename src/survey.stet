@@ -91,6 +91,11 @@ pub fn Survey.is_never_blank(self, column: Size) -> Bool { @low[column] > ' ' }
 
 // Whether every line is `width` columns with no control character, and then `ending`.
 pub fn Survey.has_records(self, width: Size, ending: LineEnding) -> Bool {
+  claim if result {
+    (every column in 0..width { @low[column] >= ' ' })
+      and every index, byte in ending.bytes.bytes { @is_always(width + index, byte) }
+  }
+
   for index, byte in ending.bytes.bytes {
     if not @is_always(width + index, byte) { return false }
   }
