@@ -1,9 +1,12 @@
 // Converts a whole payroll, a block at a time, and checks that it balances.
 import io
+import system
 import ./blocks { Balance, Outcome }
 import ./doubts { Doubt, Doubtful }
 import ./mapping { Mapping }
+import ./records { adds_up, is_line_start, records_between }
 import ./shuffles
+import ./totals { Totals }
 import ./values
 
 pub data BadPayroll { message: Text }
@@ -20,25 +23,57 @@ pub type Progress {
   line_count: Size = 0,
   passed_over: Size = 0,
   balance: Balance = Balance {},
+  has_refusals: Bool = false,
 }
 
 // Passes the provider's lines to `write`. If this fails, what it has written must be thrown away.
 pub fn convert(mapping: Mapping, edit input: io.Reader, write: fn([u8]) fails io.Error) -> Balance {
+  require input.position() == 0, input.end == system.no_limit
   claim if succeeds { result.before == result.after }
+
+  // The totals are those of every record in the file.
+  claim every contents: List<u8> {
+    if succeeds and io.holds(input.name, contents) {
+      adds_up(mapping, records_between(contents, 0, contents.size), Totals {}, result.after)
+    }
+  }
 
   program = shuffles.compile(mapping)
   var progress = Progress.new(mapping), output = List<u8>()
-  while whole_lines(edit input, blocks.size_to_write(mapping)) is some(size) {
+  loop {
+    invariant input.name == old input.name and input.end == system.no_limit
+    invariant every contents: List<u8> {
+      if io.holds(input.name, contents) { progress.has_read(mapping, contents, input.position()) }
+    }
+
+    at = input.position()
+    size = whole_lines(edit input, blocks.size_to_write(mapping)) else break
     block = input.buffered()[..size]
     var outcome = Outcome {}
     output.clear()
-    outcome.convert(mapping, program, block, input.position() == 0, edit output)
-    input.skip(size)
+    outcome.convert(mapping, program, block, at == 0, edit output)
+    spec earlier = progress
     progress.add(mapping, outcome)
+    prove every contents: List<u8> {
+      if io.holds(input.name, contents) { progress.has_read(mapping, contents, at + size) }
+    } by {
+      prove block == contents[at..at + size]
+      prove earlier.has_read(mapping, contents, at)
+      records.parts_join(contents, 0, at, at + size)
+    }
+
+    input.skip(size)
     write(output)
   }
 
   progress.finish(mapping, input.size() else input.position())
+}
+
+spec fn Progress.has_read(self, mapping: Mapping, payroll: [u8], end: Int) -> Bool {
+  end <= payroll.size
+    and is_line_start(payroll, end)
+    and (@has_refusals
+      or adds_up(mapping, records_between(payroll, 0, end), Totals {}, @balance.before))
 }
 
 // Fails if the payroll has been edited or replaced since it was opened, since what was read may
@@ -55,12 +90,19 @@ pub fn Progress.new(mapping: Mapping) -> Progress {
 
 // The plain code looks at each line that was refused, since it can say what's wrong.
 pub fn Progress.add(edit self, mapping: Mapping, outcome: Outcome) {
+  claim if succeeds {
+    @has_refusals == (old @has_refusals or not outcome.refusals.is_empty())
+      and @balance.before.workers == old @balance.before.workers + outcome.balance.before.workers
+      and @balance.before.wages == old @balance.before.wages + outcome.balance.before.wages
+  }
+
   for refusal in outcome.refusals.sorted_by(refusal => refusal.index) {
     if is_covered(mapping, refusal.record, @line_count + refusal.index + 1, edit @gaps) {
       panic("the shuffles refuse only what the plain code does")
     }
   }
 
+  if not outcome.refusals.is_empty() { @has_refusals = true }
   @line_count += outcome.line_count
   @passed_over += outcome.passed_over
   @balance.before = @balance.before.plus(outcome.balance.before)
@@ -74,14 +116,17 @@ pub fn unbalanced() -> BadPayroll {
 // Audits a payroll of `size` bytes. A record that was dropped or repeated on its way in would
 // change both sides of the balance alike, so the workers also have to account for that size.
 pub fn Progress.finish(self, mapping: Mapping, size: Size) -> Balance {
-  claim if succeeds { result.before == result.after }
+  claim if succeeds {
+    result == @balance and result.before == result.after and not @has_refusals
+  }
+
   claim if succeeds {
     result.after.workers * mapping.source_width + @passed_over == size
   }
 
   found = questions(mapping, @gaps)
   if not found.is_empty() { fail Doubtful { doubts: found } }
-  if @balance.before != @balance.after { fail unbalanced() }
+  if @has_refusals or @balance.before != @balance.after { fail unbalanced() }
   if @balance.before.workers * mapping.source_width + @passed_over != size { fail unbalanced() }
   @balance
 }
@@ -89,8 +134,30 @@ pub fn Progress.finish(self, mapping: Mapping, size: Size) -> Balance {
 // Reads at least one line, and returns the size of the whole lines among about `most` buffered
 // bytes.
 fn whole_lines(edit input: io.Reader, most: Size) -> Size? {
+  require input.end == system.no_limit
+  claim input.position() == old input.position()
+    and input.name == old input.name
+    and input.end == old input.end
+  claim every contents: List<u8> {
+    if succeeds and io.holds(input.name, contents) and input.position() <= contents.size {
+      rest = contents[input.position()..]
+      if result is some(size) {
+        0 < size <= input.buffered().size
+          and input.buffered().is_prefix_of(rest)
+          and is_line_start(rest, size)
+      } else {
+        rest.size == 0
+      }
+    }
+  }
+
   var seen: Size = 0
   while input.fill(seen + 1) > seen {
+    invariant input.position() == old input.position()
+      and input.name == old input.name
+      and input.end == old input.end
+    invariant seen <= input.buffered().size
+
     unseen = input.buffered()[seen..].first_items(most)
     if unseen.find_last('\n') is some(last) { return seen + last + 1 }
     seen += unseen.size

@@ -21,6 +21,12 @@ pub spec fn without_mark(text: [u8]) -> [u8] {
   if text.size >= 3 and text[..3] == [0xef, 0xbb, 0xbf] { text[3..] } else { text }
 }
 
+// The records in a payroll's bytes from `start` up to `end`.
+pub spec fn records_between(payroll: [u8], start: Int, end: Int) -> [[u8]] {
+  if not (0 <= start <= end <= payroll.size) { return [] }
+  records_in(if start == 0 { without_mark(payroll[..end]) } else { payroll[start..end] })
+}
+
 pub spec fn wage_in(record: [u8], at: Size, width: Size) -> Int {
   if at + width <= record.size { number_in(record[at..at + width]) } else { 0 }
 }
@@ -76,6 +82,22 @@ pub proof fn records_split(text: [u8], at: Int) {
   if 0 < at < text.size and text.find_where(byte => byte == '\n') is some(end) {
     prove text[..at].find_where(byte => byte == '\n') == end
     records_split(text[end + 1..], at - end - 1)
+  }
+}
+
+pub proof fn parts_join(payroll: [u8], start: Int, middle: Int, end: Int) {
+  require 0 <= start <= middle <= end <= payroll.size, is_line_start(payroll, middle)
+  claim records_between(payroll, start, end)
+    == records_between(payroll, start, middle) + records_between(payroll, middle, end)
+
+  if start < middle < end {
+    spec from = if start == 0 { end - without_mark(payroll[..end]).size } else { start }
+    prove from <= middle
+    prove records_between(payroll, start, end) == records_in(payroll[from..end])
+    prove records_between(payroll, start, middle) == records_in(payroll[from..middle])
+    records_split(payroll[from..end], middle - from)
+    prove payroll[from..end][..middle - from] == payroll[from..middle]
+    prove payroll[from..end][middle - from..] == payroll[middle..end]
   }
 }
 
