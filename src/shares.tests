@@ -97,3 +97,11 @@ test "the audit catches a file that isn't the size of its workers' lines"
     message: "the converted payroll doesn't balance, which is a bug in this command",
   }
 }
+
+test "a share that's added twice or out of turn is refused" {
+  mapping = samples.bank()
+  var ledger = Ledger { progress: Progress.new(mapping), share_count: 3, sync_size: 99 }
+  expect ledger.add(mapping, 0, Outcome {}, 27) == 0
+  expect ledger.add(mapping, each(0, 2), Outcome {}, 54) fails BadPayroll { .. }
+  expect ledger.add(mapping, 1, Outcome {}, 54) == 27
+}
