@@ -1,6 +1,6 @@
 // Names the fields that the examples leave in doubt, and says what example would settle each.
 import ./fits { Piece }
-import ./layout { Layout }
+import ./layout { Field, Layout }
 import ./moves { Move }
 import ./reading
 
@@ -8,27 +8,59 @@ pub data Doubt { field: Text, question: Text }
 
 pub data Doubtful { doubts: List<Doubt> } where not doubts.is_empty()
 
+pub spec fn are_rivals(a: Piece, b: Piece) -> Bool { a != b and a.at < b.end and b.at < a.end }
+
+pub spec fn is_named(field: Field, doubts: [Doubt]) -> Bool {
+  any doubt in doubts { doubt.field == field.name }
+}
+
 // Every piece is part of some mapping, so two that share a column belong to different ones.
 pub fn among(pieces: [Piece], layout: Layout) -> List<Doubt> {
+  claim every field in layout.fields { not has_rival(field, pieces) or is_named(field, result) }
+
   widest_first = pieces.sorted_by(piece => piece.at - piece.end)
+  prove every piece in pieces { widest_first.has(piece) }
   var doubts = List<Doubt>()
-  for field in layout.fields {
-    for piece in widest_first {
-      move = piece.move else continue
-      if move.field != field { continue }
+  for index, field in layout.fields {
+    invariant every done in layout.fields[..index] {
+      not has_rival(done, widest_first) or is_named(done, doubts)
+    }
 
-      rivals = widest_first.filter(
-        other => other.at < piece.end and piece.at < other.end and other != piece
-      )
-
-      // Prefer another field.
-      rival = rivals.min_by(other => other.move?.field == field) else continue
-      doubts.push(Doubt { field: field.name, question: question(move, rival.move) })
-      break
+    if question_about(field, widest_first) is some(asked) {
+      doubts.push(Doubt { field: field.name, question: asked })
     }
   }
 
   doubts
+}
+
+pub spec fn has_rival(field: Field, pieces: [Piece]) -> Bool {
+  any piece in pieces {
+    piece.move?.field == field and any other in pieces { are_rivals(piece, other) }
+  }
+}
+
+// Asks about the field's first piece that has a rival.
+fn question_about(field: Field, pieces: [Piece]) -> Text? {
+  claim if result is none { not has_rival(field, pieces) }
+
+  for index, piece in pieces {
+    invariant every done in pieces[..index] {
+      done.move?.field != field or every other in pieces { not are_rivals(done, other) }
+    }
+
+    move = piece.move else continue
+    if move.field != field { continue }
+
+    rivals =
+      pieces.filter(other => other.at < piece.end and piece.at < other.end and other != piece)
+
+    // Prefer another field.
+    rival = rivals.min_by(other => other.move?.field == field) else continue
+    return question(move, rival.move)
+  }
+
+  none
 }
 
 fn question(move: Move, rival: Move?) -> Text {
