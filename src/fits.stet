@@ -3,9 +3,9 @@
 // A piece explains some neighboring columns in all of the examples at once. A mapping is a chain of
 // pieces from the first column to the last. There can be exponentially many chains, but one pass in
 // each direction finds the pieces that belong to any of them.
-import ./examples { Examples }
+import ./examples { Example, Examples }
 import ./layout { Field, Layout, Point }
-import ./moves { Move, Padding }
+import ./moves { Move }
 import ./values
 
 // A piece with no move is one column of fixed text.
@@ -18,22 +18,121 @@ pub data Candidate { move: Move, written: List<List<u8>> }
 // No chain of pieces gets past this column.
 pub data Stuck { column: Size }
 
+pub spec fn takes_all(move: Move, examples: Examples) -> Bool {
+  every pair in examples.pairs { move.takes(move.field.cell_in(pair.source)) }
+}
+
+// The columns that a field's whole value needs in an example.
+pub spec fn needed(field: Field, point: Point?, pair: Example) -> Int {
+  moves.written_size(field, point, values.value_size(field, field.cell_in(pair.source)))
+}
+
+// Whether a move supposes no more than the examples show. Some value has to fill its columns, or to
+// run past them if it's cut, and it has a padding only if some value needs one.
+pub spec fn is_shown(move: Move, examples: Examples) -> Bool {
+  move.width > 0
+    and has_shown_padding(move, examples)
+    and if move.is_cut {
+      any pair in examples.pairs { needed(move.field, move.point, pair) > move.width }
+    } else {
+      move.width == 1
+        or any pair in examples.pairs { needed(move.field, move.point, pair) == move.width }
+    }
+}
+
+pub spec fn has_shown_padding(move: Move, examples: Examples) -> Bool {
+  takes_all(move, examples)
+    and (move.padding is :unknown or not takes_all(Move { ..move, padding: :unknown }, examples))
+    and not (move.padding is :zeros_before and move.field.kind.may_be_blank)
+}
+
+pub spec fn has_candidate(found: [Candidate], move: Move, examples: Examples) -> Bool {
+  any each in found { each.move == move and each.is_right(examples) }
+}
+
+pub spec fn Candidate.is_right(self, examples: Examples) -> Bool {
+  @written.size == examples.pairs.size and every index, pair in examples.pairs {
+    @move.writes(@move.field.cell_in(pair.source), @written[index])
+  }
+}
+
 // Each candidate is as narrow as the examples allow. Padding that no example has reached into is
 // left to be fixed text, since it might be just that.
 pub fn candidates(layout: Layout, examples: Examples) -> List<Candidate> {
-  var found = List<Candidate>()
-  for field in layout.fields {
-    if field.kind is :skip { continue }
+  claim every each in result { layout.fields.has(each.move.field) }
+  claim every move: Move {
+    if layout.fields.has(move.field)
+        and move.field.kind is not :skip
+        and move.at == 0
+        and is_shown(move, examples) {
+      has_candidate(result, move, examples)
+    }
+  }
 
-    points: List<Point?> = if field.decimals > 0 { [none, :period, :comma] } else { [none] }
-    for point in points {
-      longest = longest_written(field, point, examples)
-      narrowest = if field.kind is :text { 1 } else { longest }
-      for width in narrowest..=longest {
-        move = Move { field, at: 0, width, padding: :unknown, point, is_cut: width < longest }
-        found.append(with_each_padding(move, examples))
+  var found = List<Candidate>()
+  for index, field in layout.fields {
+    invariant every move: Move {
+      if layout.fields[..index].has(move.field)
+          and move.field.kind is not :skip
+          and move.at == 0
+          and is_shown(move, examples) {
+        has_candidate(found, move, examples)
       }
     }
+
+    if field.kind is not :skip { found.append(with_each_point(field, examples)) }
+  }
+
+  found
+}
+
+fn with_each_point(field: Field, examples: Examples) -> List<Candidate> {
+  claim every each in result { each.move.field == field }
+  claim every move: Move {
+    if move.field == field and move.at == 0 and is_shown(move, examples) {
+      has_candidate(result, move, examples)
+    }
+  }
+
+  var found = with_each_width(field, none, examples)
+  if field.decimals > 0 {
+    found.append(with_each_width(field, :period, examples))
+    found.append(with_each_width(field, :comma, examples))
+  }
+
+  found
+}
+
+fn with_each_width(field: Field, point: Point?, examples: Examples) -> List<Candidate> {
+  claim every each in result { each.move.field == field }
+  claim every move: Move {
+    if move.field == field and move.point == point and move.at == 0 and is_shown(move, examples) {
+      has_candidate(result, move, examples)
+    }
+  }
+
+  longest = longest_written(field, point, examples)
+  narrowest = if field.kind is :text { 1 } else { longest }
+  prove every move: Move {
+    if move.field == field and move.point == point and is_shown(move, examples) {
+      narrowest <= move.width <= longest and move.is_cut == (move.width < longest)
+    }
+  }
+
+  var found = List<Candidate>()
+  for width in narrowest..longest + 1 {
+    invariant every move: Move {
+      if move.field == field
+          and move.point == point
+          and move.at == 0
+          and is_shown(move, examples)
+          and move.width < width {
+        has_candidate(found, move, examples)
+      }
+    }
+
+    unpadded = Move { field, at: 0, width, padding: :unknown, point, is_cut: width < longest }
+    found.append(with_each_padding(unpadded, examples))
   }
 
   found
@@ -41,6 +140,9 @@ pub fn candidates(layout: Layout, examples: Examples) -> List<Candidate> {
 
 // A field that's always blank gets one column, so that it's a rival to any fixed space.
 fn longest_written(field: Field, point: Point?, examples: Examples) -> Size {
+  claim result >= 1 and every pair in examples.pairs { needed(field, point, pair) <= result }
+  claim result == 1 or any pair in examples.pairs { needed(field, point, pair) == result }
+
   var longest: Size = 1
   for pair in examples.pairs {
     span = values.find(field, field.cell(pair.source)) else panic("the examples were checked")
@@ -51,15 +153,47 @@ fn longest_written(field: Field, point: Point?, examples: Examples) -> Size {
 }
 
 fn with_each_padding(unpadded: Move, examples: Examples) -> List<Candidate> {
+  require unpadded.padding is :unknown
+  claim every each in result { each.move.field == unpadded.field }
+  claim every move: Move {
+    if Move { ..move, padding: :unknown } == unpadded and has_shown_padding(move, examples) {
+      has_candidate(result, move, examples)
+    }
+  }
+
   if candidate(unpadded, examples) is some(found) { return [found] }
 
-  var paddings: List<Padding> = [:spaces_after, :spaces_before]
-  if not unpadded.field.kind.may_be_blank { paddings.push(:zeros_before) }
-  paddings.filter_map(padding => candidate(Move { ..unpadded, padding }, examples))
+  var padded = List<Candidate>()
+  if candidate(Move { ..unpadded, padding: :spaces_after }, examples) is some(found) {
+    padded.push(found)
+  }
+
+  if candidate(Move { ..unpadded, padding: :spaces_before }, examples) is some(found) {
+    padded.push(found)
+  }
+
+  if not unpadded.field.kind.may_be_blank
+      and candidate(Move { ..unpadded, padding: :zeros_before }, examples) is some(found) {
+    padded.push(found)
+  }
+
+  padded
 }
 
 fn candidate(move: Move, examples: Examples) -> Candidate? {
-  written = examples.pairs.map(pair => move.write(pair.source)) catch _ { return none }
+  claim (result is not none) == takes_all(move, examples)
+  claim if result is some(found) { found.move == move and found.is_right(examples) }
+
+  var written = List<List<u8>>()
+  for index, pair in examples.pairs {
+    invariant written.size == index
+    invariant every i in 0..index {
+      move.writes(move.field.cell_in(examples.pairs[i].source), written[i])
+    }
+
+    written.push(move.write(pair.source) catch _ { return none })
+  }
+
   Candidate { move, written }
 }
 
@@ -101,7 +235,7 @@ pub fn useful_pieces(candidates: [Candidate], examples: Examples) -> List<Piece>
   }
 
   claim if succeeds {
-    every piece in result { piece.at < piece.end <= examples.width }
+    every piece in result { piece.is_among(candidates, examples) }
   }
 
   reached = reached_pieces(candidates, examples)
@@ -120,6 +254,7 @@ spec fn is_in_order(pieces: [Piece], width: Size) -> Bool {
 // The pieces that some chain from the first column gets to.
 fn reached_pieces(candidates: [Candidate], examples: Examples) -> List<Piece> {
   claim is_in_order(result, examples.width)
+  claim every piece in result { piece.is_among(candidates, examples) }
   claim every chain: List<Piece> {
     if is_chain_of(chain, candidates, examples) {
       every piece in chain { result.has(piece) }
@@ -132,7 +267,10 @@ fn reached_pieces(candidates: [Candidate], examples: Examples) -> List<Piece> {
     invariant is_reached.size == examples.width + 1
       and is_reached[0]
       and is_in_order(reached, examples.width)
-    invariant every piece in reached { piece.at < at and is_reached[piece.end] }
+    invariant every piece in reached {
+      piece.at < at and is_reached[piece.end] and piece.is_among(candidates, examples)
+    }
+
     invariant every chain: List<Piece> {
       if is_chain_of(chain, candidates, examples) {
         every piece in chain { piece.at >= at or reached.has(piece) }
@@ -198,7 +336,7 @@ fn leading_to_end(pieces: [Piece], width: Size) -> List<Piece> {
 
 fn pieces_at(at: Size, candidates: [Candidate], examples: Examples) -> List<Piece> {
   require at < examples.width
-  claim every piece in result { at == piece.at < piece.end <= examples.width }
+  claim every piece in result { piece.at == at and piece.is_among(candidates, examples) }
   claim every piece: Piece {
     if piece.at == at and piece.is_among(candidates, examples) { result.has(piece) }
   }

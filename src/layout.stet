@@ -30,6 +30,11 @@ pub data Field {
 
 pub fn Field.cell(self, record: [u8]) -> [u8] { record[@at..@at + @width] }
 
+// The same for proofs, which may pass a record that's too short.
+pub spec fn Field.cell_in(self, record: [u8]) -> [u8] {
+  if @at + @width <= record.size { record[@at..@at + @width] } else { [] }
+}
+
 pub data Layout { fields: List<Field>, width: Size }
 
 pub data BadLayout { message: Text }

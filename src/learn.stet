@@ -1,7 +1,9 @@
 // Learns the one mapping that the examples fit, or says why there isn't one.
+part proofs/learn
+
 import ./doubts { Doubtful }
 import ./examples { Examples }
-import ./fits { Candidate }
+import ./fits { Candidate, Piece }
 import ./layout { Layout }
 import ./mapping { Mapping }
 import ./moves { Move }
@@ -10,13 +12,84 @@ import ./values
 
 pub data NoMapping { message: Text }
 
+// Whether a piece gives its columns of every example, as fixed text or as a field that may be sent.
+pub spec fn explains(piece: Piece, layout: Layout, examples: Examples) -> Bool {
+  piece.at < piece.end <= examples.width and match piece.move {
+    none => piece.end == piece.at + 1 and every pair in examples.pairs {
+      pair.wanted[piece.at] == examples.pairs[0].wanted[piece.at]
+    }
+    some(move) => move.at == piece.at
+      and move.width == piece.end - piece.at
+      and layout.fields.has(move.field)
+      and move.field.kind is not :skip
+      and fits.is_shown(move, examples)
+      and every pair in examples.pairs {
+        move.writes(move.field.cell_in(pair.source), pair.wanted[piece.at..piece.end])
+      }
+  }
+}
+
+// A reading is one way to explain all of the provider's columns.
+pub spec fn is_reading(chain: [Piece], layout: Layout, examples: Examples) -> Bool {
+  fits.is_chain(chain, examples.width)
+    and every piece in chain { explains(piece, layout, examples) }
+}
+
+pub spec fn has_move(pieces: [Piece], move: Move) -> Bool {
+  any piece in pieces { piece.move == move }
+}
+
 pub fn learn(layout: Layout, examples: Examples) -> Mapping {
+  // It never guesses: whichever reading the provider has in mind, these are its moves.
+  claim every reading: List<Piece> {
+    if succeeds and is_reading(reading, layout, examples) {
+      every move: Move { result.moves.has(move) == has_move(reading, move) }
+    }
+  }
+
+  // If two readings differ in a move, its field is named as doubtful.
+  claim every a: List<Piece> {
+    every b: List<Piece> {
+      every move: Move {
+        if is_reading(a, layout, examples)
+            and is_reading(b, layout, examples)
+            and has_move(a, move)
+            and not has_move(b, move) {
+          fails Doubtful { doubts: named } and doubts.is_named(move.field, named)
+        }
+      }
+    }
+  }
+
   candidates = fits.candidates(layout, examples)
+  prove every reading: List<Piece> {
+    if is_reading(reading, layout, examples) { fits.is_chain_of(reading, candidates, examples) }
+  } by {
+    prove every piece in reading { piece.is_among(candidates, examples) } by {
+      piece_is_found(piece, layout, examples, candidates)
+    }
+  }
+
   pieces = fits.useful_pieces(candidates, examples) catch stuck {
     fail NoMapping { message: explain(stuck.column, candidates, examples) }
   }
 
   found = doubts.among(pieces, layout)
+  prove every reading: List<Piece> {
+    every piece in pieces {
+      if is_reading(reading, layout, examples)
+          and piece.move is some(move)
+          and not reading.has(piece) {
+        doubts.is_named(move.field, found)
+      }
+    }
+  } by {
+    chain_covers(reading, examples.width, piece.at, reading.size)
+    prove if piece.move is some(own) {
+      layout.fields.has(own.field) and doubts.has_rival(own.field, pieces)
+    }
+  }
+
   if not found.is_empty() { fail Doubtful { doubts: found } }
 
   moves = pieces.filter_map(piece => piece.move)

@@ -110,8 +110,12 @@ pub fn Move.span_in(self, cell: [u8]) -> Span {
   // Anything but text is written whole or not at all.
   claim if succeeds and @field.kind is not :text { values.find(@field, cell) == result }
   claim if succeeds { @misfit(result.size()) is none }
-  claim if succeeds and not @is_cut { values.is_value(@field, cell, result) }
-  claim if not @is_cut and cell.size == @field.width { succeeds == @takes(cell) }
+  claim if cell.size == @field.width {
+    succeeds == @takes(cell)
+      and if succeeds {
+        result.start == value_start(@field, cell) and result.size() == @size_kept(cell)
+      }
+  }
 
   whole = values.find(@field, cell) else fail Misfit.unreadable
   span = if @is_cut {
@@ -126,6 +130,8 @@ pub fn Move.span_in(self, cell: [u8]) -> Span {
 
 // How much of a text fits in `width` columns, without splitting a UTF-8 character.
 pub fn cut_size(text: [u8], width: Size) -> Size {
+  claim result <= min(text.size, width)
+
   if text.size <= width { return text.size }
   if text.utf8() is none { width } else { text[..width].trim_partial_char().size }
 }
@@ -134,9 +140,18 @@ pub spec fn Move.fits(self, size: Int) -> Bool {
   0 <= size <= @field.width and @misfit(size) is none
 }
 
-// Whether a cell's whole value can be written.
+// How much of a cell's value is written.
+pub spec fn Move.size_kept(self, cell: [u8]) -> Int {
+  if @is_cut and cell.size == @field.width {
+    cut_size(cell[value_start(@field, cell)..values.value_end(cell)], @width)
+  } else {
+    value_size(@field, cell)
+  }
+}
+
+// Whether a cell can be written.
 pub spec fn Move.takes(self, cell: [u8]) -> Bool {
-  cell.size == @field.width and values.is_readable(@field, cell) and @fits(value_size(@field, cell))
+  cell.size == @field.width and values.is_readable(@field, cell) and @fits(@size_kept(cell))
 }
 
 // What a column gets, if the `size` bytes from `start` are written.
@@ -149,10 +164,10 @@ pub spec fn Move.byte_from(self, bytes: [u8], start: Int, size: Int, column: Int
 }
 
 pub spec fn Move.byte_for(self, cell: [u8], column: Int) -> u8 {
-  @byte_from(cell, value_start(@field, cell), value_size(@field, cell), column)
+  @byte_from(cell, value_start(@field, cell), @size_kept(cell), column)
 }
 
-// Whether `columns` are exactly what the move makes of a cell's whole value.
+// Whether `columns` are exactly what the move makes of a cell.
 pub spec fn Move.writes(self, cell: [u8], columns: [u8]) -> Bool {
   @takes(cell)
     and columns.size == @width
@@ -177,7 +192,7 @@ pub spec fn Move.keeps(self, cell: [u8], columns: [u8]) -> Bool {
 }
 
 pub proof fn no_digit_is_lost(move: Move, cell: [u8], columns: [u8]) {
-  require move.writes(cell, columns)
+  require move.writes(cell, columns), not move.is_cut
   claim move.keeps(cell, columns)
 
   if move.field.kind.is_numeric { number_is_kept(move, cell, columns) }
@@ -185,9 +200,8 @@ pub proof fn no_digit_is_lost(move: Move, cell: [u8], columns: [u8]) {
 
 // Returns the move's columns for a source record. Fails with a Misfit.
 pub fn Move.write(self, record: [u8]) -> List<u8> {
-  claim if succeeds { result.size == @width }
-  claim if succeeds and not @is_cut { @writes(@field.cell(record), result) }
-  claim if not @is_cut and @takes(@field.cell(record)) { succeeds }
+  claim if @takes(@field.cell_in(record)) { succeeds } else { fails }
+  claim if succeeds { @writes(@field.cell_in(record), result) }
 
   cell = @field.cell(record)
   span = @span_in(cell)

@@ -1,0 +1,37 @@
+// Why every reading is among the pieces that are found, and meets any piece that isn't its own.
+part of learn
+
+proof fn piece_is_found(piece: Piece, layout: Layout, examples: Examples, candidates: [Candidate]) {
+  require explains(piece, layout, examples)
+  require every move: Move {
+    if layout.fields.has(move.field)
+        and move.field.kind is not :skip
+        and move.at == 0
+        and fits.is_shown(move, examples) {
+      fits.has_candidate(candidates, move, examples)
+    }
+  }
+
+  claim piece.is_among(candidates, examples)
+
+  if piece.move is some(move) {
+    spec unplaced = Move { ..move, at: 0 }
+    prove fits.is_shown(unplaced, examples)
+    prove fits.has_candidate(candidates, unplaced, examples)
+    if candidates.first_where(each => each.move == unplaced and each.is_right(examples))
+        is some(found) {
+      prove every index, pair in examples.pairs {
+        found.written[index] == pair.wanted[piece.at..piece.end]
+      }
+
+      prove found.fits_at(piece.at, examples)
+    }
+  }
+}
+
+proof fn chain_covers(chain: [Piece], width: Size, column: Int, count: Int) {
+  require fits.is_chain(chain, width), 0 < count <= chain.size, 0 <= column < chain[count - 1].end
+  claim any piece in chain { piece.at <= column < piece.end }
+
+  if column < chain[count - 1].at { chain_covers(chain, width, column, count - 1) }
+}
