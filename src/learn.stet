@@ -94,12 +94,25 @@ pub fn learn(layout: Layout, examples: Examples) -> Mapping {
 
   moves = pieces.filter_map(piece => piece.move)
   check_payable(moves, layout)
-  Mapping {
+  learned = Mapping {
     source_width: layout.width,
     template: examples.pairs[0].wanted,
     moves,
     ending: examples.ending,
   }
+
+  if not gives_examples(learned, examples) { panic("a chain of pieces gives every example") }
+  learned
+}
+
+// The proof shows that no other reading fits. This checks that the one which was learned does.
+fn gives_examples(learned: Mapping, examples: Examples) -> Bool {
+  for pair in examples.pairs {
+    line = learned.rearrange(pair.source) catch _ { return false }
+    if line != concat([pair.wanted, examples.ending.bytes]) { return false }
+  }
+
+  true
 }
 
 // A wage or an account that's mangled alike in every example passes for fixed text. Everyone would

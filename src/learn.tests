@@ -130,3 +130,21 @@ test "a long example and a short one settle every doubt" (_seed: u32) {
       == mapping.rearrange(office.source_record(worker)).utf8_lossy()
   }
 }
+
+test "a mapping that gets any example wrong is noticed" {
+  given = examples.parse(
+    samples.source(),
+    "Josefina0417  L1001250\nPAY00000417/ 12.50 Josef  \nLi      123456L2073519\nPAY00123456/735.19 Li     ",
+  )
+  var wrong = samples.bank()
+  expect gives_examples(wrong, given)
+
+  match each(0..4) {
+    0 => wrong.template[0] = 'B'
+    1 => wrong.moves[2].padding = :spaces_before
+    2 => wrong.moves[2].padding = :unknown
+    else => wrong.ending = :crlf
+  }
+
+  expect not gives_examples(wrong, given)
+}
