@@ -33,12 +33,23 @@ fn run(options: Options) {
   // Nothing is written until the clerk approves.
   claim before io.save_with(_, _, _) { is_approved returned true }
   claim before shares.save(_, _, _, _, _, _) { is_approved returned true }
+
+  // The mapping that converts the payroll is the one that was put into words for the clerk.
+  claim before payroll.convert(used, _, _) {
+    any reading.describe(shown, _) returned _ { shown == used }
+  }
+
+  claim before shares.save(used, _, _, _, _, _) {
+    any reading.describe(shown, _) returned _ { shown == used }
+  }
+
+  // What's saved has been found to be none of the inputs.
+  claim before io.save_with(saved, _, _) { check_apart(options, saved) returned _ }
+  claim before shares.save(_, _, _, _, saved, _) { check_apart(options, saved) returned _ }
   claim never uses files except [files.read, io.save_with, shares.save]
 
   out = options.out.path()
-  for input in [options.fields.path(), options.examples.path(), options.payroll.path()] {
-    if io.is_same_file(input, out) { fail Stop.out_is_an_input }
-  }
+  check_apart(options, out)
 
   source = layout.parse(io.read_text(options.fields.path()))
   mapping = learn.learn(source, examples.parse(source, io.read(options.examples.path())))
@@ -67,6 +78,18 @@ fn run(options: Options) {
   io.write_stdout(
     "Before: {summary(balance.before, mapping)}\nAfter:  {summary(balance.after, mapping)}\n"
   )
+}
+
+fn check_apart(options: Options, out: Path) {
+  claim if succeeds {
+    io.is_same_file(options.fields.path(), out) returned false
+      and io.is_same_file(options.examples.path(), out) returned false
+      and io.is_same_file(options.payroll.path(), out) returned false
+  }
+
+  for input in [options.fields.path(), options.examples.path(), options.payroll.path()] {
+    if io.is_same_file(input, out) { fail Stop.out_is_an_input }
+  }
 }
 
 fn is_approved(options: Options) -> Bool {

@@ -1,5 +1,6 @@
 // What a payroll's records are, and what it means to have converted them. Only proofs use this.
 import ./mapping { Mapping }
+import ./moves { Move }
 import ./survey { byte_at, part_at }
 import ./totals { Totals, number_in, total_in }
 
@@ -47,6 +48,24 @@ pub spec fn are_lines(mapping: Mapping, records: [[u8]], output: [u8]) -> Bool {
   size = mapping.blank_line().size
   output.size == records.size * size
     and every row, record in records { mapping.gives(record, part_at(output, size, row, 0, size)) }
+}
+
+// Rule 1, of a whole output: every record's line keeps each value that isn't a cut text.
+pub proof fn every_value_is_kept(
+  mapping: Mapping,
+  records: [[u8]],
+  output: [u8],
+  row: Size,
+  move: Move,
+) {
+  require are_lines(mapping, records, output), row < records.size
+  require mapping.moves.has(move), not move.is_cut
+
+  spec cell = move.field.cell_in(records[row])
+  spec line = part_at(output, mapping.blank_line().size, row, 0, mapping.blank_line().size)
+  claim move.keeps(cell, line[move.at..][..move.width])
+
+  moves.no_digit_is_lost(move, cell, line[move.at..][..move.width])
 }
 
 // Whether the first `count` lines of `stride` bytes are each a record of `width` and its ending.
