@@ -5,7 +5,6 @@
 // one move at a time, so that each loop does one small thing.
 part proofs/plans, proofs/runs
 
-import arrays
 import masks
 import ./mapping { Mapping }
 import ./moves { Move }
@@ -172,11 +171,10 @@ fn from_cell_start(plan: [Shuffle], move: Move, size: Size) -> Shuffle {
 
   [shuffle] = plan else return Shuffle { from: 0, to: move.at }
   start = if move.field.kind.is_numeric { move.field.width - size } else { 0 }
-  picks = arrays.map(shuffle.picks, pick => if pick == no_pick {
-    pick
-  } else {
-    u8(start + shuffle.from + pick)
-  })
+  var picks = shuffle.picks
+  for lane, pick in shuffle.picks {
+    if pick != no_pick { picks[lane] = u8(start + shuffle.from + pick) }
+  }
 
   Shuffle { ..shuffle, from: 0, picks }
 }
