@@ -56,6 +56,8 @@ pub fn save(
   out: Path,
   last_check: fn() fails BadPayroll | io.Error,
 ) -> Balance {
+  claim before Disk.publish(_, _, _) { convert returned _ }
+
   var balance = Balance {}
   drafts.save(out, draft => {
     balance = convert(mapping, file, size, division, draft)
@@ -73,6 +75,11 @@ fn convert(
   out: io.File,
 ) -> Balance {
   claim if succeeds { result.before == result.after }
+  claim if succeeds {
+    any Progress.finish(_, _, audited_size) returned audited {
+      audited_size == size and audited == result
+    }
+  }
 
   program = shuffles.compile(mapping)
   ledger = Ledger {
