@@ -15,3 +15,16 @@ test "the reading accounts for every column and every field" {
 
     """
 }
+
+test "it says when the decimals are implied, and when no padding has been seen" {
+  var bank = samples.bank()
+  bank.moves[0].padding = :unknown
+  bank.moves[1].point = none
+  shown = describe(bank, samples.source()).lines()
+  expect shown[2..6] == [
+    "      4-5  2 zeros",
+    "     6-11  account (from 9-14), unpadded",
+    `       12  fixed text "/"`,
+    "    13-18  net (from 17-22), with 2 implied decimals, padded with spaces before",
+  ]
+}

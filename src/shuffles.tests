@@ -119,3 +119,42 @@ test "sixteen digits around a point take two loads" {
   expect shuffled(mapping, ["12345678901234.56".bytes, " 2345678901234.56".bytes])
     == [copy "1234567890123456\n".bytes, none]
 }
+
+// The proof leaves out what a cut text's columns hold, so this tries every short cell.
+test "any text is cut as the plain code cuts it, alone or in a batch" {
+  set_time_limit(120s)
+  move = Move {
+    field: Field { name: "name", at: 1, width: 4, kind: :text },
+    at: 1,
+    width: each(1..=4),
+    padding: each(:unknown, :spaces_after, :spaces_before),
+    is_cut: true,
+  }
+
+  wage = Move {
+    field: Field { name: "net", at: 0, width: 1, kind: :wage },
+    at: 0,
+    width: 1,
+    padding: :unknown,
+  }
+
+  mapping = Mapping {
+    source_width: 6,
+    template: List.filled(move.end(), u8('?')),
+    moves: [wage, move],
+  }
+
+  // These make characters of one to three bytes, and broken ones. The next field starts like the
+  // rest of a character.
+  alphabet: [u8; 5] = [' ', 'A', 0xc3, 0xe2, 0xa9]
+  records = List.filled_by(alphabet.size.pow(4), number => {
+    cell = List.filled_by(4, place => alphabet[number / alphabet.size.pow(place) % alphabet.size])
+    concat(["7", cell, [u8(0xa9)]])
+  })
+
+  left_aligned = records.filter(record => record[1] != ' ')
+  for batch in [records, left_aligned] { expect shuffled(mapping, batch) == plain(mapping, batch) }
+  for record in left_aligned.filter(record => record[4] != ' ') {
+    expect shuffled(mapping, [record]) == plain(mapping, [record])
+  }
+}
