@@ -52,7 +52,6 @@ pub proof fn takings_join(
 
   if c.refusals.is_empty() {
     records.lines_join(mapping, first, y[x.size..], second, z[y.size..])
-    prove z[x.size..] == y[x.size..] + z[y.size..]
   }
 }
 
@@ -104,7 +103,6 @@ fn Outcome.convert_lines(
   var survey = Survey.new(mapping.source_width), at: Size = 0
   spec var taken: [[u8]] = []
   while at < block.size {
-    invariant at <= block.size and @has_taken(old self, mapping, taken, old output, output)
     invariant if @refusals.is_empty() { taken + records_in(block[at..]) == records_in(block) }
 
     spec (earlier, had, rest) = (self, output, block[at..])
@@ -138,8 +136,6 @@ fn Outcome.convert_batch(
     lines = Lines { bytes: text, stride, count }
     survey.measure(lines)
     if survey.has_records(width, ending) {
-      prove are_records(text, stride, width, count)
-      prove lines.byte(count - 1, stride - 1) == '\n'
       first = @line_count
       @shuffle(mapping, program, lines, survey, edit output, row => first + row)
       @line_count += count
@@ -148,8 +144,7 @@ fn Outcome.convert_batch(
     }
   }
 
-  var size: Size = 0
-  (gathered, indexes) = @gather(text, edit size, width, program.batch_size)
+  (gathered, indexes, size) = @gather(text, width, program.batch_size)
   if indexes.is_empty() { return size }
 
   lines = Lines { bytes: gathered, stride: width + 1, count: indexes.size }
@@ -158,36 +153,29 @@ fn Outcome.convert_batch(
   size
 }
 
-// Copies up to `most` records into lines that all end with LF, and returns them with their indexes.
-// This is for mixed endings, empty or broken lines, and the end of the block.
-fn Outcome.gather(
-  edit self,
-  block: [u8],
-  edit at: Size,
-  width: Size,
-  most: Size,
-) -> (List<u8>, List<Size>) {
-  require at == 0, width > 0
-  claim at <= block.size and records.is_line_start(block, at) and @balance == old @balance
+// Copies up to `most` records into lines that all end with LF, and returns them with their indexes
+// and how much of the block they took. This is for mixed endings, empty or broken lines, and the
+// end of the block.
+fn Outcome.gather(edit self, block: [u8], width: Size, most: Size) -> (List<u8>, List<Size>, Size) {
+  require width > 0
+  claim result.2 <= block.size
+    and records.is_line_start(block, result.2)
+    and @balance == old @balance
   claim are_records(result.0, width + 1, width, result.1.size)
   claim if @refusals.is_empty() {
     (old @refusals).is_empty()
-      and records_in(result.0[..result.1.size * (width + 1)]) == records_in(block[..at])
+      and records_in(result.0[..result.1.size * (width + 1)]) == records_in(block[..result.2])
   }
 
-  var gathered = List<u8>(), indexes = List<Size>()
+  var gathered = List<u8>(), indexes = List<Size>(), at: Size = 0
   while at < block.size and indexes.size < most {
     invariant at <= block.size and records.is_line_start(block, at) and @balance == old @balance
-    invariant gathered.size == indexes.size * (width + 1)
-      and are_records(gathered, width + 1, width, indexes.size)
     invariant if @refusals.is_empty() {
       (old @refusals).is_empty() and records_in(gathered) == records_in(block[..at])
     }
 
     (record, size) = first_line(block[at..])
     proof records.records_split(block[..at + size], at)
-    prove block[..at + size][..at] == block[..at]
-      and block[..at + size][at..] == block[at..][..size]
     index = @line_count
     @line_count += 1
     @passed_over += size - record.size
@@ -204,11 +192,8 @@ fn Outcome.gather(
     }
   }
 
-  spec unpadded = gathered
   gathered.grow_by(reach, 0)
-  proof records.records_stay(unpadded, gathered, width + 1, width, indexes.size)
-  prove gathered[..unpadded.size] == unpadded
-  (gathered, indexes)
+  (gathered, indexes, at)
 }
 
 // The first line without its ending, and its size with it.
@@ -218,7 +203,6 @@ fn first_line(text: [u8]) -> ([u8], Size) {
   claim records_in(text[..result.1]) == if result.0.is_empty() { [] } else { [result.0] }
 
   end = text.find('\n') else return (text, text.size)
-  prove text[..end + 1].find_where(byte => byte == '\n') == end
   (text[..end].strip_suffix("\r") else text[..end], end + 1)
 }
 
@@ -241,9 +225,7 @@ fn Outcome.shuffle(
 
   start = output.size
   refused = program.run(lines, survey, edit output)
-  for index, row in refused {
-    invariant @refusals.size == old @refusals.size + index
-
+  for row in refused {
     record = lines.bytes[row * lines.stride..][..mapping.source_width]
     @refusals.push(Refusal { index: index_of(row), record })
   }

@@ -19,13 +19,8 @@ pub fn among(pieces: [Piece], layout: Layout) -> List<Doubt> {
   claim every field in layout.fields { not has_rival(field, pieces) or is_named(field, result) }
 
   widest_first = pieces.sorted_by(piece => piece.at - piece.end)
-  prove every piece in pieces { widest_first.has(piece) }
   var doubts = List<Doubt>()
-  for index, field in layout.fields {
-    invariant every done in layout.fields[..index] {
-      not has_rival(done, widest_first) or is_named(done, doubts)
-    }
-
+  for field in layout.fields {
     if question_about(field, widest_first) is some(asked) {
       doubts.push(Doubt { field: field.name, question: asked })
     }
@@ -44,11 +39,7 @@ pub spec fn has_rival(field: Field, pieces: [Piece]) -> Bool {
 fn question_about(field: Field, pieces: [Piece]) -> Text? {
   claim if result is none { not has_rival(field, pieces) }
 
-  for index, piece in pieces {
-    invariant every done in pieces[..index] {
-      done.move?.field != field or every other in pieces { not are_rivals(done, other) }
-    }
-
+  for piece in pieces {
     move = piece.move else continue
     if move.field != field { continue }
 

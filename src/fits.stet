@@ -70,16 +70,7 @@ pub fn candidates(layout: Layout, examples: Examples) -> List<Candidate> {
   }
 
   var found = List<Candidate>()
-  for index, field in layout.fields {
-    invariant every move: Move {
-      if layout.fields[..index].has(move.field)
-          and move.field.kind is not :skip
-          and move.at == 0
-          and is_shown(move, examples) {
-        has_candidate(found, move, examples)
-      }
-    }
-
+  for field in layout.fields {
     if field.kind is not :skip { found.append(with_each_point(field, examples)) }
   }
 
@@ -113,11 +104,6 @@ fn with_each_width(field: Field, point: Point?, examples: Examples) -> List<Cand
 
   longest = longest_written(field, point, examples)
   narrowest = if field.kind is :text { 1 } else { longest }
-  prove every move: Move {
-    if move.field == field and move.point == point and is_shown(move, examples) {
-      narrowest <= move.width <= longest and move.is_cut == (move.width < longest)
-    }
-  }
 
   var found = List<Candidate>()
   for width in narrowest..longest + 1 {
@@ -185,12 +171,7 @@ fn candidate(move: Move, examples: Examples) -> Candidate? {
   claim if result is some(found) { found.move == move and found.is_right(examples) }
 
   var written = List<List<u8>>()
-  for index, pair in examples.pairs {
-    invariant written.size == index
-    invariant every i in 0..index {
-      move.writes(move.field.cell_in(examples.pairs[i].source), written[i])
-    }
-
+  for pair in examples.pairs {
     written.push(move.write(pair.source) catch _ { return none })
   }
 
@@ -277,12 +258,6 @@ fn reached_pieces(candidates: [Candidate], examples: Examples) -> List<Piece> {
       }
     }
 
-    prove every chain: List<Piece> {
-      if is_chain_of(chain, candidates, examples) {
-        every piece in chain { piece.at != at or is_reached[at] }
-      }
-    }
-
     if not is_reached[at] { continue }
 
     pieces = pieces_at(at, candidates, examples)
@@ -312,19 +287,6 @@ fn leading_to_end(pieces: [Piece], width: Size) -> List<Piece> {
         every j in index..pieces.size {
           not chain.has(pieces[j]) or (leads_to_end[pieces[j].at] and leads_to_end[pieces[j].end])
         }
-      }
-    }
-
-    prove every chain: List<Piece> {
-      if is_chain(chain, width)
-          and (every link in chain { pieces.has(link) })
-          and chain.has(piece) {
-        leads_to_end[piece.end]
-      }
-    } by {
-      if chain.find(piece) is some(i) and i + 1 < chain.size {
-        prove pieces.has(chain[i + 1])
-        if pieces.find(chain[i + 1]) is some(j) { prove j > index and chain.has(pieces[j]) }
       }
     }
 

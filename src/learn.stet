@@ -85,9 +85,6 @@ pub fn learn(layout: Layout, examples: Examples) -> Mapping {
     }
   } by {
     chain_covers(reading, examples.width, piece.at, reading.size)
-    prove if piece.move is some(own) {
-      layout.fields.has(own.field) and doubts.has_rival(own.field, pieces)
-    }
   }
 
   if not found.is_empty() { fail Doubtful { doubts: found } }

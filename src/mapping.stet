@@ -44,13 +44,8 @@ pub fn Mapping.rearrange(self, record: [u8]) -> List<u8> {
 
   var line = concat([@template, @ending.bytes])
   for index, move in @moves {
-    invariant line.size == @blank_line().size
     invariant every done in @moves[..index] {
       done.is_cut or done.writes(done.field.cell(record), line[done.at..done.end()])
-    }
-
-    invariant every column in 0..line.size {
-      @is_moved(column) or line[column] == @blank_line()[column]
     }
 
     line[move.at..move.end()].copy_from(move.write(record))

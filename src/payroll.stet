@@ -153,9 +153,6 @@ fn whole_lines(edit input: io.Reader, most: Size) -> Size? {
 
   var seen: Size = 0
   while input.fill(seen + 1) > seen {
-    invariant input.position() == old input.position()
-      and input.name == old input.name
-      and input.end == old input.end
     invariant seen <= input.buffered().size
 
     unseen = input.buffered()[seen..].first_items(most)

@@ -31,7 +31,6 @@ pub inline fn find_narrow(field: Field, window: [u8]) -> Span? {
   start = filled.trailing_zeros()
   end = filled.bit_width()
   proof mask_ends(filled)
-  prove start == filled_start(window[..field.width]) and end == value_end(window[..field.width])
   if not field.kind.is_numeric { return Span { start, end } }
   if not is_number(field, window, start, end) { return none }
 
@@ -70,7 +69,6 @@ inline fn first_significant(window: [u8], end: Size) -> Size {
   claim every k in 0..result { window[k] <= '0' }
 
   significant = mask_of(window, byte => byte > '0')
-  proof mask_ends(significant)
   min(significant.trailing_zeros(), end - 1)
 }
 
@@ -108,7 +106,6 @@ pub inline fn aligned_size(is_zero_filled: Bool, width: Width, half: [u8]) -> Si
   if is_zero_filled {
     significant = masks.bitmask_x16(lane => half[lane] > '0')
     marked = with_bit(significant, width - 1)
-    proof mask_ends(marked)
     return width - marked.trailing_zeros()
   }
 
@@ -154,7 +151,6 @@ inline fn without_bit(mask: u64, bit: Size) -> u64 {
 inline fn has_all(mask: u64, wanted: u64) -> Bool {
   claim result == every k in 0..64 { has_bit(mask, k) or not has_bit(wanted, k) }
 
-  proof mask_ends(wanted & ~mask)
   (wanted & ~mask) == 0
 }
 

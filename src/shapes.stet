@@ -156,6 +156,4 @@ proof fn zeros_serve(move: Move, cell: [u8], start: Size) {
   prove value_end(cell) == cell.size and values.filled_start(cell) == 0
   prove start <= value_start(move.field, cell) < cell.size
   prove every i in 0..value_start(move.field, cell) { cell[i] <= '0' }
-  prove cell[value_start(move.field, cell)] >= '0'
-  prove move.takes(cell)
 }

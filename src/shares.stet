@@ -362,7 +362,6 @@ fn line_start(file: io.File, start: Size, end: Size, edit buffer: [u8]) -> Size 
 
   var at: Size = start - 1
   while at < end {
-    invariant start - 1 <= at <= end
     invariant every contents: List<u8> {
       if end <= contents.size and io.holds(file.name, contents) {
         every i in start - 1..at { contents[i] != '\n' }

@@ -11,7 +11,7 @@ import ./moves { Move }
 import ./scanning { reach }
 import ./shapes { Shape }
 import ./survey { Lines, Survey, byte_at, part_at }
-import ./values { Span, value_size }
+import ./values { Span }
 
 const lanes = 16
 const no_pick: u8 = 0x80  // The shuffle instruction puts a zero in such a lane.
@@ -68,7 +68,6 @@ pub fn compile(mapping: Mapping) -> Program {
   for row in 0..batch_size {
     invariant are_forms(forms, mapping, row)
 
-    proof one_more_form(forms, form, mapping, row)
     forms.extend(form)
   }
 
@@ -86,7 +85,6 @@ fn form_for(mapping: Mapping) -> List<u8> {
 
   var form = concat([mapping.template, mapping.ending.bytes])
   for index, move in mapping.moves {
-    invariant form.size == mapping.blank_line().size
     invariant every column in 0..form.size {
       mapping.is_moved(column) or form[column] == mapping.blank_line()[column]
     }
@@ -122,8 +120,6 @@ fn plan_for(move: Move, size: Size) -> List<Shuffle> {
   var plan = List<Shuffle>(), done: Size = 0
   if move.misfit(size) is not none { return plan }
   while done < move.width {
-    invariant done <= move.width and fills(plan, move, size, move.at + done)
-
     shuffle = shuffle_for(move, size, done)
     plan.push(shuffle)
     done += shuffle.width
@@ -200,7 +196,6 @@ pub fn Program.run(self, lines: Lines, survey: Survey, edit output: List<u8>) ->
   start = output.size
   output.extend(@forms[..lines.count * @line_size])
   output.grow_by(lanes, 0)
-  proof starts_as_forms(self, lines, output[start..])
   var refused = @run_stages(lines, survey, edit output[start..])
 
   proof ends_as_lines(self, lines, output[start..], refused.is_empty())
@@ -219,11 +214,7 @@ fn Program.run_stages(self, lines: Lines, survey: Survey, edit output: [u8]) -> 
   for index, stage in @stages {
     invariant @has_run(lines, output, index, refused.is_empty())
 
-    spec before = output
-    spec was_whole = refused.is_empty()
-    proof before_stage(self, lines, output, index, was_whole)
     stage.run(lines, survey, edit output, edit refused)
-    proof after_stage(self, lines, before, output, index, was_whole, refused.is_empty())
   }
 
   refused
@@ -240,9 +231,6 @@ fn Stage.run(self, lines: Lines, survey: Survey, edit output: [u8], edit refused
 
   field = @move.field
   shape = shapes.shape_of(@move, survey)
-  prove every row in 0..lines.count { shape.suits(@move, @cell(lines, row)) } by {
-    prove survey.allows(field.at, @cell(lines, row))
-  }
 
   if shape is :same(span) {
     @run_same(span, lines, edit output)
@@ -267,9 +255,7 @@ fn Stage.run_same(self, span: Span, lines: Lines, edit output: [u8]) {
   claim @advances(lines, old output, output) and @is_done(lines, output, lines.count)
 
   plan = @plans[span.size()]
-  prove @move.fits(span.size()) by { prove Shape.same(span).suits(@move, @cell(lines, 0)) }
   for index, shuffle in plan {
-    invariant @advances(lines, old output, output)
     invariant every row in 0..lines.count {
       @has_columns(lines, output, row, @move.at, reached(plan, @move, index))
     }
@@ -295,11 +281,6 @@ simd fn Stage.repeat(self, shuffle: Shuffle, start: Size, lines: Lines, edit out
   }
 
   for row in 0..lines.count {
-    invariant @advances(lines, old output, output)
-    invariant every done in 0..row {
-      @has_columns(lines, output, done, shuffle.to, shuffle.to + shuffle.width)
-    }
-
     spec before = output
     shuffle.apply(
       lines.bytes,
@@ -327,8 +308,6 @@ simd fn Stage.run_direct(self, shape: Shape, lines: Lines, edit output: [u8]) ->
   }
 
   for size, plan in @plans {
-    invariant every k in 0..size { not has_bit(sizes, k) or @plans[k].size == 1 }
-
     if plan.size != 1 and (sizes >> size) & 1 == 1 { return false }
   }
 
@@ -354,8 +333,6 @@ inline fn Stage.shuffle_by_size(self, shape: Shape, lines: Lines, edit output: [
     at = row * lines.stride + @move.field.at
     size =
       scanning.aligned_size(shape is :zero_filled, @move.field.width, lines.bytes[at..at + lanes])
-    proof cell_is_slice(self, lines, row)
-    prove lines.bytes[at..at + lanes][..@move.field.width] == @cell(lines, row)
     proof direct_supplies(self, shape, lines, row, size)
     spec before = output
     @direct[size].apply(lines.bytes, at, edit output, row * @line_size + @move.at)
@@ -401,9 +378,6 @@ inline fn Stage.search_rows(
   }
 
   for row in 0..lines.count {
-    invariant @advances(lines, old output, output)
-    invariant if refused.is_empty() { (old refused).is_empty() and @is_done(lines, output, row) }
-
     if not @move_cell(shape, lines, row, edit output) { refused.push(row) }
   }
 }
@@ -421,7 +395,6 @@ inline fn Stage.move_cell(self, shape: Shape, lines: Lines, row: Size, edit outp
   size = @kept_size(cell, whole.start, whole.size())
   plan = @plans[size]
   for index, shuffle in plan {
-    invariant @advances(lines, old output, output)
     invariant @has_columns(lines, output, row, @move.at, reached(plan, @move, index))
 
     proof part_supplies(
@@ -462,13 +435,9 @@ fn Stage.blank_split_characters(self, lines: Lines, edit output: [u8]) {
 
   field = @move.field
   for first in 0..lines.count by 64 {
-    invariant @advances(lines, old output, output)
-
     after_cuts = lines.bytes[first * lines.stride + field.at + @move.width..]
     var rows = rows_inside_characters(after_cuts, lines.stride, min(lines.count - first, 64))
     while rows != 0 {
-      invariant @advances(lines, old output, output)
-
       row = first + masks.first_set_bit(rows)
       rows = masks.clear_first_set_bit(rows)
       kept = moves.cut_size(field.cell(lines.bytes[row * lines.stride..]), @move.width)

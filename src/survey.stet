@@ -53,16 +53,8 @@ pub simd fn Survey.measure(edit self, lines: Lines) {
   claim @bounds(lines, lines.stride)
 
   for column in 0..lines.stride by reach {
-    invariant @bounds(lines, column)
-
     var low = [u8(255); reach], high = [u8(0); reach]
     for row in 0..lines.count {
-      invariant every done in 0..row {
-        every k in column..column + reach {
-          low[k - column] <= lines.byte(done, k) <= high[k - column]
-        }
-      }
-
       at = row * lines.stride + column
       window = lines.bytes[at..at + reach]
       for lane in 0..reach { low[lane] = min(low[lane], window[lane]) }

@@ -72,13 +72,14 @@ simd fn count_lines(lines: [u8]) -> Size {
     rows = min((lines.size - at) / row_size, 255)
     var counts = [u8(0); row_size]
     for row in 0..rows {
-      // These invariants keep an overflow guard out of the vector code.
+      // This invariant keeps an overflow guard out of the vector code.
       invariant every lane in 0..row_size { counts[lane] <= row }
       invariant total + counts.sum(count => Int(count))
         == lines[..at + row * row_size].count(byte => byte == '\n')
 
       bytes = lines[at + row * row_size..][..row_size]
       for lane in 0..row_size {
+        // So does this one.
         invariant every k in 0..row_size { counts[k] <= row + Int(k < lane) }
         invariant total + counts.sum(count => Int(count))
           == lines[..at + row * row_size + lane].count(byte => byte == '\n')
@@ -124,7 +125,7 @@ simd fn sum(cells: [u8], stride: Size, width: Size) -> i128 {
   gaps = gaps_in(digits_of(cells[..lanes]))
   var columns = [u16(0); lanes], misplaced: u32 = 0
   for row in 0..count {
-    // These invariants keep an overflow guard out of the vector code.
+    // This invariant keeps an overflow guard out of the vector code.
     invariant every lane in 0..lanes { columns[lane] <= 255 * row }
     invariant every lane in 0..lanes { columns[lane] == column_total(cells, stride, lane, row) }
     invariant every lane in 0..lanes {
@@ -135,11 +136,8 @@ simd fn sum(cells: [u8], stride: Size, width: Size) -> i128 {
     misplaced = with_differences(misplaced, gaps_in(digits), gaps)
     for lane in 0..lanes { digits[lane] = worth[Int(digits[lane] & 15)] }
     for lane in 0..lanes {
+      // So does this one.
       invariant every k in 0..lanes { columns[k] <= 255 * (row + Int(k < lane)) }
-      invariant every k in 0..lanes {
-        columns[k]
-          == column_total(cells, stride, k, row) + if k < lane { Int(digits[k]) } else { 0 }
-      }
 
       columns[lane] += u16(digits[lane])
     }
@@ -151,7 +149,6 @@ simd fn sum(cells: [u8], stride: Size, width: Size) -> i128 {
   for lane in 0..width {
     invariant total == leading_total(cells, stride, lane, count)
 
-    prove not has_bit(misplaced, lane)
     proof next_column(cells, stride, lane, count, has_bit(gaps, lane))
     if (gaps >> lane) & 1 == 0 { total = total * 10 + columns[lane] }
   }
@@ -182,7 +179,6 @@ inline fn gaps_in(digits: [u8; lanes]) -> u32 {
   }
 
   others = u32(masks.bitmask_x16(lane => digits[lane] == no_digit))
-  proof carry_stops(others)
   others & (others + 1)
 }
 
@@ -198,9 +194,7 @@ inline fn digits_in(cell: [u8]) -> Int {
   claim result == number_in(cell)
 
   var number = 0
-  for at, byte in cell {
-    invariant number == number_in(cell[..at])
-
+  for byte in cell {
     if byte.is_digit() { number = number * 10 + Int(byte - '0') }
   }
 

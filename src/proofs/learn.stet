@@ -17,13 +17,8 @@ proof fn piece_is_found(piece: Piece, layout: Layout, examples: Examples, candid
   if piece.move is some(move) {
     spec unplaced = Move { ..move, at: 0 }
     prove fits.is_shown(unplaced, examples)
-    prove fits.has_candidate(candidates, unplaced, examples)
     if candidates.first_where(each => each.move == unplaced and each.is_right(examples))
         is some(found) {
-      prove every index, pair in examples.pairs {
-        found.written[index] == pair.wanted[piece.at..piece.end]
-      }
-
       prove found.fits_at(piece.at, examples)
     }
   }

@@ -55,10 +55,7 @@ proof fn number_is_kept(move: Move, cell: [u8], columns: [u8]) {
 
   same_so_far(move, cell, columns, move.width)
   spaces_add_nothing(cell, cell.size)
-  prove number_in(columns) == number_in(cell)
 
   spec end = move.value_end(value_size(move.field, cell))
   prove '0' <= columns[end - 1] <= '9'
-  prove every column in end..move.width { columns[column] == ' ' }
-  prove values.value_end(columns) == end
 }

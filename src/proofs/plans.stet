@@ -71,14 +71,3 @@ spec fn are_forms(forms: [u8], mapping: Mapping, count: Int) -> Bool {
     }
   }
 }
-
-proof fn one_more_form(forms: [u8], form: [u8], mapping: Mapping, count: Int) {
-  require count >= 0, are_forms(forms, mapping, count), is_form(form, mapping)
-  claim are_forms(forms + form, mapping, count + 1)
-
-  prove every row in 0..count {
-    every column in 0..form.size {
-      byte_at(forms + form, form.size, row, column) == byte_at(forms, form.size, row, column)
-    }
-  }
-}

@@ -115,16 +115,6 @@ proof fn part_supplies(
   require start <= span.start, shuffle.is_part_of(stage.move, span.size(), span.start - start)
   require stage.move.is_cut or shapes.serves(span, stage.move, stage.cell(lines, row))
   claim stage.supplies(shuffle, lines, row, start)
-
-  prove every lane in 0..shuffle.width {
-    stage.move.is_cut
-      or shuffle.byte(stage.loaded(shuffle, lines, row, start), lane) == stage.move.byte_from(
-        stage.cell(lines, row),
-        span.start,
-        span.size(),
-        shuffle.to - stage.move.at + lane,
-      )
-  }
 }
 
 proof fn direct_supplies(stage: Stage, shape: Shape, lines: Lines, row: Size, size: Size) {
@@ -213,45 +203,6 @@ spec fn Program.has_run(self, lines: Lines, output: [u8], count: Int, is_whole: 
     and every i, stage in @stages {
       i >= count or not is_whole or stage.is_done(lines, output, lines.count)
     }
-}
-
-proof fn starts_as_forms(program: Program, lines: Lines, output: [u8]) {
-  spec size = lines.count * program.line_size
-
-  require lines.count <= program.batch_size, size <= output.size, size <= program.forms.size
-  require output[..size] == program.forms[..size]
-
-  claim program.has_run(lines, output, 0, true)
-
-  prove every row in 0..lines.count {
-    every column in 0..program.line_size {
-      byte_at(output, program.line_size, row, column)
-        == byte_at(program.forms, program.line_size, row, column)
-    }
-  }
-}
-
-proof fn before_stage(program: Program, lines: Lines, output: [u8], index: Size, is_whole: Bool) {
-  require index < program.stages.size, program.has_run(lines, output, index, is_whole)
-  claim program.stages[index].is_clean(lines, output)
-}
-
-proof fn after_stage(
-  program: Program,
-  lines: Lines,
-  before: [u8],
-  after: [u8],
-  index: Size,
-  was_whole: Bool,
-  is_whole: Bool,
-) {
-  require index < program.stages.size, program.has_run(lines, before, index, was_whole)
-  require program.stages[index].advances(lines, before, after)
-  require if is_whole {
-    was_whole and program.stages[index].is_done(lines, after, lines.count)
-  }
-
-  claim program.has_run(lines, after, index + 1, is_whole)
 }
 
 proof fn ends_as_lines(program: Program, lines: Lines, output: [u8], is_whole: Bool) {

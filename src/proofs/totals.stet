@@ -39,10 +39,6 @@ spec fn lines_up(cells: [u8], stride: Int, lane: Int, count: Int, is_gap: Bool) 
     }
 }
 
-proof fn no_digits_make_zero(cell: [u8]) {
-  claim if every k in 0..cell.size { not is_digit(cell[k]) } { number_in(cell) == 0 }
-}
-
 proof fn next_column(cells: [u8], stride: Int, lane: Int, count: Int, is_gap: Bool) {
   require 0 <= lane < lanes, lines_up(cells, stride, lane, count, is_gap)
 
@@ -50,10 +46,7 @@ proof fn next_column(cells: [u8], stride: Int, lane: Int, count: Int, is_gap: Bo
   claim leading_total(cells, stride, lane + 1, count)
     == if is_gap { before } else { before * 10 + column_total(cells, stride, lane, count) }
 
-  if count > 0 {
-    next_column(cells, stride, lane, count - 1, is_gap)
-    no_digits_make_zero(row_of(cells, stride, count - 1)[..lane])
-  }
+  if count > 0 { next_column(cells, stride, lane, count - 1, is_gap) }
 }
 
 proof fn leading_rows(cells: [u8], stride: Int, width: Int, count: Int) {
@@ -78,17 +71,4 @@ proof fn total_splits(lines: [u8], stride: Int, at: Int, width: Int, size: Int) 
   if size > stride {
     total_splits(lines[stride..], stride, at, width, size - stride)
   }
-}
-
-// Adding one clears only the bits that run unbroken from the lowest.
-proof fn carry_stops(mask: u32) {
-  require mask < 65536
-  claim every lane in 0..16 { has_bit(mask, lane) or not has_bit(mask & (mask +% 1), lane) } by bits
-  claim every lane in 0..16 {
-    every k in 0..16 {
-      if k < lane and has_bit(mask, lane) and not has_bit(mask, k) {
-        has_bit(mask & (mask +% 1), lane)
-      }
-    }
-  } by bits
 }
