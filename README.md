@@ -55,19 +55,28 @@ Records go through in batches. One pass finds the least and greatest byte in eac
     sh bench/time.sh tmp/payroll tmp/out tmp/rearrange
 
 ## How sure it is
-Proved, of the plain code that the shuffles are compiled from:
-- Reading a field leaves out only the spaces around it, and a number's leading zeros and any point among them.
-- Any value but `text` is taken whole or refused.
-- If a value fits, each of its digits is given the column where it's worth what it was before. None is repeated or reordered, only spaces, zeros and the point are added, and only spaces follow it in its columns.
+The proofs are about runs that succeed, with the fields and the examples as the command has parsed them.
 
-Also proved: no file is written until the approval step says yes. Reading the answer is only tested.
+Proved, of the vector code that converts the payroll as well as the plain code:
+- **No digit is lost.** In each line that's made, a number's digits spell the same number as in its record, with any point in its place. An account, a code or a text that isn't cut is there whole, with only its padding around it. Every other column holds the fixed text, apart from those of a text that's cut, which can't spill out of them.
+- **Each record is taken once.** Each block of the payroll comes to one line for each of its records, in order, and "Before" counts just those records and their wages. On one core, the totals are those of the whole file. On several, each share has the records that start in it, the shares between them have every record once, and they're given places in the output that follow one another. This supposes that the file doesn't change while it's read.
+- **It never guesses.** If two readings fit the examples and differ in where or how a field is written, the command stops and names that field. If it does learn a mapping, every reading that fits has those same moves. This covers the readings that give a field no more columns or padding than some example shows (see NOTES.md).
+- **Nothing is written until the approval step says yes,** and the mapping that's used is the one that was put into words. OUT is written only after the system has said that it's none of the three inputs.
 
-Checked on every run: the worker count and the wage total are read from both the source bytes and the converted bytes, and the output is saved only if they agree.
+The proofs stop before the lines reach the disk, and don't follow the cores as they work together.
+
+Checked on every run, and the output is saved only if these hold:
+- The learned mapping gives back every example.
+- The worker count and the wage total of the converted bytes agree with the source's. The code that counts and adds them is proved.
+- The records, their line endings and any byte-order mark add up to the payroll's size.
+- On several cores, the shares are added in order, and the output's size is that of its workers' lines.
+- The payroll's size, modification time and file are the same as when it was opened. An edit that keeps all three isn't noticed.
 
 Only tested:
-- Good records are accepted. The proofs above only cover values that aren't refused.
-- Learning finds the provider's mapping or reports a doubt, and never converts a record differently from the provider. This uses generated layouts and a separate model.
-- The vector scans and the shuffles, which convert every record, write and refuse what the plain code does. A script also compares a million records with awk's.
-- The vector code that counts workers and adds wages agrees with a plain version.
-- However a file is shared among cores, each record is written once, in its place.
-- After a kill, a power cut or a failing disk, the output is the old file or the whole new one. An input is never overwritten.
+- Good records and good examples are accepted, and a bad record's message names the right line.
+- What a cut text's columns hold.
+- A value that needs more columns or padding than the examples show gets a request for another example. That it isn't converted is proved.
+- Learning never converts a record differently from the provider. This uses generated layouts and a separate model, and a script compares a million records with awk's.
+- Parsing the fields and the examples, the words of the reading, reading the clerk's answer, and printing the totals.
+- However the cores take turns, the saved file has each line once, in its place.
+- After a kill, a power cut or a failing disk, the output is the old file or the whole new one.
