@@ -75,7 +75,7 @@ Checked on every run, and the output is saved only if these hold:
 Only tested:
 - Good records and good examples are accepted, and a bad record's message names the right line.
 - What a cut text's columns hold.
-- A value that needs more columns or padding than the examples show gets a request for another example. That it isn't converted is proved.
+- A value that needs more columns or padding than the examples show gets a request for another example. That it isn't converted is proved, unless it's a cut text.
 - Learning never converts a record differently from the provider. This uses generated layouts and a separate model, and a script compares a million records with awk's.
 - Parsing the fields and the examples, the words of the reading, reading the clerk's answer, and printing the totals.
 - However the cores take turns, the saved file has each line once, in its place.

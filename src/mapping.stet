@@ -55,6 +55,8 @@ pub fn Mapping.rearrange(self, record: [u8]) -> List<u8> {
 }
 
 pub fn Mapping.wage(self) -> read Move {
+  claim result.field.kind is :wage and @moves.has(result)
+
   @moves.first_where(move => move.field.kind is :wage) else panic("every mapping moves the wage")
 }
 
