@@ -96,6 +96,19 @@ test "a mangled wage or account isn't taken for fixed text" {
     == "the provider's records don't hold the whole wage"
 }
 
+test "nor is an account that never changes, when another one is sent" {
+  fields = "bank 6 account\nphone 4 account\nnet 3 wage 0"
+  lines = ["0012341711567", "1234|1711|567", "0012349822008", "1234|9822|008"]
+  expect questions(fields, lines) == [
+    "bank: it's the same in every example, so the fixed text could be a copy of it that has lost digits. Give an example whose bank is quite different.",
+  ]
+
+  // One more example shows whether those digits are the worker's or the factory's own.
+  expect refusal(fields, lines + ["0098765555100", "9876|5555|100"])
+    .starts_with("nothing explains column 1")
+  expect refusal(fields, lines + ["0098765555100", "1234|5555|100"]) == "accepted"
+}
+
 test "a wage has to be small enough to add up" {
   fields = "net 19 wage 0"
   small = "1".pad_start(19)
