@@ -134,6 +134,35 @@ test "however few the examples, a record is converted as the provider would or n
   }
 }
 
+fn any_place<T>(items: [T], is_wanted: fn(T) -> Bool) -> Size {
+  sim.one_of(List.filled_by(items.size, at => at).filter(at => is_wanted(items[at])))
+}
+
+test "what's left of an account or an amount that never changes is never sent for everyone" (
+  _seed: u32,
+) {
+  var office = model.any_office()
+  field = any_place(office.headings, heading => {
+    heading.kind is "account" | "numeric_account" | "amount" | "wage"
+  })
+
+  var workers = office.telling_workers()
+  value = "{1 + Sim.below(9)}{office.any_worker(true).values[field][1..]}"
+  for edit worker in workers { worker.values[field] = value }
+
+  // This provider keeps some of the digits, and may put something between them.
+  var mangled = ""
+  significant = any_place(value.bytes, byte => byte is '1'..='9')
+  for at, byte in value.bytes {
+    if at == significant or Sim.below(3) > 0 { mangled.push(byte) }
+    mangled.add(sim.one_of(["", "", ",", "-"]))
+  }
+
+  office.provider.retain(column => column.width == 0 or column.field != field)
+  office.provider.push(model.Column { field, width: 0, align: :left, fixed: mangled })
+  expect learned(office.fields_file(), [office.examples_file(workers)]) fails
+}
+
 test "a long example and a short one settle every doubt" (_seed: u32) {
   office = model.any_office()
   mapping = learned(office.fields_file(), [office.examples_file(office.telling_workers())])

@@ -17,7 +17,7 @@ pub data Worker { values: List<Text> }
 pub fn any_office() -> Office {
   var kinds: List<Text> = []
   for _ in 0..Sim.below(5) {
-    kinds.push(sim.one_of(["text", "text", "code", "number", "amount", "skip"]))
+    kinds.push(sim.one_of(["text", "text", "code", "account", "number", "amount", "skip"]))
   }
 
   kinds.insert(Sim.below(kinds.size + 1), "wage")
