@@ -16,6 +16,7 @@
 ## Other rules
 - A provider may pad with spaces on either side, or with zeros before a number or an account. It may write money with a period, a comma or implied decimals, always with the source's number of decimals.
 - The provider's record has to hold the wage, and one of the accounts if the source has any.
+- An account or an amount that's the same in every example is in doubt if the fixed text has any of its digits from 1 to 9, since that text could be a mangled copy of it.
 - Columns count bytes. Text that's valid UTF-8 is cut between characters.
 - Spaces on either side of a source value are padding.
 - A number has no sign or thousands separator. A number or an account can't be blank, and a wage has at most 18 significant digits.

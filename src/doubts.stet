@@ -1,6 +1,8 @@
 // Names the fields that the examples leave in doubt, and says what example would settle each.
+import ./examples { Examples }
 import ./fits { Piece }
 import ./layout { Field, Layout }
+import ./mapping { Mapping }
 import ./moves { Move }
 import ./reading
 
@@ -67,4 +69,31 @@ fn question(move: Move, rival: Move?) -> Text {
   }
 
   "{opening} or {other.field.name}. Give an example in which those two are quite different."
+}
+
+// An account or an amount that never changes passes for fixed text, however many digits the
+// provider has dropped from it. Everyone would then get what's left of that one.
+pub fn in_fixed_text(mapping: Mapping, layout: Layout, examples: Examples) -> List<Doubt> {
+  var fixed = List<u8>(), doubts = List<Doubt>()
+  for index in 0..=mapping.moves.size { fixed.extend(mapping.gap(index)) }
+  for field in layout.fields {
+    if not (field.kind.is_account or field.kind.is_money) { continue }
+
+    value = only_value(field, examples) else continue
+    if value.any(byte => byte is '1'..='9' and fixed.has(byte)) {
+      doubts.push(Doubt {
+        field: field.name,
+        question: "it's the same in every example, so the fixed text could be a copy of it that has "
+          + "lost digits. Give an example whose {field.name} is quite different.",
+      })
+    }
+  }
+
+  doubts
+}
+
+// The field's value, if every example has the same one.
+fn only_value(field: Field, examples: Examples) -> List<u8>? {
+  first = examples.pairs[0].value(field)
+  if examples.pairs.all(pair => pair.value(field) == first) { first } else { none }
 }

@@ -1,9 +1,16 @@
 // The clerk's examples: a source record on one line, and the provider's version on the next.
-import ./layout { Layout }
+import ./layout { Field, Layout }
 import ./mapping { LineEnding }
 import ./values
 
 pub data Example { source: List<u8>, wanted: List<u8>, wanted_line: Size }
+
+// What a field of the source record holds, without its padding.
+pub fn Example.value(self, field: Field) -> [u8] {
+  cell = field.cell(@source)
+  span = values.find(field, cell) else panic("the examples were checked")
+  cell[span.start..span.end]
+}
 
 pub data Examples { pairs: List<Example>, width: Size, ending: LineEnding }
   where not pairs.is_empty(), pairs.all(pair => pair.wanted.size == width)

@@ -99,6 +99,9 @@ pub fn learn(layout: Layout, examples: Examples) -> Mapping {
   }
 
   if not gives_examples(learned, examples) { panic("a chain of pieces gives every example") }
+
+  hidden = doubts.in_fixed_text(learned, layout, examples)
+  if not hidden.is_empty() { fail Doubtful { doubts: hidden } }
   learned
 }
 
