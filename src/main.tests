@@ -1,7 +1,8 @@
 // These tests run the real main on a simulated machine.
+import file_details
 import server/scenarios {
-  CommandResult, becomes_true, check_all_or_nothing, check_concurrent, read_file, run_command,
-  start_command, write_file,
+  CommandResult, becomes_true, check_all_or_nothing, check_concurrent, main_host, read_file,
+  run_command, start_command, write_file,
 }
 
 fn with_tool(scene: fn()) {
@@ -95,6 +96,24 @@ test "an input is never overwritten" with scenarios {
       exit_code: 2,
       stderr: "rearrange: {out} is one of the inputs, so it can't be OUT\n",
     }
+  })
+}
+
+test "nor is one that OUT comes to lead to while the question waits" with scenarios {
+  input: Path = each("fields", "examples", "payroll")
+  with_tool(() => {
+    had = read_file(input.display())
+    command = start_command("fields examples payroll link")
+    expect becomes_true(1s, () => command.stdout() == shown + prompt)
+    main_host().edit_disk(disk => {
+      with Fs, Disk, FileInfo, FileControl = edit disk { file_details.make_symlink(input, "link") }
+    })
+
+    command.type_text("y\n")
+    exit_code = command.wait_for_exit(1s)
+    expect read_file(input.display()) == had
+    expect exit_code == 2
+    expect command.stderr() == "rearrange: link is one of the inputs, so it can't be OUT\n"
   })
 }
 
