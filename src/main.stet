@@ -43,9 +43,15 @@ fn run(options: Options) {
     any reading.describe(shown, _) returned _ { shown == used }
   }
 
-  // What's saved has been found to be none of the inputs.
-  claim before io.save_with(saved, _, _) { check_apart(options, saved) returned _ }
-  claim before shares.save(_, _, _, _, saved, _) { check_apart(options, saved) returned _ }
+  // What's saved has been found to be none of the inputs, since the clerk answered.
+  claim before io.save_with(saved, _, _) {
+    after is_approved returned _ { check_apart(options, saved) returned _ }
+  }
+
+  claim before shares.save(_, _, _, _, saved, _) {
+    after is_approved returned _ { check_apart(options, saved) returned _ }
+  }
+
   claim never uses files except [files.read, io.save_with, shares.save]
 
   out = options.out.path()
