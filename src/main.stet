@@ -66,6 +66,7 @@ fn run(options: Options) {
 
   io.write_stdout(reading.describe(mapping, source))
   if not is_approved(options) { fail Stop.not_approved }
+  check_apart(options, out)  // The question may have waited a long time.
 
   var balance = Balance {}
   if records.size() is some(size)
