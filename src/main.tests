@@ -136,7 +136,12 @@ test "two conversions to one file act as if one ran after the other" with scenar
 }
 
 test "a payroll that changes while the question waits is refused" with scenarios {
-  changed = each("078 10000\n900100005\n444400700\n", "078 10000\n900100006\n")
+  changed = each(
+    "078 10000\n900100005\n444400700\n",
+    "078 10000\n900100006\n",
+    "900100005\n",
+    "078 10000\r\n900100005\r\n",
+  )
   with_tool(() => {
     command = start_command(files)
     expect becomes_true(1s, () => command.stdout() == shown + prompt)
