@@ -135,13 +135,7 @@ test "two conversions to one file act as if one ran after the other" with scenar
   })
 }
 
-test "a payroll that changes while the question waits is refused" with scenarios {
-  changed = each(
-    "078 10000\n900100005\n444400700\n",
-    "078 10000\n900100006\n",
-    "900100005\n",
-    "078 10000\r\n900100005\r\n",
-  )
+fn expect_change_refused(changed: Str) {
   with_tool(() => {
     command = start_command(files)
     expect becomes_true(1s, () => command.stdout() == shown + prompt)
@@ -152,4 +146,19 @@ test "a payroll that changes while the question waits is refused" with scenarios
       == "rearrange: payroll: it changed while the command was running. Nothing was written.\n"
     expect read_file("out") == "last week"
   })
+}
+
+test "a payroll that changes while the question waits is refused" with scenarios {
+  expect_change_refused(
+    each(
+      "078 10000\n900100005\n444400700\n",
+      "078 10000\n900100006\n",
+      "900100005\n",
+      "078 10000\r\n900100005\r\n",
+    )
+  )
+}
+
+test "and for that reason, whatever has become of it" (changed: Text) with scenarios {
+  expect_change_refused(changed)
 }

@@ -63,9 +63,10 @@ code=0
 test "$code" = 2
 test ! -e new
 
-# A payroll that grows or is replaced while the question waits is refused, whatever its size.
+# A payroll that grows, shrinks, shifts or is replaced while the question waits is refused, whatever its size.
 for workers in 100 100000; do
-  for change in 'tail -5 payroll >> changing' 'tail -105 payroll > newer; mv newer changing'; do
+  for change in 'tail -5 payroll >> changing' 'tail -105 payroll > newer; mv newer changing' \
+      'head -50 payroll > changing' '{ echo; cat payroll; } > changing'; do
     head -$workers payroll > changing
     : > asked
     code=0
