@@ -69,17 +69,23 @@ fn run(options: Options) {
   check_apart(options, out)  // The question may have waited a long time.
 
   var balance = Balance {}
-  if records.size() is some(size)
-      and shares.divide(mapping, size) is some(division)
-      and drafts.can_save(out) {
-    balance = shares.save(mapping, file, size, division, out, () => {
-      payroll.check_unchanged(path, opened)
-    })
-  } else {
-    io.save_with(out, write => {
-      balance = payroll.convert(mapping, edit records, write)
-      payroll.check_unchanged(path, opened)
-    })
+  {
+    if records.size() is some(size)
+        and shares.divide(mapping, size) is some(division)
+        and drafts.can_save(out) {
+      balance = shares.save(mapping, file, size, division, out, () => {
+        payroll.check_unchanged(path, opened)
+      })
+    } else {
+      io.save_with(out, write => {
+        balance = payroll.convert(mapping, edit records, write)
+        payroll.check_unchanged(path, opened)
+      })
+    }
+  } catch failure {
+    // A payroll that has changed can seem to have faults that it never had.
+    payroll.check_unchanged(path, opened)
+    fail failure
   }
 
   io.write_stdout(
