@@ -36,6 +36,12 @@ test "a field can be sent twice" {
   expect found.rearrange("0310") == "0310=3,10 \n".bytes
 }
 
+test "an amount that's all decimals can be sent with a point" {
+  found =
+    learned("rate 4 amount 4\nnet 3 wage 0", ["1234567", "0.1234|567", "0750008", "0.0750|008"])
+  expect found.rearrange("0005120") == "0.0005|120\n".bytes
+}
+
 test "two fields that are equal in every example are in doubt, until one tells them apart" {
   fields = "gross 3 amount 0\nnet 3 wage 0"
   expect questions(fields, ["120120", "120", "345345", "345"]) == [
