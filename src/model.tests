@@ -26,8 +26,9 @@ pub fn any_office() -> Office {
   var office = Office { headings: [], source: [], provider: [] }
   for field, kind in kinds {
     heading = Heading { kind, decimals: if kind is "wage" | "amount" { Sim.below(4) } else { 0 } }
-    extra = if kind == "wage" { 12 } else { sim.one_of([3, 12, 40]) }
-    source = any_column(heading, field, heading.decimals + 2 + Sim.below(extra))
+    extra = if kind == "wage" { 14 } else { sim.one_of([2, 5, 14, 42]) }
+    var source = any_column(heading, field, max(heading.decimals, 1) + Sim.below(extra))
+    source.width += source.point.size
     office.headings.push(heading)
     office.source.push(
       if kind == "account" and source.align is :zeros {
@@ -161,7 +162,7 @@ fn Office.record(self, columns: [Column], worker: Worker) -> Text? {
     var value = copy worker.values[column.field]
     if heading.kind == "text" { value.truncate(column.width) }
     if not column.point.is_empty() {
-      value = value.pad_start(heading.decimals + 1, '0')
+      value = value.pad_start(min(heading.decimals + 1, column.width - 1), '0')
       value.insert(value.size - heading.decimals, column.point)
     }
 
