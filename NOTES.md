@@ -14,7 +14,7 @@
 6. I get the whole converted payroll or none of it, and my own files are never overwritten by it.
 
 ## Other rules
-- A provider may pad with spaces on either side, or with zeros before a number or an account. It may write money with a period, a comma or implied decimals, always with the source's number of decimals.
+- A provider may pad with spaces on either side, or with zeros before a number or an account. It may write money with a period, a comma or implied decimals, always with the source's number of decimals. If the source has no column for a whole part, the provider's `0.` is read as fixed text.
 - The provider's record has to hold the wage, and one of the accounts if the source has any.
 - An account or an amount that's the same in every example is in doubt if the fixed text has any of its digits from 1 to 9, since that text could be a mangled copy of it.
 - Columns count bytes. Text that's valid UTF-8 is cut between characters.

@@ -60,7 +60,7 @@ The proofs are about runs that succeed, with the fields and the examples as the 
 Proved, of the vector code that converts the payroll as well as the plain code:
 - **No digit is lost.** In each line that's made, a number's digits spell the same number as in its record, with any point in its place. An account, a code or a text that isn't cut is there whole, with only its padding around it. Every other column holds the fixed text, apart from those of a text that's cut, which can't spill out of them.
 - **Each record is taken once.** Each block of the payroll comes to one line for each of its records, in order, and "Before" counts just those records and their wages. On one core, the totals are those of the whole file. On several, each share has the records that start in it, the shares between them have every record once, and they're given places in the output that follow one another. This supposes that the file doesn't change while it's read.
-- **It never guesses.** If two readings fit the examples and differ in where or how a field is written, the command stops and names that field. If it does learn a mapping, every reading that fits has those same moves. This covers the readings that give a field no more columns or padding than some example shows (see NOTES.md).
+- **It never guesses.** If two readings fit the examples and differ in where or how a field is written, the command stops and names that field. If it does learn a mapping, every reading that fits has those same moves. This covers the readings that give a field no more columns or padding than some example shows, and that take the `0.` before an amount with no whole part for fixed text (see NOTES.md).
 - **Nothing is written until the approval step says yes,** and the mapping that's used is the one that was put into words. OUT is written only if the system has said, since that approval, that it's none of the three inputs.
 
 The proofs stop before the lines reach the disk, and don't follow the cores as they work together.

@@ -28,9 +28,11 @@ pub spec fn needed(field: Field, point: Point?, pair: Example) -> Int {
 }
 
 // Whether a move supposes no more than the examples show. Some value has to fill its columns, or to
-// run past them if it's cut, and it has a padding only if some value needs one.
+// run past them if it's cut, and it has a padding only if some value needs one. An amount that's
+// all decimals always follows "0." or "0,", so its point counts as fixed text.
 pub spec fn is_shown(move: Move, examples: Examples) -> Bool {
   move.width > 0
+    and (move.point is none or move.field.has_whole_part())
     and has_shown_padding(move, examples)
     and if move.is_cut {
       any pair in examples.pairs { needed(move.field, move.point, pair) > move.width }
@@ -86,7 +88,7 @@ fn with_each_point(field: Field, examples: Examples) -> List<Candidate> {
   }
 
   var found = with_each_width(field, none, examples)
-  if field.decimals > 0 {
+  if field.decimals > 0 and field.has_whole_part() {
     found.append(with_each_width(field, :period, examples))
     found.append(with_each_width(field, :comma, examples))
   }

@@ -28,6 +28,8 @@ pub data Field {
   point: Point? = none,  // This is none if the decimals are only implied.
 } where point is none or decimals > 0
 
+pub fn Field.has_whole_part(self) -> Bool { @width > @decimals + Int(@point is not none) }
+
 pub fn Field.cell(self, record: [u8]) -> [u8] { record[@at..@at + @width] }
 
 // The same for proofs, which may pass a record that's too short.
