@@ -67,8 +67,22 @@ test "a field that's always blank could be hiding in any spaces" {
   expect questions(fields, ["   120", "120", "   345", "345"]) == []
 }
 
-test "a name that's cut at a space leaves its width in doubt" {
-  expect questions("name 6 text\nnet 1 wage 0", ["Ana Li1", "Ana 1", "Bo    2", "Bo  2"]).size == 1
+test "a name that's cut at a space leaves its width in doubt, until one has none" {
+  fields = "name 6 text\nnet 1 wage 0"
+  lines = ["Ana Li1", "Ana 1", "Bo    2", "Bo  2"]
+  expect questions(fields, lines) == [
+    "name: columns 1-4 could hold the start of name or fixed text. Give an example whose name starts differently. Fill all of name's columns with assorted letters from A to Z.",
+  ]
+  expect questions(fields, lines + ["Shirin3", "Shir3"]) == []
+}
+
+test "any space could be the initial of a Bengali name, until a name has plain letters" {
+  fields = "name 9 text\nnet 1 wage 0"
+  lines = ["রহম1", "1 রহম", "আল   2", "2 আল   "]
+  expect questions(fields, lines) == [
+    "name: column 2 could hold the start of name or fixed text. Give an example whose name starts differently. Fill all of name's columns with assorted letters from A to Z.",
+  ]
+  expect questions(fields, lines + ["Chowdhury3", "3 Chowdhury"]) == []
 }
 
 test "two copies of a repetitive name leave their boundary in doubt" {
