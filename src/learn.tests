@@ -193,6 +193,33 @@ test "a long example and a short one settle every doubt" (_seed: u32) {
   }
 }
 
+test "a clerk who does just what's asked soon settles every doubt" (_seed: u32) {
+  office = model.any_office()
+  var worker = office.any_worker(true)
+  for field, heading in office.headings {
+    if heading.kind == "text" and Sim.below(2) == 0 {
+      worker.values[field] = office.answer(field, 0, "")
+    }
+  }
+
+  var workers: List<model.Worker> = [worker]
+  for turn in 1..=5 {
+    _ = learned(office.fields_file(), [office.examples_file(workers)]) catch Doubtful(e) {
+      for doubt in e.doubts {
+        field = doubt.field[1..].to_int() else panic("the fields are numbered")
+        worker.values[field] = office.answer(field, turn, doubt.question)
+      }
+
+      workers.push(worker)
+      continue
+    }
+
+    return
+  }
+
+  expect questions(office.fields_file(), [office.examples_file(workers)]) == []
+}
+
 test "a mapping that gets any example wrong is noticed" {
   given = examples.parse(
     samples.source(),

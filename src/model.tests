@@ -92,6 +92,24 @@ pub fn Office.telling_workers(self) -> List<Worker> {
   ]
 }
 
+// The clerk's `turn`th try at a field, unlike the last try and the other fields. A text is in
+// Bengali if it has room, unless the question asks for something else.
+pub fn Office.answer(self, field: Size, turn: Size, question: Str) -> Text {
+  size = @longest(field, true)
+  alphabet = if @headings[field].kind != "text" {
+    "123456789"
+  } else if size < 3 or question.contains("from A to Z") {
+    "ABCDEFGHIJKLMNOPQRSTUVWXYZ"
+  } else {
+    "কখগঘচছজঝটঠড"
+  }
+
+  letters = alphabet.char_list()
+  var text = ""
+  for at in 0..size { text.push_char(letters[(field + turn + at * at) % letters.size]) }
+  text.first_bytes(size)
+}
+
 fn Office.longest(self, field: Size, is_payable: Bool) -> Size {
   var most = @source[field].width - @source[field].point.size
   for column in @provider {
@@ -160,17 +178,18 @@ fn Office.record(self, columns: [Column], worker: Worker) -> Text? {
 
     heading = @headings[column.field]
     var value = copy worker.values[column.field]
-    if heading.kind == "text" { value.truncate(column.width) }
+    if heading.kind == "text" { value = value.first_bytes(column.width) }
     if not column.point.is_empty() {
       value = value.pad_start(min(heading.decimals + 1, column.width - 1), '0')
       value.insert(value.size - heading.decimals, column.point)
     }
 
     if value.size > column.width { return none }
+    spare = column.width - value.size
     record.add(match column.align {
-      :left => value.pad_end(column.width)
-      :right => value.pad_start(column.width)
-      :zeros => value.pad_start(column.width, '0')
+      :left => value + " ".repeat(spare)
+      :right => " ".repeat(spare) + value
+      :zeros => "0".repeat(spare) + value
     })
   }
 
