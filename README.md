@@ -42,7 +42,7 @@ Name each source field in order, as `NAME WIDTH KIND` (see demo/fields.txt). A w
 Only whole fields move, so to reorder a date, name its year, month and day separately.
 
 ## The examples
-Write a source record on one line and the provider's version on the next, keeping any trailing spaces. Two examples are usually enough: one with the longest values and one with short ones, with every field different from the others and starting differently in each. They can be made up.
+Write a source record on one line and the provider's version on the next, keeping any trailing spaces. Two examples are usually enough: one with the longest values and one with short ones, with every field different from the others and starting differently in each. They can be made up, and a long text tells the most if it has only letters from A to Z.
 
 If they fit two mappings, the command names the doubtful fields and asks for another example. It also asks if the payroll has a longer value than any example, or needs padding that none shows, and then it quotes the payroll line to use.
 

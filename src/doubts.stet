@@ -50,7 +50,11 @@ fn question_about(field: Field, pieces: [Piece]) -> Text? {
 
     // Prefer another field.
     rival = rivals.min_by(other => other.move?.field == field) else continue
-    return question(move, rival.move)
+    asked = question(move, rival.move)
+    if field.kind is not :text { return asked }
+
+    // A cut can hide behind a space, or behind a letter of several bytes that it leaves out.
+    return "{asked} Fill all of {field.name}'s columns with assorted letters from A to Z."
   }
 
   none

@@ -87,7 +87,7 @@ test "any space could be the initial of a Bengali name, until a name has plain l
 
 test "two copies of a repetitive name leave their boundary in doubt" {
   expect questions("name 3 text\nnet 1 wage 0", ["aaa1", "1aaaa", "b  2", "2b  b"]) == [
-    "name: columns 2-4 could hold name in more than one way. Give an example with a long name unlike the others.",
+    "name: columns 2-4 could hold name in more than one way. Give an example with a long name unlike the others. Fill all of name's columns with assorted letters from A to Z.",
   ]
 }
 
@@ -211,10 +211,7 @@ test "a clerk who does just what's asked soon settles every doubt" (_seed: u32) 
       }
 
       workers.push(worker)
-      continue
     }
-
-    return
   }
 
   expect questions(office.fields_file(), [office.examples_file(workers)]) == []

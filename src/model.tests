@@ -1,5 +1,6 @@
 // A made-up factory and provider, for tests. Both format a worker's values straight from the
 // README's words, and share no code with the command.
+import random
 import sim
 
 pub type Align = left | right | zeros
@@ -105,8 +106,8 @@ pub fn Office.answer(self, field: Size, turn: Size, question: Str) -> Text {
   }
 
   letters = alphabet.char_list()
-  var text = ""
-  for at in 0..size { text.push_char(letters[(field + turn + at * at) % letters.size]) }
+  var text = "{letters[(field + turn) % letters.size]}", rng = random.new(field * 100 + turn)
+  while text.size < size { text.push_char(letters[rng.below(letters.size)]) }
   text.first_bytes(size)
 }
 
