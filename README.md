@@ -46,7 +46,7 @@ Write a source record on one line and the provider's version on the next, keepin
 
 If they fit two mappings, the command names the doubtful fields and asks for another example. It also asks if the payroll has a longer value than any example, or needs padding that none shows, and then it quotes the payroll line to use.
 
-Exit codes: 0 converted, 1 a mistake in a file's contents, 2 a wrong argument or a file that can't be read or written, 3 another example is needed, 4 not approved.
+Exit codes: 0 converted, 1 a mistake in a file's contents, 2 a wrong argument or a file that can't be read or written, 3 another example is needed, 4 not approved. With 2, OUT may already hold the whole new file, if only its last sync or the printing of the totals failed.
 
 ## Speed
 Records go through in batches. One pass finds the least and greatest byte in each of a batch's columns. That checks the lines, and often shows that one shuffle serves a field in every record. A payroll file of over about 1 MB is shared among three cores, while a fourth syncs the output. A pipe, or an OUT that's a link, gets one core.
@@ -58,12 +58,12 @@ Records go through in batches. One pass finds the least and greatest byte in eac
 The proofs are about runs that succeed, with the fields and the examples as the command has parsed them.
 
 Proved, of the vector code that converts the payroll as well as the plain code:
-- **No digit is lost.** In each line that's made, a number's digits spell the same number as in its record, with any point in its place. An account, a code or a text that isn't cut is there whole, with only its padding around it. Every other column holds the fixed text, apart from those of a text that's cut, which can't spill out of them.
+- **No digit is lost.** In each line that's made, a number's digits spell the same number as in its record, with any point in its place. An account, a code or a text is there whole, with only its padding around it, and every other column holds the fixed text. The exception is a text that the reading says is "cut short if it's longer". Its values, even the short ones, are only proved not to spill out of its columns.
 - **Each record is taken once.** Each block of the payroll comes to one line for each of its records, in order, and "Before" counts just those records and their wages. On one core, the totals are those of the whole file. On several, each share has the records that start in it, the shares between them have every record once, and they're given places in the output that follow one another. This supposes that the file doesn't change while it's read.
 - **It never guesses.** If two readings fit the examples and differ in where or how a field is written, the command stops and names that field. If it does learn a mapping, every reading that fits has those same moves. This covers the readings that give a field no more columns or padding than some example shows, and that take the `0.` before an amount with no whole part for fixed text (see NOTES.md).
 - **Nothing is written until the approval step says yes,** and the mapping that's used is the one that was put into words. OUT is written only if the system has said, since that approval, that it's none of the three inputs.
 
-The proofs stop before the lines reach the disk, and don't follow the cores as they work together.
+The proofs stop before the lines are handed to the output file, and don't follow the cores as they work together.
 
 Checked on every run, and the output is saved only if these hold:
 - The learned mapping gives back every example.
@@ -74,9 +74,11 @@ Checked on every run, and the output is saved only if these hold:
 
 Only tested:
 - Good records and good examples are accepted, and a bad record's message names the right line.
-- What a cut text's columns hold.
+- What the columns of a text that may be cut hold, for any worker.
+- An account or an amount that's the same in every example isn't sent for everyone as mangled fixed text.
+- Giving the examples that are asked for settles the doubts.
 - A value that needs more columns or padding than the examples show gets a request for another example. That it isn't converted is proved, unless it's a cut text.
 - Learning never converts a record differently from the provider. This uses generated layouts and a separate model, and a script compares a million records with awk's.
-- Parsing the fields and the examples, the words of the reading, reading the clerk's answer, and printing the totals.
-- However the cores take turns, the saved file has each line once, in its place.
+- Parsing the fields and the examples, the words of the reading and that they're printed, reading the clerk's answer, and printing the totals.
+- On one core, or however several take turns, the saved file has each line once, in its place.
 - After a kill, a power cut or a failing disk, the output is the old file or the whole new one.
