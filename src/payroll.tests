@@ -122,6 +122,14 @@ test "a record that can't be converted is reported with its line" {
   expect refusal("Li      123456L\n000005\n") == "line 6: expected 22 columns, but there are 15"
 }
 
+test "an account that can't exist is refused, and never asked for as an example" {
+  source = layout.parse("account 6 account\nnet 3 wage 0")
+  mapping = learn.learn(source, examples.parse(source, "123   456\n456123  \n789   012\n012789  "))
+  cell = each("000   ", "CASH  ", "000000", "0     ")  // It fits, is long, has no room or is short.
+  expect answer(() => converted(mapping, "1234  456\n{cell}456\n").0)
+    == "line 2: account should have a digit from 1 to 9, but is \"{cell}\""
+}
+
 test "it asks once for all the examples that the payroll needs" {
   source = layout.parse("name 6 text\nnet 5 wage 0")
   given = "Ana   00120\n00120Ana  \nBob   00007\n00007Bob  \n"
