@@ -1,6 +1,6 @@
 // Converts a block of whole lines, which needs nothing from the rest of the payroll.
 import ./mapping { LineEnding, Mapping }
-import ./records { adds_up, are_lines, are_records, records_in }
+import ./records { adds_up, are_lines, are_records, have_accounts, records_in }
 import ./scanning { reach }
 import ./shuffles { Program }
 import ./survey { Lines, Survey }
@@ -33,6 +33,7 @@ pub spec fn Outcome.has_taken(
       earlier.refusals.is_empty()
         and adds_up(mapping, taken, earlier.balance.before, @balance.before)
         and are_lines(mapping, taken, output[had.size..])
+        and have_accounts(mapping, taken)
     }
 }
 

@@ -4,7 +4,7 @@ import system
 import ./blocks { Balance, Outcome }
 import ./doubts { Doubt, Doubtful }
 import ./mapping { Mapping }
-import ./records { adds_up, is_line_start, records_between }
+import ./records { adds_up, have_accounts, is_line_start, records_between }
 import ./shuffles
 import ./totals { Totals }
 import ./values
@@ -35,6 +35,13 @@ pub fn convert(mapping: Mapping, edit input: io.Reader, write: fn([u8]) fails io
   claim every contents: List<u8> {
     if succeeds and io.holds(input.name, contents) {
       adds_up(mapping, records_between(contents, 0, contents.size), Totals {}, result.after)
+    }
+  }
+
+  // Nobody is paid without an account.
+  claim every contents: List<u8> {
+    if succeeds and io.holds(input.name, contents) {
+      have_accounts(mapping, records_between(contents, 0, contents.size))
     }
   }
 
@@ -70,10 +77,11 @@ pub fn convert(mapping: Mapping, edit input: io.Reader, write: fn([u8]) fails io
 }
 
 spec fn Progress.has_read(self, mapping: Mapping, payroll: [u8], end: Int) -> Bool {
+  taken = records_between(payroll, 0, end)
   end <= payroll.size
     and is_line_start(payroll, end)
     and (@has_refusals
-      or adds_up(mapping, records_between(payroll, 0, end), Totals {}, @balance.before))
+      or (adds_up(mapping, taken, Totals {}, @balance.before) and have_accounts(mapping, taken)))
 }
 
 // Fails if the payroll has been edited or replaced since it was opened, since what was read may

@@ -39,6 +39,19 @@ pub spec fn wages_in(records: [[u8]], mapping: Mapping) -> Int {
   records.sum(record => wage_in(record, field.at, field.width))
 }
 
+pub spec fn has_nonzero_digit(bytes: [u8]) -> Bool {
+  any byte in bytes { '1' <= byte <= '9' }
+}
+
+// Whether each account that's sent has a digit from 1 to 9, in every record.
+pub spec fn have_accounts(mapping: Mapping, records: [[u8]]) -> Bool {
+  every record in records {
+    every move in mapping.moves {
+      not move.field.kind.is_account or has_nonzero_digit(move.field.cell_in(record))
+    }
+  }
+}
+
 // Whether `after` is `before`, and a worker and a wage for each record.
 pub spec fn adds_up(mapping: Mapping, records: [[u8]], before: Totals, after: Totals) -> Bool {
   after.workers == before.workers + records.size
@@ -68,6 +81,24 @@ pub proof fn every_value_is_kept(
   claim move.keeps(cell, line[move.at..][..move.width])
 
   moves.no_digit_is_lost(move, cell, line[move.at..][..move.width])
+}
+
+// Rule 7, of a whole output: the provider gets a digit from 1 to 9 in each account's columns.
+pub proof fn every_account_has_a_digit(
+  mapping: Mapping,
+  records: [[u8]],
+  output: [u8],
+  row: Size,
+  move: Move,
+) {
+  require are_lines(mapping, records, output), have_accounts(mapping, records), row < records.size
+  require mapping.moves.has(move), move.field.kind.is_account
+
+  spec line = part_at(output, mapping.blank_line().size, row, 0, mapping.blank_line().size)
+  claim has_nonzero_digit(line[move.at..][..move.width])
+
+  every_value_is_kept(mapping, records, output, row, move)
+  nonzero_digit_is_kept(move, move.field.cell_in(records[row]), line[move.at..][..move.width])
 }
 
 // Whether the first `count` lines of `stride` bytes are each a record of `width` and its ending.

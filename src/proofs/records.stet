@@ -79,3 +79,17 @@ proof fn first_record(text: [u8], stride: Int, width: Int) {
   claim records_in(text) == [text[..width]] + records_in(text[stride..])
   claim text.count(byte => byte == '\n') == 1 + text[stride..].count(byte => byte == '\n')
 }
+
+proof fn nonzero_digit_is_kept(move: Move, cell: [u8], columns: [u8]) {
+  require move.keeps(cell, columns), has_nonzero_digit(cell)
+  claim has_nonzero_digit(columns)
+
+  zero_has_no_digit(cell)
+  zero_has_no_digit(columns)
+}
+
+proof fn zero_has_no_digit(cell: [u8]) {
+  claim (number_in(cell) > 0) == has_nonzero_digit(cell)
+
+  if cell.size > 0 { zero_has_no_digit(cell[..cell.size - 1]) }
+}
