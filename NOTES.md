@@ -2,9 +2,8 @@
 
 ## Open questions
 - **Is an account number's leading zero significant?** The spec doesn't say, so the clerk does. In an `account` field it is, and it's never dropped. In a `numeric_account` field it's padding. But a provider that pads with zeros gets the same columns for the accounts `0123` and `123`. That's allowed, since the examples show it. The alternative is to refuse such a provider for an `account` field.
-- **What makes an account number valid?** Anything that isn't blank is sent from an `account` field, even `N/A` or all zeros. The alternative is to insist on a digit from 1 to 9.
 - **When is a doubt about padding raised?** No example can show whether `00001234` is an eight-digit amount, or the fixed text `00` and a six-digit one. So a field only gets the columns that some example has filled, and the command asks for another example when a payroll record needs more, or needs padding that no example shows. A doubt about which field goes where is always raised at once, whatever the payroll holds.
-- **Do providers want header or trailer lines?** The spec speaks only of records, so none is read or written. A trailer in the payroll that's shaped like a record, with zeros for an account and the total for a wage, is paid and counted as a worker.
+- **Do providers want header or trailer lines?** The spec speaks only of records, so none is read or written.
 - **Should an empty payroll, or a pipe, be accepted?** Both are. An empty one replaces the output with an empty file, and a pipe whose writer dies between two lines looks finished. Only the printed count shows either. The alternative is to have the clerk give the expected count.
 - **Should any touch to the payroll stop the run?** An edit that keeps its size and puts its modification time back isn't noticed, so one made during the conversion can give a mix of old and new records. The file's change time would show it, but would also refuse a payroll whose permissions or attributes changed while the question waited.
 
@@ -15,6 +14,7 @@
 4. Every record is rearranged the way that my examples were.
 5. Nothing is written until I've approved the reading.
 6. I get the whole converted payroll or none of it, and my own files are never overwritten by it.
+7. No saved file pays an account that has no digit from 1 to 9.
 
 ## Other rules
 - A provider may pad with spaces on either side, or with zeros before a number or an account. It may write money with a period, a comma or implied decimals, always with the source's number of decimals. If the source has no column for a whole part, the provider's `0.` is read as fixed text.
@@ -23,6 +23,7 @@
 - Columns count bytes. Text that's valid UTF-8 is cut between characters.
 - Spaces on either side of a source value are padding.
 - A number has no sign or thousands separator. A number or an account can't be blank, and a wage has at most 18 significant digits.
+- A payroll record is bad if an account that's sent has no digit from 1 to 9, even one that's longer than the examples show. Nothing else about an account is judged, and an example isn't held to this. A wage of zero is sent.
 - Every field of an example is checked. In the payroll, only the fields that are sent are.
 - A record with a tab or any other byte below a space is refused. The first bad record stops the conversion.
 - Payroll lines may end with LF or CR LF, and the last needs no ending. Empty lines and a byte-order mark are passed over. Every output line ends as the provider's lines in the examples do.

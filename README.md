@@ -39,6 +39,8 @@ Name each source field in order, as `NAME WIDTH KIND` (see demo/fields.txt). A w
 | `wage D` | The one amount that's totalled. |
 | `skip` | Filler, or anything else that's never sent. |
 
+In the payroll, an account that's sent must have a digit from 1 to 9, so `N/A`, `CASH` or all zeros stops the conversion. That catches most closing total lines, but one with such a digit in every account that's sent still looks like a worker, and is paid.
+
 Only whole fields move, so to reorder a date, name its year, month and day separately.
 
 ## The examples
@@ -60,6 +62,7 @@ The proofs are about runs that succeed, with the fields and the examples as the 
 Proved, of the vector code that converts the payroll as well as the plain code:
 - **No digit is lost.** In each line that's made, a number's digits spell the same number as in its record, with any point in its place. An account, a code or a text is there whole, with only its padding around it, and every other column holds the fixed text. The exception is a text that the reading says is "cut short if it's longer". Its values, even the short ones, are only proved not to spill out of its columns.
 - **Each record is taken once.** Each block of the payroll comes to one line for each of its records, in order, and "Before" counts just those records and their wages. On one core, the totals are those of the whole file. On several, each share has the records that start in it, the shares between them have every record once, and they're given places in the output that follow one another. This supposes that the file doesn't change while it's read.
+- **Nobody is paid without an account.** Each account that's sent has a digit from 1 to 9, in its record and in the provider's columns.
 - **It never guesses.** If two readings fit the examples and differ in where or how a field is written, the command stops and names that field. If it does learn a mapping, every reading that fits has those same moves. This covers the readings that give a field no more columns or padding than some example shows, and that take the `0.` before an amount with no whole part for fixed text (see NOTES.md).
 - **Nothing is written until the approval step says yes,** and the mapping that's used is the one that was put into words. OUT is written only if the system has said, since that approval, that it's none of the three inputs.
 

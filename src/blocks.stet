@@ -1,4 +1,5 @@
 // Converts a block of whole lines, which needs nothing from the rest of the payroll.
+import ./accounts
 import ./mapping { LineEnding, Mapping }
 import ./records { adds_up, are_lines, are_records, have_accounts, records_in }
 import ./scanning { reach }
@@ -225,7 +226,8 @@ fn Outcome.shuffle(
   claim @has_taken(old self, mapping, taken, old output, output)
 
   start = output.size
-  refused = program.run(lines, survey, edit output)
+  refused =
+    program.run(lines, survey, edit output) + accounts.impossible_rows(mapping, lines, survey)
   for row in refused {
     record = lines.bytes[row * lines.stride..][..mapping.source_width]
     @refusals.push(Refusal { index: index_of(row), record })
@@ -243,6 +245,7 @@ fn Outcome.shuffle(
     wage.field.at,
     wage.field.width,
   )
+  proof accounts.rows_have_accounts(mapping, lines, taken)
   source = lines.bytes[..lines.count * lines.stride]
   @balance.before.add(source, lines.stride, wage.field.at, wage.field.width)
   @balance.after.add(output[start..], mapping.line_size(), wage.at, wage.width)

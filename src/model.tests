@@ -80,6 +80,25 @@ pub fn Office.any_worker(self, is_payable: Bool) -> Worker {
   Worker { values }
 }
 
+// The worker's first account that's sent and has no digit from 1 to 9, in the provider's order.
+pub fn Office.missing_account(self, worker: Worker) -> Size? {
+  @provider.first_where(
+    column => column.width > 0
+      and @headings[column.field].kind is "account" | "numeric_account"
+      and not "123456789".bytes.any(digit => worker.values[column.field].has(digit))
+  )?.field
+}
+
+// Like `any_worker`, but every account that's sent has such a digit.
+pub fn Office.any_account_holder(self, is_payable: Bool) -> Worker {
+  var worker = @any_worker(is_payable)
+  while @missing_account(worker) is some(field) {
+    worker.values[field] = @any_worker(is_payable).values[field]
+  }
+
+  worker
+}
+
 // The examples that the README advises: the longest values, then the shortest, and all different.
 pub fn Office.telling_workers(self) -> List<Worker> {
   [

@@ -1,6 +1,7 @@
 // Converts a whole payroll, a block at a time, and checks that it balances.
 import io
 import system
+import ./accounts
 import ./blocks { Balance, Outcome }
 import ./doubts { Doubt, Doubtful }
 import ./mapping { Mapping }
@@ -180,6 +181,10 @@ fn is_covered(mapping: Mapping, record: [u8], line: Size, edit gaps: [Gaps]) -> 
   var fits = true
   for index, move in mapping.moves {
     cell = move.field.cell(record)
+    if move.field.kind.is_account and not accounts.can_exist(cell) {
+      fail bad_line(line, accounts.complaint(move.field, cell))
+    }
+
     _ = move.span_in(cell) catch misfit {
       fits = false
       edit gap = gaps[index]

@@ -35,7 +35,7 @@ test "a payroll comes out as the provider would write it, whatever its line endi
   var payroll: Text = sim.one_of(["", "\u{feff}"]), expected = "", wages = 0
   workers = Int(count) % 30
   for _ in 0..workers {
-    worker = office.any_worker(true)
+    worker = office.any_account_holder(true)
     payroll.add(office.source_record(worker) + sim.one_of(["\n", "\n", "\r\n", "\r\n", "\n\n"]))
     expected.add("{office.provider_record(worker) else panic("it's payable")}\n")
     wages += office.wage_of(worker)
@@ -90,7 +90,14 @@ test "a payroll gets the plain version's answer, however it's damaged" (count: u
   is_payable = sim.one_of([true, false])
   var payroll: Text = sim.one_of(["", "\u{feff}"])
   for _ in 0..Int(count) % 30 {
-    payroll.add(office.source_record(office.any_worker(is_payable or Sim.below(9) > 0)))
+    fits = is_payable or Sim.below(9) > 0
+    worker = if Sim.below(30) == 0 {
+      office.any_worker(fits)
+    } else {
+      office.any_account_holder(fits)
+    }
+
+    payroll.add(office.source_record(worker))
     payroll.add(if Sim.below(12) == 0 { odd } else { usual })
   }
 
@@ -128,6 +135,24 @@ test "an account that can't exist is refused, and never asked for as an example"
   cell = each("000   ", "CASH  ", "000000", "0     ")  // It fits, is long, has no room or is short.
   expect answer(() => converted(mapping, "1234  456\n{cell}456\n").0)
     == "line 2: account should have a digit from 1 to 9, but is \"{cell}\""
+}
+
+test "the first worker without an account stops it, in any office" (count: u8) {
+  office = model.any_office()
+  source = layout.parse(office.fields_file())
+  mapping =
+    learn.learn(source, examples.parse(source, office.examples_file(office.telling_workers())))
+  workers = List.filled_by(Int(count) % 30, _ => office.any_account_holder(true))
+    + List.filled_by(3, _ => office.any_worker(true))
+  payroll = workers.map(worker => "{office.source_record(worker)}\n").join("")
+  got = answer(() => converted(mapping, payroll).0)
+  for index, worker in workers {
+    field = office.missing_account(worker) else continue
+    expect got.starts_with("line {index + 1}: f{field} should have a digit from 1 to 9")
+    return
+  }
+
+  expect got.lines().size == workers.size
 }
 
 test "it asks once for all the examples that the payroll needs" {

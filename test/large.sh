@@ -81,6 +81,16 @@ for workers in 100 100000; do
   done
 done
 
+# So is a closing total line, on any number of cores.
+{ cat payroll; printf '%07d%-40s%014d%7d.00\r\n' 0 TOTAL 0 1234567; } > totalled
+for cores in 1 4; do
+  code=0
+  STET_CORES=$cores "$PROGRAM" --yes fields examples totalled out > shown 2> refused || code=$?
+  test "$code" = 1
+  grep -q 'line 1000001: account should have a digit from 1 to 9' refused
+  cmp out expected
+done
+
 # A bad last record leaves the earlier output as it was.
 echo "cut short" >> payroll
 code=0
