@@ -89,6 +89,20 @@ test "a mistake is reported with its file" with scenarios {
   expect_stop(file, text, 1, "{file}: {message}")
 }
 
+test "a payroll with no records is refused, after the reading and the question" with scenarios {
+  empty = each("", "\n\r\n", "\u{feff}", "\u{feff}\r\n\n")
+  with_tool(() => {
+    write_file("payroll", empty)
+    expect run_command(files, input: "y\n") == CommandResult {
+      exit_code: 1,
+      stdout: shown + prompt,
+      stderr: "rearrange: payroll: it has no records. Nothing was written.\n",
+    }
+
+    expect read_file("out") == "last week"
+  })
+}
+
 test "an input is never overwritten" with scenarios {
   out = each("fields", "examples", "./payroll")
   with_tool(() => {

@@ -91,6 +91,16 @@ for cores in 1 4; do
   cmp out expected
 done
 
+# So is an empty pipe, and a file of empty lines that's large enough to share among the cores.
+yes '' | head -2000000 > empty
+for name in /dev/stdin empty; do
+  code=0
+  : | STET_CORES=4 "$PROGRAM" --yes fields examples $name out > shown 2> refused || code=$?
+  test "$code" = 1
+  grep -q 'no records' refused
+  cmp out expected
+done
+
 # A bad last record leaves the earlier output as it was.
 echo "cut short" >> payroll
 code=0
