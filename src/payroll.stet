@@ -30,7 +30,7 @@ pub type Progress {
 // Passes the provider's lines to `write`. If this fails, what it has written must be thrown away.
 pub fn convert(mapping: Mapping, edit input: io.Reader, write: fn([u8]) fails io.Error) -> Balance {
   require input.position() == 0, input.end == system.no_limit
-  claim if succeeds { result.before == result.after }
+  claim if succeeds { result.before == result.after and result.after.workers > 0 }
 
   // The totals are those of every record in the file.
   claim every contents: List<u8> {

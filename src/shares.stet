@@ -74,7 +74,7 @@ fn convert(
   division: Division,
   out: io.File,
 ) -> Balance {
-  claim if succeeds { result.before == result.after }
+  claim if succeeds { result.before == result.after and result.after.workers > 0 }
   claim if succeeds {
     any Progress.finish(_, _, audited_size) returned audited {
       audited_size == size and audited == result
