@@ -4,7 +4,7 @@
 - **Is an account number's leading zero significant?** The spec doesn't say, so the clerk does. In an `account` field it is, and it's never dropped. In a `numeric_account` field it's padding. But a provider that pads with zeros gets the same columns for the accounts `0123` and `123`. That's allowed, since the examples show it. The alternative is to refuse such a provider for an `account` field.
 - **When is a doubt about padding raised?** No example can show whether `00001234` is an eight-digit amount, or the fixed text `00` and a six-digit one. So a field only gets the columns that some example has filled, and the command asks for another example when a payroll record needs more, or needs padding that no example shows. A doubt about which field goes where is always raised at once, whatever the payroll holds.
 - **Do providers want header or trailer lines?** The spec speaks only of records, so none is read or written.
-- **Should an empty payroll, or a pipe, be accepted?** Both are. An empty one replaces the output with an empty file, and a pipe whose writer dies between two lines looks finished. Only the printed count shows either. The alternative is to have the clerk give the expected count.
+- **Should a pipe be accepted?** It is, and one whose writer dies between two lines looks finished. Only the printed count shows that. The alternative is to have the clerk give the expected count.
 - **Should any touch to the payroll stop the run?** An edit that keeps its size and puts its modification time back isn't noticed, so one made during the conversion can give a mix of old and new records. The file's change time would show it, but would also refuse a payroll whose permissions or attributes changed while the question waited.
 
 ## Rules that must always hold
@@ -15,6 +15,7 @@
 5. Nothing is written until I've approved the reading.
 6. I get the whole converted payroll or none of it, and my own files are never overwritten by it.
 7. No saved file pays an account that has no digit from 1 to 9.
+8. A saved file has at least one worker.
 
 ## Other rules
 - A provider may pad with spaces on either side, or with zeros before a number or an account. It may write money with a period, a comma or implied decimals, always with the source's number of decimals. If the source has no column for a whole part, the provider's `0.` is read as fixed text.
@@ -27,6 +28,7 @@
 - Every field of an example is checked. In the payroll, only the fields that are sent are.
 - A record with a tab or any other byte below a space is refused. The first bad record stops the conversion.
 - Payroll lines may end with LF or CR LF, and the last needs no ending. Empty lines and a byte-order mark are passed over. Every output line ends as the provider's lines in the examples do.
+- A payroll with no records, even a pipe or a file of empty lines, is a bad payroll. As with any other, that's said after the reading and the question.
 - Each record counts as one worker, even if two are alike.
 - A payroll file that's edited or replaced after the command opens it, even while the question waits, is refused. That's judged by its size, its modification time and which file its name leads to.
 - An existing output file is replaced, once the whole payroll has been converted.

@@ -130,13 +130,14 @@ pub fn Progress.finish(self, mapping: Mapping, size: Size) -> Balance {
   }
 
   claim if succeeds {
-    result.after.workers * mapping.source_width + @passed_over == size
+    result.after.workers > 0 and result.after.workers * mapping.source_width + @passed_over == size
   }
 
   found = questions(mapping, @gaps)
   if not found.is_empty() { fail Doubtful { doubts: found } }
   if @has_refusals or @balance.before != @balance.after { fail unbalanced() }
   if @balance.before.workers * mapping.source_width + @passed_over != size { fail unbalanced() }
+  if @balance.before.workers == 0 { fail BadPayroll { message: "it has no records" } }
   @balance
 }
 

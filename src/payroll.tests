@@ -33,7 +33,7 @@ test "a payroll comes out as the provider would write it, whatever its line endi
   mapping =
     learn.learn(source, examples.parse(source, office.examples_file(office.telling_workers())))
   var payroll: Text = sim.one_of(["", "\u{feff}"]), expected = "", wages = 0
-  workers = Int(count) % 30
+  workers = 1 + Int(count) % 30
   for _ in 0..workers {
     worker = office.any_account_holder(true)
     payroll.add(office.source_record(worker) + sim.one_of(["\n", "\n", "\r\n", "\r\n", "\n\n"]))
@@ -60,6 +60,7 @@ fn plainly_converted(mapping: Mapping, payroll: Str) -> Text {
 
   found = questions(mapping, gaps)
   if not found.is_empty() { fail Doubtful { doubts: found } }
+  if output.is_empty() { fail BadPayroll { message: "it has no records" } }
   output.utf8_lossy()
 }
 
@@ -117,7 +118,10 @@ test "so does one that starts or ends oddly" {
     == expected
 }
 
-test "an empty payroll has no workers" { expect converted(samples.bank(), "") == ("", Totals {}) }
+test "an empty payroll is refused, but one worker with no wage isn't" {
+  expect converted(samples.bank(), "") fails BadPayroll { message: "it has no records" }
+  expect converted(samples.bank(), "Li      123456L1000000").1 == Totals { workers: 1, wages: 0 }
+}
 
 test "a record that can't be converted is reported with its line" {
   expect refusal("Li      123456L1100000\n")
