@@ -185,6 +185,19 @@ test "it asks once for all the examples that the payroll needs" {
     == ("01000Ana  \n20000Li   \n03000Maria\n00001Jo   \n", Totals { workers: 4, wages: 24001 })
 }
 
+test "it doesn't ask for a wage that's too large to be an example" {
+  source = layout.parse("net 20 wage 2")
+  point = each("", ".")
+  given = ["123", "456"].map(digits => {
+    "{digits.pad_start(20)}\n{"{digits[..1]}{point}{digits[1..]}".pad_start(21)}\n"
+  })
+
+  mapping = learn.learn(source, examples.parse(source, given.join("")))
+  expect converted(mapping, "9".repeat(18).pad_start(20)) fails Doubtful { .. }
+  expect answer(() => converted(mapping, "9".repeat(19).pad_start(20)).0)
+    == "line 1: a wage can have at most 18 significant digits"
+}
+
 test "the audit catches a mapping that makes two lines of one worker" {
   var broken = samples.bank()
   broken.template[0] = '\n'
