@@ -187,6 +187,23 @@ pub fn Office.source_record(self, worker: Worker) -> Text {
   @record(@source, worker) else panic("values are made to fit the source")
 }
 
+pub fn Office.sends(self, field: Size) -> Bool {
+  @provider.any(column => column.width > 0 and column.field == field)
+}
+
+// A source record whose unsent fields may be blank, or hold something other than their kind.
+pub fn Office.untidy_record(self, worker: Worker) -> Text {
+  var record = ""
+  for column in @source {
+    cell = @record([column], worker) else panic("values are made to fit the source")
+    junk =
+      sim.one_of(["", "N/A", "-1", "1 2", "1.5"]).first_bytes(column.width).pad_end(column.width)
+    record.add(if @sends(column.field) or Sim.below(3) == 0 { cell } else { junk })
+  }
+
+  record
+}
+
 // This is none if the provider has no room for one of the worker's numbers or codes.
 pub fn Office.provider_record(self, worker: Worker) -> Text? { @record(@provider, worker) }
 

@@ -185,6 +185,45 @@ test "it asks once for all the examples that the payroll needs" {
     == ("01000Ana  \n20000Li   \n03000Maria\n00001Jo   \n", Totals { workers: 4, wages: 24001 })
 }
 
+test "any line that's asked for is taken as an example, until the payroll converts" (_seed: u32) {
+  var office = model.any_office()
+  account =
+    office.headings.find_last_where(heading => heading.kind is "account" | "numeric_account")
+  for field, heading in office.headings {
+    if heading.kind != "wage" and field != account and Sim.below(2) == 0 {
+      office.provider.retain(column => column.width == 0 or column.field != field)
+    }
+  }
+
+  workers = List.filled_by(12, _ => office.any_account_holder(true))
+  records = workers.map(worker => office.untidy_record(worker))
+  wanted = workers.map(worker => "{office.provider_record(worker) else panic("it's payable")}\n")
+
+  // These examples have only short values, so that the payroll needs more.
+  source = layout.parse(office.fields_file())
+  var given = office.examples_file(List.filled_by(3, turn => model.Worker {
+    values: List.filled_by(office.headings.size, field => "{1 + (field + turn) % 9}"),
+  }))
+
+  for _ in 0..=workers.size {
+    mapping = learn.learn(source, examples.parse(source, given)) catch Doubtful(_) { return }
+    (output, _) = converted(mapping, records.join("\n")) catch Doubtful(e) {
+      for index, record in records {
+        if e.doubts.any(doubt => doubt.question.contains("Give payroll line {index + 1} as")) {
+          given.add("{record}\n{wanted[index]}")
+        }
+      }
+
+      continue
+    }
+
+    expect output == wanted.join("")
+    return
+  }
+
+  panic("it keeps asking for lines that it has been given")
+}
+
 test "it doesn't ask for a wage that's too large to be an example" {
   source = layout.parse("net 20 wage 2")
   point = each("", ".")
