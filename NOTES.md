@@ -25,7 +25,9 @@
 - Spaces on either side of a source value are padding.
 - A number has no sign or thousands separator. A number or an account can't be blank, and a wage has at most 18 significant digits.
 - A payroll record is bad if an account that's sent has no digit from 1 to 9, even one that's longer than the examples show. Nothing else about an account is judged, and an example isn't held to this. A wage of zero is sent.
-- Every field of an example is checked. In the payroll, only the fields that are sent are.
+- Any payroll line that the command asks for is accepted as an example. In both, a field that isn't sent may be blank or hold something other than its kind. A payroll wage with too many digits is a bad record, and isn't asked for.
+- A field that's bad in some example can't be sent. If no reading fits without such fields, or none that holds the wage and an account, the examples are refused. The message names each of those fields with its first bad line, and then what didn't fit, since the cause may be another mistake.
+- A field that's bad in every example is refused, since that points to a mistake in the fields file.
 - A record with a tab or any other byte below a space is refused. The first bad record stops the conversion.
 - Payroll lines may end with LF or CR LF, and the last needs no ending. Empty lines and a byte-order mark are passed over. Every output line ends as the provider's lines in the examples do.
 - A payroll with no records, even a pipe or a file of empty lines, is a bad payroll. As with any other, that's said after the reading and the question.

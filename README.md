@@ -48,6 +48,8 @@ Write a source record on one line and the provider's version on the next, keepin
 
 If they fit two mappings, the command names the doubtful fields and asks for another example. It also asks if the payroll has a longer value than any example, or needs padding that none shows, and then it quotes the payroll line to use.
 
+As in the payroll, a field that isn't sent may be blank in an example, or hold something other than its kind. A field that's bad in any example can't be sent, and one that's bad in all of them is taken for a mistake in the fields file.
+
 Exit codes: 0 converted, 1 a mistake in a file's contents or a payroll with no records, 2 a wrong argument or a file that can't be read or written, 3 another example is needed, 4 not approved. With 2, OUT may already hold the whole new file, if only its last sync or the printing of the totals failed.
 
 ## Speed
@@ -64,7 +66,7 @@ Proved, of the vector code that converts the payroll as well as the plain code:
 - **Each record is taken once.** Each block of the payroll comes to one line for each of its records, in order, and "Before" counts just those records and their wages. On one core, the totals are those of the whole file. On several, each share has the records that start in it, the shares between them have every record once, and they're given places in the output that follow one another. This supposes that the file doesn't change while it's read.
 - **Nobody is paid without an account.** Each account that's sent has a digit from 1 to 9, in its record and in the provider's columns.
 - **There's at least one worker** in the converted lines, so a payroll with no records is never converted.
-- **It never guesses.** If two readings fit the examples and differ in where or how a field is written, the command stops and names that field. If it does learn a mapping, every reading that fits has those same moves. This covers the readings that give a field no more columns or padding than some example shows, and that take the `0.` before an amount with no whole part for fixed text (see NOTES.md).
+- **It never guesses.** If two readings fit the examples and differ in where or how a field is written, the command stops and names that field. But if an example has a bad field and neither reading holds both the wage and an account, it may refuse the examples instead. If it does learn a mapping, every reading that fits has those same moves. This covers the readings that give a field no more columns or padding than some example shows, and that take the `0.` before an amount with no whole part for fixed text (see NOTES.md).
 - **Nothing is written until the approval step says yes,** and the mapping that's used is the one that was put into words. OUT is written only if the system has said, since that approval, that it's none of the three inputs.
 
 The proofs stop before the lines are handed to the output file, and don't follow the cores as they work together.
@@ -80,7 +82,7 @@ Only tested:
 - Good records and good examples are accepted, and a bad record's message names the right line.
 - What the columns of a text that may be cut hold, for any worker.
 - An account or an amount that's the same in every example isn't sent for everyone as mangled fixed text.
-- Giving the examples that are asked for settles the doubts.
+- Giving the examples that are asked for settles the doubts, and a payroll line that's asked for is accepted as one.
 - A value that needs more columns or padding than the examples show gets a request for another example. That it isn't converted is proved, unless it's a cut text.
 - Learning never converts a record differently from the provider. This uses generated layouts and a separate model, and a script compares a million records with awk's.
 - Parsing the fields and the examples, the words of the reading and that they're printed, reading the clerk's answer, and printing the totals.

@@ -98,6 +98,6 @@ pub fn in_fixed_text(mapping: Mapping, layout: Layout, examples: Examples) -> Li
 
 // The field's value, if every example has the same one.
 fn only_value(field: Field, examples: Examples) -> List<u8>? {
-  first = examples.pairs[0].value(field)
+  first = try examples.pairs[0].value(field)
   if examples.pairs.all(pair => pair.value(field) == first) { first } else { none }
 }

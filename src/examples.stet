@@ -3,17 +3,36 @@ import ./layout { Field, Layout }
 import ./mapping { LineEnding }
 import ./values
 
-pub data Example { source: List<u8>, wanted: List<u8>, wanted_line: Size }
+pub data Example { source: List<u8>, wanted: List<u8>, source_line: Size, wanted_line: Size }
 
-// What a field of the source record holds, without its padding.
-pub fn Example.value(self, field: Field) -> [u8] {
+// What a field of the source record holds, without its padding. It's none if the field is bad
+// there.
+pub fn Example.value(self, field: Field) -> [u8]? {
   cell = field.cell(@source)
-  span = values.find(field, cell) else panic("the examples were checked")
+  span = try values.find(field, cell)
   cell[span.start..span.end]
+}
+
+fn Example.complaint(self, field: Field) -> Text {
+  "line {@source_line}: {values.complaint(field, field.cell(@source))}"
 }
 
 pub data Examples { pairs: List<Example>, width: Size, ending: LineEnding }
   where not pairs.is_empty(), pairs.all(pair => pair.wanted.size == width)
+
+// A field that's bad in some example can't be sent.
+pub fn Examples.can_send(self, field: Field) -> Bool {
+  claim result == every pair in @pairs { values.is_readable(field, field.cell_in(pair.source)) }
+
+  @pairs.all(pair => pair.value(field) is not none)
+}
+
+// Says where each such field is first bad.
+pub fn Examples.complaints(self, layout: Layout) -> List<Text> {
+  layout.fields.filter_map(field => {
+    (try @pairs.first_where(pair => pair.value(field) is none)).complaint(field)
+  })
+}
 
 pub data BadExamples { message: Text }
 
@@ -31,13 +50,25 @@ pub fn parse(layout: Layout, file: [u8]) -> Examples {
   for at in 0..lines.size by 2 {
     source = lines[at]
     wanted = lines[at + 1]
-    source.check_source(layout)
+    source.check_width(layout.width)
     wanted.check_width(first.bytes.size)
     if wanted.ending is not none and wanted.ending != first.ending {
       fail wanted.mistake("its line ending differs from line {first.number}'s")
     }
 
-    pairs.push(Example { source: source.bytes, wanted: wanted.bytes, wanted_line: wanted.number })
+    pairs.push(Example {
+      source: source.bytes,
+      wanted: wanted.bytes,
+      source_line: source.number,
+      wanted_line: wanted.number,
+    })
+  }
+
+  // A field that's never good points to a mistake in the fields file.
+  for field in layout.fields {
+    if pairs.all(pair => pair.value(field) is none) {
+      fail BadExamples { message: pairs[0].complaint(field) }
+    }
   }
 
   Examples { pairs, width: first.bytes.size, ending: first.ending else :lf }
@@ -60,14 +91,6 @@ fn filled_lines(file: [u8]) -> List<Line> {
   }
 
   lines
-}
-
-fn Line.check_source(self, layout: Layout) {
-  @check_width(layout.width)
-  for field in layout.fields {
-    cell = field.cell(@bytes)
-    if values.find(field, cell) is none { fail @mistake(values.complaint(field, cell)) }
-  }
 }
 
 fn Line.check_width(self, width: Size) {

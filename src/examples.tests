@@ -8,8 +8,8 @@ fn refusal(file: Str) -> Text {
 test "lines pair up, with or without empty ones between them" {
   expect parsed("\u{feff}Ana12\n12Ana\n\nLi 07\n07Li ") == Examples {
     pairs: [
-      Example { source: "Ana12".bytes, wanted: "12Ana".bytes, wanted_line: 2 },
-      Example { source: "Li 07".bytes, wanted: "07Li ".bytes, wanted_line: 5 },
+      Example { source: "Ana12".bytes, wanted: "12Ana".bytes, source_line: 1, wanted_line: 2 },
+      Example { source: "Li 07".bytes, wanted: "07Li ".bytes, source_line: 4, wanted_line: 5 },
     ],
     width: 5,
     ending: :lf,
@@ -27,4 +27,9 @@ test "a mistake is reported with its line" {
   expect refusal("Ana1\n1\n") == "line 1: expected 5 columns, but there are 4"
   expect refusal("Ana12\n12Ana\nLi 07\n07Li\n") == "line 4: expected 5 columns, but there are 4"
   expect refusal("Ana-2\n-2\n") == `line 1: net should be only digits, but is "-2"`
+}
+
+test "a field may be bad in some examples, but not in all" {
+  expect refusal("Ana-2\n-2\nLi 07\n07\n") == "accepted"
+  expect refusal("\nAna  \n-2\nLi O7\n07\n") == "line 2: net is blank"
 }

@@ -73,7 +73,9 @@ pub fn candidates(layout: Layout, examples: Examples) -> List<Candidate> {
 
   var found = List<Candidate>()
   for field in layout.fields {
-    if field.kind is not :skip { found.append(with_each_point(field, examples)) }
+    if field.kind is not :skip and examples.can_send(field) {
+      found.append(with_each_point(field, examples))
+    }
   }
 
   found
@@ -133,7 +135,7 @@ fn longest_written(field: Field, point: Point?, examples: Examples) -> Size {
 
   var longest: Size = 1
   for pair in examples.pairs {
-    span = values.find(field, field.cell(pair.source)) else panic("the examples were checked")
+    span = values.find(field, field.cell(pair.source)) else panic("the field can be sent")
     longest = max(longest, moves.written_size(field, point, span.size()))
   }
 

@@ -6,8 +6,7 @@ import ./examples { Examples }
 import ./fits { Candidate, Piece }
 import ./layout { Layout }
 import ./mapping { Mapping }
-import ./moves { Move }
-import ./totals
+import ./moves { Move, too_large }
 import ./values
 
 pub data NoMapping { message: Text }
@@ -39,6 +38,19 @@ pub spec fn has_move(pieces: [Piece], move: Move) -> Bool {
   any piece in pieces { piece.move == move }
 }
 
+spec fn are_good(layout: Layout, examples: Examples) -> Bool {
+  every field in layout.fields {
+    every pair in examples.pairs { values.is_readable(field, field.cell_in(pair.source)) }
+  }
+}
+
+// Whether a reading has the wage, and an account if the source has any.
+spec fn pays(reading: [Piece], layout: Layout) -> Bool {
+  (any piece in reading { piece.move is some(move) and move.field.kind is :wage })
+    and ((any piece in reading { piece.move is some(move) and move.field.kind.is_account })
+      or every field in layout.fields { not field.kind.is_account })
+}
+
 pub fn learn(layout: Layout, examples: Examples) -> Mapping {
   // It never guesses: whichever reading the provider has in mind, these are its moves.
   claim every reading: List<Piece> {
@@ -47,14 +59,16 @@ pub fn learn(layout: Layout, examples: Examples) -> Mapping {
     }
   }
 
-  // If two readings differ in a move, its field is named as doubtful.
+  // If two readings differ in a move, its field is named as doubtful. Examples with a bad field may
+  // be refused instead, but only if neither reading would pay anyone.
   claim every a: List<Piece> {
     every b: List<Piece> {
       every move: Move {
         if is_reading(a, layout, examples)
             and is_reading(b, layout, examples)
             and has_move(a, move)
-            and not has_move(b, move) {
+            and not has_move(b, move)
+            and (are_good(layout, examples) or pays(a, layout) or pays(b, layout)) {
           fails Doubtful { doubts: named } and doubts.is_named(move.field, named)
         }
       }
@@ -71,7 +85,7 @@ pub fn learn(layout: Layout, examples: Examples) -> Mapping {
   }
 
   pieces = fits.useful_pieces(candidates, examples) catch stuck {
-    fail NoMapping { message: explain(stuck.column, candidates, examples) }
+    fail no_mapping(explain(stuck.column, candidates, examples), layout, examples)
   }
 
   found = doubts.among(pieces, layout)
@@ -87,10 +101,16 @@ pub fn learn(layout: Layout, examples: Examples) -> Mapping {
     chain_covers(reading, examples.width, piece.at, reading.size)
   }
 
-  if not found.is_empty() { fail Doubtful { doubts: found } }
-
+  // No further example can make a bad field good, so none is asked for if that leaves nobody paid.
   moves = pieces.filter_map(piece => piece.move)
-  check_payable(moves, layout)
+  if missing_payment(moves, layout) is some(reason)
+      and (found.is_empty() or not layout.fields.all(field => examples.can_send(field))) {
+    fail no_mapping(reason, layout, examples)
+  }
+
+  if not found.is_empty() { fail Doubtful { doubts: found } }
+  if moves.any(move => move.is_too_large(move.width)) { fail NoMapping { message: too_large } }
+
   learned = Mapping {
     source_width: layout.width,
     template: examples.pairs[0].wanted,
@@ -117,24 +137,26 @@ fn gives_examples(learned: Mapping, examples: Examples) -> Bool {
 
 // A wage or an account that's mangled alike in every example passes for fixed text. Everyone would
 // then be paid one amount, or into one account.
-fn check_payable(moves: [Move], layout: Layout) {
-  if not moves.any(move => move.field.kind is :wage) {
-    fail NoMapping { message: "the provider's records don't hold the whole wage" }
-  }
-
-  for move in moves {
-    if move.field.kind is :wage
-        and move.width - Int(move.point is not none) > totals.max_wage_digits {
-      fail NoMapping {
-        message: "a wage can have at most {totals.max_wage_digits} significant digits",
-      }
-    }
+fn missing_payment(sent: [Move], layout: Layout) -> Text? {
+  if not sent.any(move => move.field.kind is :wage) {
+    return "the provider's records don't hold the whole wage"
   }
 
   has_account = layout.fields.any(field => field.kind.is_account)
-  if has_account and not moves.any(move => move.field.kind.is_account) {
-    fail NoMapping { message: "the provider's records don't hold a whole account number" }
+  if has_account and not sent.any(move => move.field.kind.is_account) {
+    return "the provider's records don't hold a whole account number"
   }
+
+  none
+}
+
+// The reason may be a field that couldn't be sent, so any of those are named first.
+fn no_mapping(reason: Str, layout: Layout, examples: Examples) -> NoMapping {
+  complaints = examples.complaints(layout)
+  if complaints.is_empty() { return NoMapping { message: reason } }
+
+  those = if complaints.size == 1 { "that field" } else { "those fields" }
+  NoMapping { message: "{complaints.join("; ")}. No reading fits without {those}: {reason}" }
 }
 
 // Looks for a typing mistake: a move over the unexplained column that fits at least half of the

@@ -129,6 +129,33 @@ test "nor is an account that never changes, when another one is sent" {
   expect refusal(fields, lines + ["0098765555100", "1234|5555|100"]) == "accepted"
 }
 
+test "a field that's bad in an example isn't sent, and raises no doubt" {
+  fields = "bank 4 account\nphone 4 account\ngross 3 amount 0\nnet 3 wage 0"
+  lines = ["88011711567567", "+88|1711|567", "    9822N/A308", "+88|9822|308"]
+  ordered = if each(true, false) { copy lines[..] } else { lines[2..] + lines[..2] }
+  expect learned(fields, ordered).moves.map(move => move.field.name) == ["phone", "net"]
+}
+
+test "if no reading fits without the bad fields, they're named with their lines" {
+  fields = "id 2 number\nbank 4 account\nnet 3 wage 0"
+  expect refusal(fields, ["171234567", "1234|567", "25    308", "    |308"]).starts_with(
+    "line 3: bank is blank. No reading fits without that field: nothing explains column 1"
+  )
+  expect refusal(fields, ["  1234567", "1234|567", "259876N/A", "9876|567"])
+    == `line 1: id is blank; line 3: net should be only digits, but is "N/A". `
+      + "No reading fits without those fields: the provider's records don't hold the whole wage"
+}
+
+test "no example is asked for while a bad field leaves nobody paid" {
+  fields = "bank 4 account\nphone 4 account\ngross 3 amount 0\nnet 3 wage 0"
+  expect refusal(fields, ["12341711567567", "1234|567", "    9822308308", "1234|308"])
+    == "line 3: bank is blank. No reading fits without that field: "
+      + "the provider's records don't hold a whole account number"
+
+  // With the phone sent, it's only gross and net that are left to tell apart.
+  expect questions(fields, ["12341711567567", "1711|567", "    9822308308", "9822|308"]).size == 2
+}
+
 test "a wage has to be small enough to add up" {
   fields = "net 19 wage 0"
   small = "1".pad_start(19)

@@ -48,6 +48,13 @@ pub fn Move.misfit(self, size: Size) -> Misfit? {
   none
 }
 
+// Whether the move is the wage's, and a wage that needs these columns is too large to add up.
+pub fn Move.is_too_large(self, needed: Size) -> Bool {
+  @field.kind is :wage and needed - Int(@point is not none) > totals.max_wage_digits
+}
+
+pub const too_large: Text = "a wage can have at most {totals.max_wage_digits} significant digits"
+
 // What goes in one of the move's columns, for a value of `size` bytes. This is the whole meaning of
 // a move: examples are matched against it, and the shuffles are compiled from it.
 pub fn Move.origin(self, size: Size, column: Size) -> Origin {

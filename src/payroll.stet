@@ -5,6 +5,7 @@ import ./accounts
 import ./blocks { Balance, Outcome }
 import ./doubts { Doubt, Doubtful }
 import ./mapping { Mapping }
+import ./moves
 import ./records { adds_up, have_accounts, is_line_start, records_between }
 import ./shuffles
 import ./totals { Totals }
@@ -197,6 +198,7 @@ fn is_covered(mapping: Mapping, record: [u8], line: Size, edit gaps: [Gaps]) -> 
             "{move.field.name} needs {needed} columns, but the provider has room for only {mapping.room(index)}",
           )
         }
+        :too_long(needed) if move.is_too_large(needed) => fail bad_line(line, moves.too_large)
         :too_long(needed) => if needed > (gap.longest?.needed else 0) {
           gap.longest = Uncovered { line, record, needed }
         }
