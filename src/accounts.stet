@@ -50,12 +50,6 @@ pub proof fn rows_have_accounts(mapping: Mapping, lines: Lines, taken: [[u8]]) {
   }
 
   claim have_accounts(mapping, taken)
-
-  prove every row, record in taken {
-    every move in mapping.moves {
-      move.field.cell_in(record) == lines.part(row, move.field.at, move.field.width)
-    }
-  }
 }
 
 // Whether one column has such a digit in every line, as a phone number's prefix does.

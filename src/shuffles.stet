@@ -212,6 +212,7 @@ fn Program.run_stages(self, lines: Lines, survey: Survey, edit output: [u8]) -> 
 
   var refused = List<Size>()
   for index, stage in @stages {
+    // The stages so far have finished their columns, and the rest of each line is as it began.
     invariant @has_run(lines, output, index, refused.is_empty())
 
     stage.run(lines, survey, edit output, edit refused)

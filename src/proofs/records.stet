@@ -85,7 +85,6 @@ proof fn nonzero_digit_is_kept(move: Move, cell: [u8], columns: [u8]) {
   claim has_nonzero_digit(columns)
 
   zero_has_no_digit(cell)
-  zero_has_no_digit(columns)
 }
 
 proof fn zero_has_no_digit(cell: [u8]) {
