@@ -1,7 +1,7 @@
 # Notes
 
 ## Open questions
-- **May a provider write zeros for a blank amount?** A field that's bad in some example can't be sent, so if a bonus is blank in one example and zero in the rest, the provider's zeros are read as fixed text, and everyone gets them. Only the reading's "Not sent" shows that. An example with a real bonus is refused, and names the blank one. The alternative is to ask for such an example.
+- **Should a second account be asked about, as a bonus now is?** The doubt about a field that's bad in some examples and zero in the rest covers the kinds `number` and `amount`, which the ticket names. If another account is sent, a `numeric_account` or `account` like that is still read as fixed zeros, and only the reading's "Not sent" shows it.
 
 ## Rules that must always hold
 1. No account number or amount ever loses a significant digit.
@@ -9,9 +9,11 @@
 3. The command never guesses. If my examples fit two mappings, it names the doubtful field and asks for another example.
 4. Every record is rearranged the way that my examples were.
 5. Nothing is written until I've approved the reading.
-6. I get the whole converted payroll or none of it, and my own files are never overwritten by it.
+6. I get the whole file, with its headers and trailers, or none of it, and my own files, the control file among them, are never overwritten by it.
 7. No saved file pays an account that has no digit from 1 to 9.
 8. A saved file has at least one worker.
+9. Every count and total in a saved header or trailer is exactly that of the lines saved in that file. One that doesn't fit is never cut.
+10. The workers' lines are byte for byte what they'd be without `--control`.
 
 ## Other rules
 - The clerk's choice of kind says whether an account's leading zeros count. A provider may pad an `account` with zeros, though `0123` and `123` then get the same columns.
@@ -25,10 +27,15 @@
 - A payroll record is bad if an account that's sent has no digit from 1 to 9, even one that's longer than the examples show. Nothing else about an account is judged, and an example isn't held to this. A wage of zero is sent.
 - Any payroll line that the command asks for is accepted as an example. As in the payroll, an example's field that isn't sent may be blank or hold something other than its kind. A payroll wage with too many digits is a bad record, and isn't asked for.
 - A field that's bad in some example can't be sent. If no reading fits without such fields, or none that holds the wage and an account, the examples are refused. The message names each of those fields with its first bad line, and then what didn't fit, since the cause may be another mistake.
+- A `number` or an `amount` that's bad in some examples and zero in all the rest is in doubt if the fixed text has a zero, even one that looks like padding. The command asks for an example in which it isn't zero, once any doubt about which field goes where is settled.
 - A field that's bad in every example is refused, since that points to a mistake in the fields file.
 - A record with a tab or any other byte below a space is refused. The first bad record stops the conversion.
 - Payroll lines may end with LF or CR LF, and the last needs no ending. Empty lines and a byte-order mark are passed over. Every output line ends as the provider's lines in the examples do.
-- No header or trailer line is looked for in the payroll, and none is written.
+- No header or trailer line is looked for in the payroll. OUT has just those that the control file gives, and "Before" and "After" count only workers.
+- A control file needs at least one header or trailer, and each needs at least one byte of text. A `}` outside a slot is ordinary text. Text and values are copied as bytes, and needn't be UTF-8.
+- A name may be in several slots, and its value has to suit each. A `--set` is unused if there's no control file, or if its name is `count`, `lines` or `total`.
+- A total with implied decimals needs only its significant digits, so 0.05 fits `{total 1}`.
+- The fields and the examples are judged first, then the control file and then the values, all before the reading. A slot that's too narrow is reported last, after a payroll that's bad, empty or needs another example.
 - A pipe is accepted as the payroll, and one that ends between two lines looks finished. Only the printed count shows that it was cut short.
 - A payroll with no records, even a pipe or a file of empty lines, is a bad payroll. As with any other, that's said after the reading and the question.
 - Each record counts as one worker, even if two are alike.
