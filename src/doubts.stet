@@ -75,25 +75,45 @@ fn question(move: Move, rival: Move?) -> Text {
   "{opening} or {other.field.name}. Give an example in which those two are quite different."
 }
 
-// An account or an amount that never changes passes for fixed text, however many digits the
-// provider has dropped from it. Everyone would then get what's left of that one.
+// Asks about the fields that the provider could be sending, though the reading has fixed text.
 pub fn in_fixed_text(mapping: Mapping, layout: Layout, examples: Examples) -> List<Doubt> {
   var fixed = List<u8>(), doubts = List<Doubt>()
   for index in 0..=mapping.moves.size { fixed.extend(mapping.gap(index)) }
   for field in layout.fields {
-    if not (field.kind.is_account or field.kind.is_money) { continue }
-
-    value = only_value(field, examples) else continue
-    if value.any(byte => byte is '1'..='9' and fixed.has(byte)) {
+    if could_be_mangled(field, fixed, examples) {
       doubts.push(Doubt {
         field: field.name,
         question: "it's the same in every example, so the fixed text could be a copy of it that has "
           + "lost digits. Give an example whose {field.name} is quite different.",
       })
+    } else if could_be_zeros(field, fixed, examples) {
+      doubts.push(Doubt {
+        field: field.name,
+        question: "it's blank, bad or zero in every example, so zeros in the fixed text could stand "
+          + "for it. Give an example whose {field.name} isn't zero.",
+      })
     }
   }
 
   doubts
+}
+
+// An account or an amount that never changes passes for fixed text, however many digits the
+// provider has dropped from it. Everyone would then get what's left of that one.
+fn could_be_mangled(field: Field, fixed: [u8], examples: Examples) -> Bool {
+  if not (field.kind.is_account or field.kind.is_money) { return false }
+
+  value = only_value(field, examples) else return false
+  value.any(byte => byte is '1'..='9' and fixed.has(byte))
+}
+
+// A provider may write zeros for a blank. A bad field has no moves to rival those zeros, so
+// everyone would get them, whatever their own bonus.
+fn could_be_zeros(field: Field, fixed: [u8], examples: Examples) -> Bool {
+  field.kind is :number | :amount
+    and fixed.has('0')
+    and not examples.can_send(field)
+    and examples.pairs.all(pair => pair.value(field) is none or pair.value(field) == "0".bytes)
 }
 
 // The field's value, if every example has the same one.

@@ -136,6 +136,23 @@ test "a field that's bad in an example isn't sent, and raises no doubt" {
   expect learned(fields, ordered).moves.map(move => move.field.name) == ["phone", "net"]
 }
 
+test "but a number that's zero in all the rest could be the zeros in the fixed text" {
+  (kind, zero) = each(("number", "0000"), ("amount 0", "0   "), ("amount .2", "0.00"))
+  fields = "id 2 account\nbonus 4 {kind}\nnet 3 wage 0"
+  lines = ["17{each("    ", "N/A ")}567", "17|000|567", "25{zero}308", "25|000|308"]
+  expect questions(fields, lines) == [
+    "bonus: it's blank, bad or zero in every example, so zeros in the fixed text could stand for it. Give an example whose bonus isn't zero.",
+  ]
+}
+
+test "an example with a bonus shows whose zeros they are, and without zeros none is needed" {
+  fields = "id 2 account\nbonus 3 amount 0\nnet 3 wage 0"
+  lines = ["17   567", "17|000|567", "25000308", "25|000|308"]
+  expect refusal(fields, lines + ["39250124", "39|000|124"]) == "accepted"
+  expect refusal(fields, lines + ["39250124", "39|250|124"]).starts_with("line 1: bonus is blank")
+  expect refusal(fields, ["17   567", "17|567", "25000308", "25|308"]) == "accepted"
+}
+
 test "if no reading fits without the bad fields, they're named with their lines" {
   fields = "id 2 number\nbank 4 account\nnet 3 wage 0"
   expect refusal(fields, ["171234567", "1234|567", "25    308", "    |308"]).starts_with(
@@ -208,6 +225,22 @@ test "what's left of an account or an amount that never changes is never sent fo
   office.provider.retain(column => column.width == 0 or column.field != field)
   office.provider.push(model.Column { field, width: 0, align: :left, fixed: mangled })
   expect learned(office.fields_file(), [office.examples_file(workers)]) fails
+}
+
+test "a bonus is never sent as zeros because the examples had it blank or zero" (_seed: u32) {
+  office = model.any_office()
+  bonus = office.headings.find_where(heading => heading.kind is "number" | "amount") else return
+  var workers = office.telling_workers()
+  for edit worker in workers { worker.values[bonus] = "0" }
+
+  // The first example's source has a blank where its zero was.
+  at = office.source[..bonus].sum(column => column.width)
+  width = office.source[bonus].width
+  zeroed = office.examples_file(workers)
+  file = zeroed[..at] + " ".repeat(width) + zeroed[at + width..]
+  if office.sends(bonus) {
+    expect learned(office.fields_file(), [file]) fails Doubtful { .. }
+  }
 }
 
 test "a long example and a short one settle every doubt" (_seed: u32) {

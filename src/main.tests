@@ -269,3 +269,18 @@ test "but not for a provider that's sent the bank account" with scenarios {
     expect outcome.stdout == ""
   })
 }
+
+test "a bonus of 250 doesn't go out as zeros" with scenarios {
+  with_tool(() => {
+    write_file("fields", "account 6 account\nbonus 4 amount 0\nnet 6 wage 0\n")
+    write_file(
+      "examples",
+      "123456    987654\n123456|0000|987654\n\n7654320000000012\n765432|0000|000012\n",
+    )
+    write_file("payroll", "2222220250001000\n")
+    outcome = run_command("{files} --yes")
+    expect outcome.stderr.contains("bonus is in doubt")
+    expect (outcome.exit_code, outcome.stdout) == (3, "")
+    expect read_file("out") == "last week"
+  })
+}
