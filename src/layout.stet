@@ -99,7 +99,7 @@ fn parse_field(words: [Str], at: Size) -> Field {
 const decimals_help =
   "give the decimals: 2 if 12.50 is written 1250, .2 or ,2 if it has a point, or 0"
 
-fn parse_width(word: Str) -> Width? { Width.of(try word.parse_digits(10)) }
+pub fn parse_width(word: Str) -> Width? { Width.of(try word.parse_digits(10)) }
 
 fn parse_decimals(word: Str) -> (Point?, Decimals)? {
   match word.bytes {

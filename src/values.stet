@@ -131,13 +131,16 @@ pub fn complaint(field: Field, cell: [u8]) -> Text {
 // Makes a file's bytes safe to show in a message.
 pub fn quoted(bytes: [u8]) -> Text { "\"{printf.replace_control_chars(bytes.utf8_lossy())}\"" }
 
-// Says why a line can't be a record of `width` columns. A tab or a stray line ending would leave
-// the columns out of step with what the clerk sees, so control characters are refused.
+// Says why a line can't be a record of `width` columns.
 pub fn record_complaint(line: [u8], width: Size) -> Text? {
-  if line.find_where(byte => byte < ' ') is some(at) {
-    return "column {at + 1} has a tab or another control character"
-  }
-
+  if control_character_complaint(line) is some(complaint) { return complaint }
   if line.size != width { return "expected {width} columns, but there are {line.size}" }
   none
+}
+
+// A tab or a stray line ending would leave the columns out of step with what the clerk sees, so
+// control characters are refused.
+pub fn control_character_complaint(line: [u8]) -> Text? {
+  at = try line.find_where(byte => byte < ' ')
+  "column {at + 1} has a tab or another control character"
 }
