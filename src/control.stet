@@ -1,5 +1,6 @@
 // The control file, in which the clerk spells out the provider's headers and trailers.
-import ./frames { Part, Quantity, Slot }
+import system
+import ./frames { Frame, Line, Part, Quantity, Slot }
 import ./layout { Decimals, Point, Width }
 import ./values
 
@@ -11,6 +12,8 @@ type Piece = part(Part) | named(NamedSlot)
 pub type Control { headers: List<List<Piece>> = [], trailers: List<List<Piece>> = [] }
 
 pub data BadControl { message: Text }
+
+pub data BadValues { message: Text }
 
 // Reads lines such as "trailer TRL{count 6}{total 13}". `decimals` is how many the wage has.
 pub fn parse(file: [u8], decimals: Decimals) -> Control {
@@ -101,4 +104,58 @@ fn parse_point(word: Str, decimals: Decimals) -> Point {
   }
 
   point
+}
+
+// Puts each `--set NAME=VALUE` in its slots. A misspelled name is both missing and unused, so the
+// failure has every mistake.
+pub fn Control.with_values(self, given: [(Text, Text)]) -> Frame {
+  var mistakes = List<Text>(), used = Set<Text>()
+  for pieces in @headers + @trailers {
+    for piece in pieces {
+      :named(slot) = piece else continue
+      used.add(slot.name)
+      _ = slot.fill(given) catch e { _ = mistakes.push_unique(e.message) }
+    }
+  }
+
+  for (name, _) in given {
+    if not used.has(name) {
+      _ = mistakes.push_unique("--set {name} isn't used by any header or trailer")
+    }
+  }
+
+  if not mistakes.is_empty() { fail BadValues { message: mistakes.join("; ") } }
+  Frame {
+    headers: @headers.map(pieces => line_of(pieces, given)),
+    trailers: @trailers.map(pieces => line_of(pieces, given)),
+  }
+}
+
+fn line_of(pieces: [Piece], given: [(Text, Text)]) -> Line {
+  Line {
+    parts: pieces.map(piece => match piece {
+      :part(part) => part
+      :named(slot) => Part.text(slot.fill(given))
+    }),
+  }
+}
+
+fn NamedSlot.fill(self, given: [(Text, Text)]) -> List<u8> {
+  var value = match given.filter(((name, _)) => name == @name) {
+    [] => fail @mistake("is missing")
+    [(_, text)] => system.raw_name_bytes(text)
+    else => fail @mistake("is given more than once")
+  }
+
+  if value.any(byte => byte < ' ') { fail @mistake("has a tab or another control character") }
+  if value.size > @width or (value.size < @width and not @has_spaces) {
+    fail @mistake("has {value.size.with_noun("byte", "bytes")}, but its slot has {@width}")
+  }
+
+  value.grow_to(@width, ' ')
+  value
+}
+
+fn NamedSlot.mistake(self, message: Str) -> BadValues {
+  BadValues { message: "--set {@name} {message}" }
 }

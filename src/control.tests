@@ -1,3 +1,5 @@
+import ./totals { Totals }
+
 fn refusal(file: Str, decimals: Decimals = 2) -> Text {
   _ = parse(file, decimals) catch e { return e.message }
   "accepted"
@@ -80,4 +82,30 @@ test "there has to be a header or a trailer" {
 
 test "whatever a line holds, it's read or refused" (bytes: List<u8>) {
   _ = parse(concat([each("header ", `trailer {total `), bytes]), 2) catch BadControl(_) { return }
+}
+
+// The header that a text comes to, or what's wrong with the values.
+fn header(line: Str, given: [(Text, Text)]) -> Text {
+  frame = parse("header {line}", 2).with_values(given) catch BadValues(e) { return e.message }
+  frame.fill(Totals {}, :lf).headers.utf8_lossy()
+}
+
+test "a value is copied as it is, to each of its slots" {
+  expect header(`{ref 9}|{ref 11 spaces}|`, [("ref", `{count 6}`)])
+    == `{count 6}|{count 6}  |` + "\n"
+  expect header(`{ref 4}{note 2 spaces}|`, [("note", ""), ("ref", " é ")]) == " é   |\n"
+}
+
+test "a value has to fill its slot, in bytes, unless that has spaces" {
+  expect header(`{date 8}`, [("date", "2027017")]) == "--set date has 7 bytes, but its slot has 8"
+  expect header(`{ref 3 spaces}`, [("ref", "Zoë")]) == "--set ref has 4 bytes, but its slot has 3"
+  expect header(`{ref 1}{ref 2}`, [("ref", "A")]) == "--set ref has 1 byte, but its slot has 2"
+}
+
+test "a value that's missing, unused, repeated or has a control character is named" {
+  expect header(`{date 1}{date 1}`, [("day", "7")])
+    == "--set date is missing; --set day isn't used by any header or trailer"
+  expect header(`{count 1}`, [("count", "7")]) == "--set count isn't used by any header or trailer"
+  expect header(`{day 1}`, [("day", "7"), ("day", "7")]) == "--set day is given more than once"
+  expect header(`{day 1}`, [("day", "\n")]) == "--set day has a tab or another control character"
 }
