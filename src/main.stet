@@ -6,6 +6,7 @@ import ./blocks { Balance }
 import ./doubts { Doubtful }
 import ./drafts
 import ./examples { BadExamples }
+import ./frames { Frame, TooNarrow }
 import ./layout { BadLayout }
 import ./learn { NoMapping }
 import ./mapping { Mapping }
@@ -31,34 +32,35 @@ type Stop = out_is_an_input | not_approved
 
 fn run(options: Options) {
   // Nothing is written until the clerk approves.
-  claim before io.save_with(_, _, _) { is_approved returned true }
-  claim before shares.save(_, _, _, _, _, _) { is_approved returned true }
+  claim before payroll.save(_, _, _, _, _) { is_approved returned true }
+  claim before shares.save(_, _, _, _, _, _, _) { is_approved returned true }
 
   // The mapping that converts the payroll is the one that was put into words for the clerk.
-  claim before payroll.convert(used, _, _) {
+  claim before payroll.save(used, _, _, _, _) {
     any reading.describe(shown, _) returned _ { shown == used }
   }
 
-  claim before shares.save(used, _, _, _, _, _) {
+  claim before shares.save(used, _, _, _, _, _, _) {
     any reading.describe(shown, _) returned _ { shown == used }
   }
 
   // What's saved has been found to be none of the inputs, since the clerk answered.
-  claim before io.save_with(saved, _, _) {
+  claim before payroll.save(_, _, _, saved, _) {
     after is_approved returned _ { check_apart(options, saved) returned _ }
   }
 
-  claim before shares.save(_, _, _, _, saved, _) {
+  claim before shares.save(_, _, _, _, _, saved, _) {
     after is_approved returned _ { check_apart(options, saved) returned _ }
   }
 
-  claim never uses files except [files.read, io.save_with, shares.save]
+  claim never uses files except [files.read, payroll.save, shares.save]
 
   out = options.out.path()
   check_apart(options, out)
 
   source = layout.parse(io.read_text(options.fields.path()))
   mapping = learn.learn(source, examples.parse(source, io.read(options.examples.path())))
+  frame = Frame {}
   path = options.payroll.path()
   file = io.open(path)
   opened = file.stat()
@@ -73,12 +75,11 @@ fn run(options: Options) {
     if records.size() is some(size)
         and shares.divide(mapping, size) is some(division)
         and drafts.can_save(out) {
-      balance = shares.save(mapping, file, size, division, out, () => {
+      balance = shares.save(mapping, frame, file, size, division, out, () => {
         payroll.check_unchanged(path, opened)
       })
     } else {
-      io.save_with(out, write => {
-        balance = payroll.convert(mapping, edit records, write)
+      balance = payroll.save(mapping, frame, edit records, out, () => {
         payroll.check_unchanged(path, opened)
       })
     }
@@ -139,6 +140,7 @@ fn main() -> u8 {
       BadExamples(e) => report(1, "{options.examples}: {e.message}")
       NoMapping(e) => report(1, "{options.examples}: {e.message}")
       BadPayroll(e) => report(1, "{options.payroll}: {e.message}. Nothing was written.")
+      TooNarrow(e) => report(1, "{e.slot} is too narrow for {e.number}. Nothing was written.")
       io.Error(e) => report(2, "{e}")
       Stop(:out_is_an_input) => report(2, "{options.out} is one of the inputs, so it can't be OUT")
       Doubtful(doubtful) => ask_for_example(doubtful, options.examples)

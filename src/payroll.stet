@@ -1,9 +1,11 @@
 // Converts a whole payroll, a block at a time, and checks that it balances.
+import file_changes { Writer }
 import io
 import system
 import ./accounts
 import ./blocks { Balance, Outcome }
 import ./doubts { Doubt, Doubtful }
+import ./frames { Frame }
 import ./mapping { Mapping }
 import ./moves
 import ./records { adds_up, have_accounts, is_line_start, records_between }
@@ -26,6 +28,47 @@ pub type Progress {
   passed_over: Size = 0,
   balance: Balance = Balance {},
   has_refusals: Bool = false,
+}
+
+// Converts `input` on one core, and saves all of the result in its frame as `out`, or none of it.
+// `last_check` can still stop the save, once all has been read.
+pub fn save(
+  mapping: Mapping,
+  frame: Frame,
+  edit input: io.Reader,
+  out: Path,
+  last_check: fn() fails BadPayroll | io.Error,
+) -> Balance {
+  require input.position() == 0, input.end == system.no_limit
+  claim before convert(used, _, _) { used == mapping }
+  claim before file_changes.save_by_writer(saved, _, _) { saved == out }
+  claim never uses files except [
+    files.read,
+    file_changes.save_by_writer,
+    Writer.add,
+    Writer.rewrite,
+  ]
+
+  // This is how a payroll is checked without being saved, and a Writer would refuse it.
+  if out.display() == "/dev/null" {
+    checked = convert(mapping, edit input, _ => {})
+    _ = frame.fill(checked.after, mapping.ending)
+    last_check()
+    return checked
+  }
+
+  var balance = Balance {}
+  file_changes.save_by_writer(out, draft => {
+    // The headers' numbers aren't known until the end, and a pipe can't be read twice.
+    draft.add(List.filled(frame.header_size(mapping.ending), u8(0)))
+    balance = convert(mapping, edit input, lines => draft.add(lines))
+    filled = frame.fill(balance.after, mapping.ending)
+    draft.add(filled.trailers)
+    draft.rewrite(0, filled.headers)
+    last_check()
+  })
+
+  balance
 }
 
 // Passes the provider's lines to `write`. If this fails, what it has written must be thrown away.

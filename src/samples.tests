@@ -1,4 +1,6 @@
-// A small layout and mapping that several modules' tests share.
+// A small layout, mapping and frame that several modules' tests share.
+import ./control
+import ./frames { Frame }
 import ./layout { Layout }
 import ./mapping { Mapping }
 import ./moves { Move }
@@ -18,4 +20,8 @@ pub fn bank() -> Mapping {
       Move { field: name, at: 19, width: 5, padding: :spaces_after, is_cut: true },
     ],
   }
+}
+
+pub fn frame() -> Frame {
+  control.parse(`header H{count 2}` + "\n" + `trailer T{lines 2}{total 5 .}`, 2).with_values([])
 }

@@ -6,6 +6,7 @@ import io
 import tasks
 import ./blocks { Balance, Outcome }
 import ./drafts
+import ./frames { Frame }
 import ./mapping { Mapping }
 import ./payroll { BadPayroll, Progress }
 import ./records { is_line_start, records_between }
@@ -46,10 +47,11 @@ locked port Shared = Ledger { deal, is_next, add, is_sync_due, start_sync, so_fa
 const turn_passed = tasks.Notify.new()
 const sync_due = tasks.Notify.new()
 
-// Converts the first `size` bytes of `file`, and saves all of the result as `out`, or none of it.
-// `last_check` can still stop the save, once all has been read.
+// Converts the first `size` bytes of `file`, and saves all of the result in its frame as `out`, or
+// none of it. `last_check` can still stop the save, once all has been read.
 pub fn save(
   mapping: Mapping,
+  frame: Frame,
   file: io.File,
   size: Size,
   division: Division,
@@ -60,19 +62,24 @@ pub fn save(
 
   var balance = Balance {}
   drafts.save(out, draft => {
-    balance = convert(mapping, file, size, division, draft)
+    balance = convert(mapping, file, size, division, draft, frame.header_size(mapping.ending))
+    filled = frame.fill(balance.after, mapping.ending)
+    draft.add(filled.trailers)
+    draft.write_at(0, filled.headers)
     last_check()
   })
 
   balance
 }
 
+// Writes the workers' lines to `out`, from `start` on.
 fn convert(
   mapping: Mapping,
   file: io.File,
   size: Size,
   division: Division,
   out: io.File,
+  start: Size,
 ) -> Balance {
   claim if succeeds { result.before == result.after and result.after.workers > 0 }
   claim if succeeds {
@@ -86,6 +93,7 @@ fn convert(
     progress: Progress.new(mapping),
     share_count: size.ceil_div(division.share_size),
     sync_size: division.sync_size,
+    output_size: start,
   }
 
   with Shared = take ledger {
@@ -101,7 +109,10 @@ fn convert(
 
     // The balance was read before the shares had their places, so it can't show an overlap or a
     // gap.
-    if out.size() != balance.after.workers * mapping.line_size() { fail payroll.unbalanced() }
+    if out.size() != start + balance.after.workers * mapping.line_size() {
+      fail payroll.unbalanced()
+    }
+
     balance
   }
 }

@@ -15,11 +15,20 @@ fn lines(count: Size) -> Text {
   List.filled_by(count, index => "PAY00123456/  0.0{index} Li     \n").join("")
 }
 
+// Those lines in the sample's frame.
+fn framed(count: Size) -> Text {
+  cents = count * (count - 1) / 2
+  "H0{count}\n{lines(count)}T{(count + 2).zero_pad(2)}00.{cents.zero_pad(2)}\n"
+}
+
 // Like the command, but it shares out even a small payroll.
 fn small_main() -> u8 {
   [from] = Env.args() else panic("the tests name one payroll")
   file = io.open("{from}") catch _ { return 1 }
-  _ = save(samples.bank(), file, file.size(), tiny, "out", () => {}) catch _ { return 1 }
+  _ = save(samples.bank(), samples.frame(), file, file.size(), tiny, "out", () => {}) catch _ {
+    return 1
+  }
+
   0
 }
 
@@ -34,7 +43,7 @@ test "whatever fails, the cores leave the old file or the whole new one" with sc
   with_tool(() => {
     check_all_or_nothing("payroll")
     expect run_command("payroll").exit_code == 0
-    expect read_file("out") == lines(4)
+    expect read_file("out") == framed(4)
   })
 }
 
@@ -53,6 +62,7 @@ test "the shares stay in order, however the cores take turns"
   simulate(() => {
     _ = save(
       samples.bank(),
+      samples.frame(),
       io.open("payroll"),
       records(9).size,
       tiny,
@@ -65,21 +75,27 @@ test "the shares stay in order, however the cores take turns"
 
   Disk.restart(Sim.below(9))
   saved = io.read_text("out")
-  expect saved == lines(9) or (not is_saved and saved == "last week")
+  expect saved == framed(9) or (not is_saved and saved == "last week")
 }
 
 test "the cores take just the size that they're given, and refuse a file that's shorter"
     with Fs, Disk, FileInfo, FileControl = FakeDisk.new() {
   io.save("payroll", records(5))
   file = io.open("payroll")
-  expect save(samples.bank(), file, records(6).size, tiny, "out", () => {}) fails io.Error {
-    reason: :busy,
-    ..,
-  }
+  expect save(
+    samples.bank(),
+    Frame {},
+    file,
+    records(6).size,
+    tiny,
+    "out",
+    () => {},
+  ) fails io.Error { reason: :busy, .. }
 
   expect io.list_names(".") == ["payroll"]
 
-  expect save(samples.bank(), file, records(4).size, tiny, "out", () => {}).after.workers == 4
+  expect save(samples.bank(), Frame {}, file, records(4).size, tiny, "out", () => {}).after.workers
+    == 4
   expect io.read_text("out") == lines(4)
 }
 
@@ -93,6 +109,7 @@ test "the audit catches a file that isn't the size of its workers' lines"
     records(4).size,
     tiny,
     io.open_to_write("draft"),
+    each(0, 4),
   ) fails BadPayroll {
     message: "the converted payroll doesn't balance, which is a bug in this command",
   }
