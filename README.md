@@ -50,7 +50,27 @@ If they fit two mappings, the command names the doubtful fields and asks for ano
 
 As in the payroll, a field that isn't sent may be blank in an example, or hold something other than its kind. A field that's bad in any example can't be sent, and one that's bad in all of them is taken for a mistake in the fields file. If a number or an amount is bad in some examples and zero in the rest, zeros in the fixed text could stand for it, so the command asks for an example in which it isn't zero.
 
-Exit codes: 0 converted, 1 a mistake in a file's contents or a payroll with no records, 2 a wrong argument or a file that can't be read or written, 3 another example is needed, 4 not approved. With 2, OUT may already hold the whole new file, if only its last sync or the printing of the totals failed.
+## Headers and trailers
+`--control FILE` names the lines that go before and after the workers. With `--control demo/bank-control.txt --set date=20270107`, the demo's bank gets two:
+
+    header HDRACME{date 8}{count 6}       HDRACME20270107000008
+    trailer TRL{count 6}{total 13}        TRL0000080000018974710
+
+Each line of the file is `header` or `trailer`, one space, and some text, which keeps all its spaces. Empty lines and lines that start with `#` are passed over. `{{` writes one `{`, and any other `{` opens a slot, which is 1 to 999 bytes wide.
+
+| Slot | What it holds |
+|-|-|
+| `{count 6}` | The number of workers. |
+| `{lines 6}` | The number of lines in OUT, with headers and trailers. |
+| `{total 13}` | The wage total, with its decimals implied. `{total 13 .}` or `{total 13 ,}` writes that point, if the wage has decimals. |
+| `{date 8}`, or any other name in letters from a to z | The value of `--set date=VALUE`, which has to fill the slot exactly. Each value is given once, and has to be used. |
+
+Numbers are padded with zeros. If a slot ends with `spaces`, as in `{total 13 . spaces}`, a number gets spaces before it, and a value may be shorter and gets spaces after it. A number that doesn't fit is never cut, and nothing is saved.
+
+The reading shows these lines for approval, and they're printed again as saved. The payroll itself has no header or trailer.
+
+## Exit codes
+0 converted, 1 a mistake in a file's contents, a payroll with no records or a slot that's too narrow, 2 a wrong argument or value, or a file that can't be read or written, 3 another example is needed, 4 not approved. With 2, OUT may already hold the whole new file, if only its last sync or the printing of the totals failed.
 
 ## Speed
 Records go through in batches. One pass finds the least and greatest byte in each of a batch's columns. That checks the lines, and often shows that one shuffle serves a field in every record. A payroll file of over about 1 MB is shared among three cores, while a fourth syncs the output. A pipe, or an OUT that's a link, gets one core.
@@ -67,7 +87,7 @@ Proved, of the vector code that converts the payroll as well as the plain code:
 - **Nobody is paid without an account.** Each account that's sent has a digit from 1 to 9, in its record and in the provider's columns.
 - **There's at least one worker** in the converted lines, so a payroll with no records is never converted.
 - **It never guesses.** If two readings fit the examples and differ in where or how a field is written, the command stops and names that field. But if an example has a bad field and neither reading holds both the wage and an account, it may refuse the examples instead. If it does learn a mapping, every reading that fits has those same moves. This covers the readings that give a field no more columns or padding than some example shows, and that take the `0.` before an amount with no whole part for fixed text (see NOTES.md).
-- **Nothing is written until the approval step says yes,** and the mapping that's used is the one that was put into words. OUT is written only if the system has said, since that approval, that it's none of the three inputs.
+- **Nothing is written until the approval step says yes,** and the mapping that's used is the one that was put into words. OUT is written only if the system has said, since that approval, that it's none of the inputs, which include the control file.
 
 The proofs stop before the lines are handed to the output file, and don't follow the cores as they work together.
 

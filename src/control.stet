@@ -11,6 +11,9 @@ type Piece = part(Part) | named(NamedSlot)
 
 pub type Control { headers: List<List<Piece>> = [], trailers: List<List<Piece>> = [] }
 
+// Without a control file, there are no headers or trailers.
+pub fn Control.empty() -> Control { Control {} }
+
 pub data BadControl { message: Text }
 
 pub data BadValues { message: Text }
@@ -18,7 +21,7 @@ pub data BadValues { message: Text }
 // Reads lines such as "trailer TRL{count 6}{total 13}". `decimals` is how many the wage has.
 pub fn parse(file: [u8], decimals: Decimals) -> Control {
   lines = (file.strip_prefix("\u{feff}") else file).replace("\r\n", "\n")
-  var control = Control {}
+  var control = Control.empty()
   for index, line in lines.split('\n').list() {
     if line.is_empty() or line.starts_with("#") { continue }
 

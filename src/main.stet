@@ -1,8 +1,9 @@
-// rearrange FIELDS EXAMPLES PAYROLL OUT
+// rearrange FIELDS EXAMPLES PAYROLL OUT [--control FILE] [--set NAME=VALUE]...
 import cli
 import io
 import system
 import ./blocks { Balance }
+import ./control { BadControl, BadValues, Control }
 import ./doubts { Doubtful }
 import ./drafts
 import ./examples { BadExamples }
@@ -17,15 +18,23 @@ import ./totals { Totals }
 
 // Learns a payment provider's record from examples, and converts a payroll to it.
 data Options {
-  fields: cli.File,    // the source fields, one to a line: NAME WIDTH KIND [DECIMALS]
-  examples: cli.File,  // pairs of lines: a source record, then the provider's version
-  payroll: cli.File,   // the records to convert
-  out: cli.File,       // where to save the provider's file
-  yes: Bool,           // approve the reading without being asked
+  fields: cli.File,         // the source fields, one to a line: NAME WIDTH KIND [DECIMALS]
+  examples: cli.File,       // pairs of lines: a source record, then the provider's version
+  payroll: cli.File,        // the records to convert
+  out: cli.File,            // where to save the provider's file
+  yes: Bool,                // approve the reading without being asked
+  control: cli.File?,       // the provider's header and trailer lines
+  set: List<(Text, Text)>,  // a value for the control file's slots of that name
 }
 
 Options is cli.Cli {
-  fields as "FIELDS", examples as "EXAMPLES", payroll as "PAYROLL", out as "OUT", yes as "-y --yes"
+  fields as "FIELDS",
+  examples as "EXAMPLES",
+  payroll as "PAYROLL",
+  out as "OUT",
+  yes as "-y --yes",
+  control as "--control FILE",
+  set as "--set NAME=VALUE"
 }
 
 type Stop = out_is_an_input | not_approved
@@ -44,6 +53,15 @@ fn run(options: Options) {
     any reading.describe(shown, _) returned _ { shown == used }
   }
 
+  // So is the frame.
+  claim before payroll.save(_, used, _, _, _) {
+    any reading.describe_frame(shown) returned _ { shown == used }
+  }
+
+  claim before shares.save(_, used, _, _, _, _, _) {
+    any reading.describe_frame(shown) returned _ { shown == used }
+  }
+
   // What's saved has been found to be none of the inputs, since the clerk answered.
   claim before payroll.save(_, _, _, saved, _) {
     after is_approved returned _ { check_apart(options, saved) returned _ }
@@ -60,13 +78,13 @@ fn run(options: Options) {
 
   source = layout.parse(io.read_text(options.fields.path()))
   mapping = learn.learn(source, examples.parse(source, io.read(options.examples.path())))
-  frame = Frame {}
+  frame = read_frame(options, mapping)
   path = options.payroll.path()
   file = io.open(path)
   opened = file.stat()
   var records = file.reader()
 
-  io.write_stdout(reading.describe(mapping, source))
+  io.write_stdout(reading.describe(mapping, source) + reading.describe_frame(frame))
   if not is_approved(options) { fail Stop.not_approved }
   check_apart(options, out)  // The question may have waited a long time.
 
@@ -91,7 +109,17 @@ fn run(options: Options) {
 
   io.write_stdout(
     "Before: {summary(balance.before, mapping)}\nAfter:  {summary(balance.after, mapping)}\n"
+      + reading.describe_saved(frame.fill(balance.after, mapping.ending))
   )
+}
+
+fn read_frame(options: Options, mapping: Mapping) -> Frame {
+  file = options.control else return Control.empty().with_values(options.set)
+  parsed = control.parse(io.read(file.path()), mapping.wage().field.decimals) catch BadControl(e) {
+    fail BadControl { message: "{file}: {e.message}" }
+  }
+
+  parsed.with_values(options.set)
 }
 
 fn check_apart(options: Options, out: Path) {
@@ -101,8 +129,16 @@ fn check_apart(options: Options, out: Path) {
       and io.is_same_file(options.payroll.path(), out) returned false
   }
 
+  claim if succeeds and options.control is some(file) {
+    io.is_same_file(file.path(), out) returned false
+  }
+
   for input in [options.fields.path(), options.examples.path(), options.payroll.path()] {
     if io.is_same_file(input, out) { fail Stop.out_is_an_input }
+  }
+
+  if options.control is some(file) and io.is_same_file(file.path(), out) {
+    fail Stop.out_is_an_input
   }
 }
 
@@ -139,6 +175,8 @@ fn main() -> u8 {
       BadLayout(e) => report(1, "{options.fields}: {e.message}")
       BadExamples(e) => report(1, "{options.examples}: {e.message}")
       NoMapping(e) => report(1, "{options.examples}: {e.message}")
+      BadControl(e) => report(1, e.message)
+      BadValues(e) => report(2, e.message)
       BadPayroll(e) => report(1, "{options.payroll}: {e.message}. Nothing was written.")
       TooNarrow(e) => report(1, "{e.slot} is too narrow for {e.number}. Nothing was written.")
       io.Error(e) => report(2, "{e}")

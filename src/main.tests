@@ -13,6 +13,7 @@ fn with_tool(scene: fn()) {
       ("fields", "account 4 account\nnet 5 wage 2\n"),
       ("examples", "123498765\n987.65>1234\n56  00120\n  1.20>0056\n"),
       ("payroll", "078 10000\n900100005\n"),
+      ("control", `header H{count 2}` + "\n" + `trailer T{total 6}`),
       ("out", "last week"),
     ],
     scene,
@@ -28,6 +29,7 @@ const shown = """
        8-11  account (from 1-4), padded with zeros before
 
   """
+const shown_frame = "Header, 3 columns: \"H\{count 2}\"\nTrailer, 7 columns: \"T\{total 6}\"\n"
 const prompt = "Convert the payroll this way? [y/N] "
 const balanced = "Before: 2 workers, wage total 100.05\nAfter:  2 workers, wage total 100.05\n"
 
@@ -104,9 +106,9 @@ test "a payroll with no records is refused, after the reading and the question" 
 }
 
 test "an input is never overwritten" with scenarios {
-  out = each("fields", "examples", "./payroll")
+  out = each("fields", "examples", "./payroll", "control")
   with_tool(() => {
-    expect run_command("fields examples payroll {out} -y") == CommandResult {
+    expect run_command("fields examples payroll {out} -y --control control") == CommandResult {
       exit_code: 2,
       stderr: "rearrange: {out} is one of the inputs, so it can't be OUT\n",
     }
@@ -114,11 +116,11 @@ test "an input is never overwritten" with scenarios {
 }
 
 test "nor is one that OUT comes to lead to while the question waits" with scenarios {
-  input: Path = each("fields", "examples", "payroll")
+  input: Path = each("fields", "examples", "payroll", "control")
   with_tool(() => {
     had = read_file(input.display())
-    command = start_command("fields examples payroll link")
-    expect becomes_true(1s, () => command.stdout() == shown + prompt)
+    command = start_command("fields examples payroll link --control control")
+    expect becomes_true(1s, () => command.stdout() == shown + shown_frame + prompt)
     main_host().edit_disk(disk => {
       with Fs, Disk, FileInfo, FileControl = edit disk { file_details.make_symlink(input, "link") }
     })
@@ -139,13 +141,14 @@ test "a missing payroll is reported before the clerk is asked" with scenarios {
 }
 
 test "whatever fails, the output is the old file or the whole new one" with scenarios {
-  with_tool(() => check_all_or_nothing("{files} -y"))
+  with_tool(() => check_all_or_nothing("{files} -y {each("", "--control control")}"))
 }
 
 test "two conversions to one file act as if one ran after the other" with scenarios {
   with_tool(() => {
     write_file("other", "444400700\n")
-    check_concurrent("{files} -y", "fields examples other out -y")
+    framing = each("", "--control control")
+    check_concurrent("{files} -y {framing}", "fields examples other out -y {framing}")
   })
 }
 
@@ -282,5 +285,135 @@ test "a bonus of 250 doesn't go out as zeros" with scenarios {
     expect outcome.stderr.contains("bonus is in doubt")
     expect (outcome.exit_code, outcome.stdout) == (3, "")
     expect read_file("out") == "last week"
+  })
+}
+
+const bank_control: Str = embed "../demo/bank-control.txt"
+const bank_lines: Str = embed "../demo/bank-expected.txt"
+const mobile_lines: Str = embed "../demo/mobile-expected.txt"
+
+const demo_balance =
+  "Before: 8 workers, wage total 189,747.10\nAfter:  8 workers, wage total 189,747.10\n"
+
+fn with_demo(given: Str, control_file: Str, scene: fn()) {
+  with_tool(() => {
+    write_file("fields", demo_fields)
+    write_file("examples", given)
+    write_file("payroll", demo_payroll)
+    write_file("control", control_file)
+    scene()
+  })
+}
+
+// What's printed after the rows about the workers' lines.
+fn after_fields(outcome: CommandResult) -> Text {
+  rest = outcome.stdout.cut_text("Not sent: ").1 else panic("the demo has unsent fields")
+  rest.cut('\n').1 else panic("that row ends")
+}
+
+test "the bank's header and trailer are shown, saved around the workers and printed"
+    with scenarios {
+  with_demo(bank, bank_control, () => {
+    outcome = run_command("{files} --yes --control control --set date=20270107")
+    expect (outcome.exit_code, outcome.stderr) == (0, "")
+    expect after_fields(outcome) == """
+      Header, 21 columns: "HDRACME20270107\{count 6}"
+      Trailer, 22 columns: "TRL\{count 6}\{total 13}"
+      {demo_balance}Header: "HDRACME20270107000008"
+      Trailer: "TRL0000080000018974710"
+
+      """
+    expect read_file("out") == "HDRACME20270107000008\n{bank_lines}TRL0000080000018974710\n"
+  })
+}
+
+test "headers come first and in order, once the clerk has approved them" with scenarios {
+  lines = [
+    "\u{feff}# The mobile provider",
+    `trailer END {lines 3 spaces} {total 12 , spaces}`,
+    "",
+    `header {{1:{batch 4}}`,
+    `header {ref 12 spaces}|{total 10 .}  `,
+  ]
+  with_demo(mobile, lines.join("\r\n") + "\r\n", () => {
+    command = "{files} --control control --set 'ref=JAN WAGES' --set batch=0007"
+    expect run_command(command, input: "n\n").exit_code == 4
+    expect read_file("out") == "last week"
+
+    outcome = run_command(command, input: "y\n")
+    expect outcome.exit_code == 0
+    expect after_fields(outcome) == """
+      Header, 8 columns: "\{1:0007}"
+      Header, 25 columns: "JAN WAGES   |\{total 10 .}  "
+      Trailer, 20 columns: "END \{lines 3 spaces} \{total 12 , spaces}"
+      {prompt}{demo_balance}Header: "\{1:0007}"
+      Header: "JAN WAGES   |0189747.10  "
+      Trailer: "END  11    189747,10"
+
+      """
+    expect read_file("out")
+      == "\{1:0007}\nJAN WAGES   |0189747.10  \n{mobile_lines}END  11    189747,10\n"
+  })
+}
+
+test "a slot needs only as many columns as its number" with scenarios {
+  with_demo(bank, `trailer T{count 1}{total 4 .}{total 2}{lines 1}`, () => {
+    write_file(
+      "payroll",
+      "09120Fatema Begum            PACK0070013     01520777431000004500000000045\n",
+    )
+    outcome = run_command("{files} --yes --control control")
+    expect outcome.exit_code == 0
+    expect after_fields(outcome) == """
+      Trailer, 9 columns: "T\{count 1}\{total 4 .}\{total 2}\{lines 1}"
+      Before: 1 worker, wage total 0.45
+      After:  1 worker, wage total 0.45
+      Trailer: "T10.45452"
+
+      """
+  })
+}
+
+test "a number is never cut, but an empty payroll is reported first" with scenarios {
+  with_demo(bank, `trailer TRL{count 6}{total 7}`, () => {
+    outcome = run_command("{files} --yes --control control")
+    expect outcome.exit_code == 1
+    expect after_fields(outcome) == "Trailer, 16 columns: \"TRL\{count 6}\{total 7}\"\n"
+    expect outcome.stderr
+      == "rearrange: \{total 7} is too narrow for 18974710. Nothing was written.\n"
+
+    write_file("control", `header {total 1 .}`)
+    write_file("payroll", "")
+    expect run_command("{files} --yes --control control").stderr.contains("it has no records")
+    expect read_file("out") == "last week"
+  })
+}
+
+test "a bad control file, or else a bad value, stops it before the reading" with scenarios {
+  (control_file, options, exit_code, message) = each(
+    (bank_control, "--control control --set date=2027017", 2, "--set date has 7 bytes"),
+    (bank_control, "--set date=20270107", 2, "--set date isn't used"),
+    (bank_control, "--control lost", 2, `"lost": no such file`),
+    (
+      "# The bank\nheader HDR\{date 8}\ntrailer TRL\{count 6 .}\n",
+      "--control control",
+      1,
+      "control: line 3: ",
+    ),
+  )
+  with_demo(bank, control_file, () => {
+    outcome = run_command("{files} --yes {options}")
+    expect (Int(outcome.exit_code), outcome.stdout) == (exit_code, "")
+    expect outcome.stderr.starts_with("rearrange: {message}")
+    expect read_file("out") == "last week"
+  })
+}
+
+test "headers and trailers end as the provider's records do" with scenarios {
+  with_tool(() => {
+    write_file("examples", "123498765\n987.65>1234\r\n56  00120\n  1.20>0056\r\n")
+    outcome = run_command("{files} -y --control control")
+    expect outcome.stdout.ends_with("{balanced}Header: \"H02\"\nTrailer: \"T010005\"\n")
+    expect read_file("out") == "H02\r\n100.00>0078\r\n  0.05>9001\r\nT010005\r\n"
   })
 }

@@ -1,4 +1,5 @@
-// Puts a mapping into words, for the clerk to approve.
+// Puts a mapping and a frame into words, for the clerk to approve.
+import ./frames { Filled, Frame, Line }
 import ./layout { Layout }
 import ./mapping { Mapping }
 import ./moves { Move }
@@ -26,6 +27,30 @@ pub fn describe(mapping: Mapping, layout: Layout) -> Text {
   }
 
   text
+}
+
+pub fn describe_frame(frame: Frame) -> Text {
+  frame.headers.map(line => frame_row("Header", line)).join("")
+    + frame.trailers.map(line => frame_row("Trailer", line)).join("")
+}
+
+// The numbers aren't known yet, so their slots stand for them.
+fn frame_row(title: Str, line: Line) -> Text {
+  shown = line.parts.flat_map(part => match part {
+    :text(bytes) => bytes[..]
+    :slot(slot) => slot.written.bytes
+  })
+
+  "{title}, {line.width().with_noun("column", "columns")}: {values.quoted(shown)}\n"
+}
+
+pub fn describe_saved(filled: Filled) -> Text {
+  saved_rows("Header", filled.headers) + saved_rows("Trailer", filled.trailers)
+}
+
+fn saved_rows(title: Str, bytes: [u8]) -> Text {
+  lines = bytes.split('\n').filter(line => not line.is_empty())
+  lines.map(line => "{title}: {values.quoted(line.trim_chars("\r"))}\n").join("")
 }
 
 // Columns as a clerk counts them, from 1.
