@@ -57,6 +57,36 @@ done
 # A payroll can be checked without saving it.
 "$PROGRAM" --yes fields examples payroll /dev/null | cmp - shown
 
+# Headers and trailers go around the same lines, from a file or a pipe, and to a file or a link.
+cat > control <<END
+header H{date 8}{count 7}{total 18}
+trailer T{lines 9 spaces}
+END
+{ printf 'H202701071000000%018d\r\n' "$(cat total)"; cat expected; printf 'T  1000002\r\n'; } > framed
+convert_framed() { "$PROGRAM" --yes fields examples "$@" --control control --set date=20270107; }
+ln -s saved saved-link
+for name in saved saved-link; do
+  echo "last week" > saved
+  STET_CORES=4 convert_framed payroll $name > shown
+  cmp saved framed
+  echo "last week" > saved
+  cat payroll | convert_framed /dev/stdin $name > shown
+  cmp saved framed
+done
+test -L saved-link
+convert_framed payroll /dev/null | cmp - shown
+
+# A million workers don't fit in six digits.
+echo 'header {count 6}' >> control
+for name in saved saved-link /dev/null; do
+  code=0
+  STET_CORES=4 convert_framed payroll $name > shown 2> refused || code=$?
+  test "$code" = 1
+  grep -q '{count 6} is too narrow' refused
+  cmp saved framed
+done
+test -z "$(ls -A | grep '^\.saved')"
+
 # A folder's name isn't taken for a file's.
 code=0
 "$PROGRAM" --yes fields examples payroll new/ > shown 2> refused || code=$?
