@@ -79,23 +79,24 @@ Records go through in batches. One pass finds the least and greatest byte in eac
     sh bench/time.sh tmp/payroll tmp/out tmp/rearrange
 
 ## How sure it is
-The proofs are about runs that succeed, with the fields and the examples as the command has parsed them.
+The proofs are about runs that succeed, with the fields, the examples, the control file and its values as the command has parsed them.
 
 Proved, of the vector code that converts the payroll as well as the plain code:
 - **No digit is lost.** In each line that's made, a number's digits spell the same number as in its record, with any point in its place. An account, a code or a text is there whole, with only its padding around it, and every other column holds the fixed text. The exception is a text that the reading says is "cut short if it's longer". Its values, even the short ones, are only proved not to spill out of its columns.
 - **Each record is taken once.** Each block of the payroll comes to one line for each of its records, in order, and "Before" counts just those records and their wages. On one core, the totals are those of the whole file. On several, each share has the records that start in it, the shares between them have every record once, and they're given places in the output that follow one another. This supposes that the file doesn't change while it's read.
 - **Nobody is paid without an account.** Each account that's sent has a digit from 1 to 9, in its record and in the provider's columns.
 - **There's at least one worker** in the converted lines, so a payroll with no records is never converted.
+- **Headers and trailers have the converted lines' numbers.** Each is one line, with its text as given. A slot's digits spell the whole count, number of lines or wage total, with any point in its place. The count and the total are those of the converted bytes, and the headers are exactly the size that's worked out for them beforehand.
 - **It never guesses.** If two readings fit the examples and differ in where or how a field is written, the command stops and names that field. But if an example has a bad field and neither reading holds both the wage and an account, it may refuse the examples instead. If it does learn a mapping, every reading that fits has those same moves. This covers the readings that give a field no more columns or padding than some example shows, and that take the `0.` before an amount with no whole part for fixed text (see NOTES.md).
-- **Nothing is written until the approval step says yes,** and the mapping that's used is the one that was put into words. OUT is written only if the system has said, since that approval, that it's none of the inputs, which include the control file.
+- **Nothing is written until the approval step says yes,** and the mapping, headers and trailers that are used are those that were put into words. OUT is written only if the system has said, since that approval, that it's none of the inputs, which include the control file.
 
-The proofs stop before the lines are handed to the output file, and don't follow the cores as they work together.
+The proofs stop before the workers' lines are handed to the output file, and don't follow the cores as they work together.
 
 Checked on every run, and the output is saved only if these hold:
 - The learned mapping gives back every example.
 - The worker count and the wage total of the converted bytes agree with the source's. The code that counts and adds them is proved.
 - The records, their line endings and any byte-order mark add up to the payroll's size.
-- On several cores, the shares are added in order, and the output's size is that of its workers' lines.
+- On several cores, the shares are added in order, and the output's size, before its trailers, is that of its headers and its workers' lines.
 - The payroll's size, modification time and file are the same as when it was opened. An edit that keeps all three isn't noticed.
 
 Only tested:
@@ -105,6 +106,7 @@ Only tested:
 - Giving the examples that are asked for settles the doubts, and a payroll line that's asked for is accepted as one.
 - A value that needs more columns or padding than the examples show gets a request for another example. That it isn't converted is proved, unless it's a cut text.
 - Learning never converts a record differently from the provider. This uses generated layouts and a separate model, and a script compares a million records with awk's.
-- Parsing the fields and the examples, the words of the reading and that they're printed, reading the clerk's answer, and printing the totals.
-- On one core, or however several take turns, the saved file has each line once, in its place.
+- A number that fits its slot is accepted, and gets spaces and not zeros if the slot asks for them.
+- Parsing the fields, the examples, the control file and its values, the words of the reading and that they're printed, reading the clerk's answer, and printing the totals, headers and trailers.
+- On one core, or however several take turns, the saved file has each line once, in its place, and the workers' lines are the same with a control file as without.
 - After a kill, a power cut or a failing disk, the output is the old file or the whole new one.

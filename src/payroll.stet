@@ -42,6 +42,26 @@ pub fn save(
   require input.position() == 0, input.end == system.no_limit
   claim before convert(used, _, _) { used == mapping }
   claim before file_changes.save_by_writer(saved, _, _) { saved == out }
+
+  // The headers and trailers are those of the lines that were converted.
+  claim before Frame.fill(used, totals, ending) {
+    used == frame
+      and ending == mapping.ending
+      and any convert returned balance { totals == balance.after }
+  }
+
+  claim before Writer.rewrite(_, at, bytes) {
+    at == 0 and any Frame.fill returned filled { bytes == filled.headers }
+  }
+
+  claim if succeeds { Frame.fill returned _ }
+  claim if succeeds and out.display() != "/dev/null" {
+    Writer.rewrite returned _
+      and any Frame.fill returned filled {
+        last Writer.add(_, bytes) returned _ and bytes == filled.trailers
+      }
+  }
+
   claim never uses files except [
     files.read,
     file_changes.save_by_writer,

@@ -60,6 +60,20 @@ pub fn save(
 ) -> Balance {
   claim before Disk.publish(_, _, _) { convert returned _ }
 
+  // It has the headers and trailers of the lines that were converted, and those follow the headers.
+  claim before Disk.publish(_, _, _) {
+    any convert(_, _, _, _, _, start) returned balance {
+      any Frame.fill(used, totals, ending) returned filled {
+        used == frame
+          and totals == balance.after
+          and ending == mapping.ending
+          and start == filled.headers.size
+          and any io.File.write_at(_, at, bytes) returned _ { at == 0 and bytes == filled.headers }
+          and any io.File.add(_, bytes) returned _ { bytes == filled.trailers }
+      }
+    }
+  }
+
   var balance = Balance {}
   drafts.save(out, draft => {
     balance = convert(mapping, file, size, division, draft, frame.header_size(mapping.ending))
