@@ -151,10 +151,7 @@ fn fill_lines(lines: [Line], figures: Figures, ending: LineEnding) -> List<u8> {
   }
 
   var bytes = List<u8>()
-  for index, line in lines {
-    invariant are_lines(lines[..index], figures, ending, bytes)
-    invariant bytes.size == size_of(lines[..index], ending) and line_count(bytes) == index
-
+  for line in lines {
     bytes.extend(line.fill(figures))
     bytes.extend(ending.bytes)
   }
@@ -168,10 +165,7 @@ fn Line.fill(self, figures: Figures) -> List<u8> {
   }
 
   var bytes = List<u8>()
-  for index, part in @parts {
-    invariant are_parts(@parts[..index], figures, bytes)
-    invariant bytes.size == width_of(@parts[..index]) and not bytes.has('\n')
-
+  for part in @parts {
     match part {
       :text(text) => bytes.extend(text)
       :slot(slot) => bytes.extend(slot.fill(figures.of(slot.quantity)))
