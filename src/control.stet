@@ -1,4 +1,5 @@
 // The control file, in which the clerk spells out the provider's headers and trailers.
+import printf
 import system
 import ./frames { Frame, Line, Part, Quantity, Slot }
 import ./layout { Decimals, Point, Width }
@@ -123,7 +124,8 @@ pub fn Control.with_values(self, given: [(Text, Text)]) -> Frame {
 
   for (name, _) in given {
     if not used.has(name) {
-      _ = mistakes.push_unique("--set {name} isn't used by any header or trailer")
+      shown = printf.replace_control_chars(name)
+      _ = mistakes.push_unique("--set {shown} isn't used by any header or trailer")
     }
   }
 

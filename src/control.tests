@@ -109,3 +109,8 @@ test "a value that's missing, unused, repeated or has a control character is nam
   expect header(`{day 1}`, [("day", "7"), ("day", "7")]) == "--set day is given more than once"
   expect header(`{day 1}`, [("day", "\n")]) == "--set day has a tab or another control character"
 }
+
+test "a name that's unused can't garble the terminal" {
+  expect header("H", [("a\u{1b}[8m", "7")])
+    == "--set a\u{fffd}[8m isn't used by any header or trailer"
+}
