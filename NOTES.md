@@ -1,7 +1,7 @@
 # Notes
 
 ## Open questions
-- **Should a second account be asked about, as a bonus now is?** The doubt about a field that's bad in some examples and zero in the rest covers the kinds `number` and `amount`, which the ticket names. If another account is sent, a `numeric_account` or `account` like that is still read as fixed zeros, and only the reading's "Not sent" shows it.
+- **Should a second `account` that's `N/A` in some examples and zeros in the rest be asked about too?** In an example, an `account` is bad only if it's blank, so this one isn't in doubt. If the provider writes zeros for both, they're read as fixed text, and only the reading's "Not sent" shows it.
 
 ## Rules that must always hold
 1. No account number or amount ever loses a significant digit.
@@ -9,11 +9,13 @@
 3. The command never guesses. If my examples fit two mappings, it names the doubtful field and asks for another example.
 4. Every record is rearranged the way that my examples were.
 5. Nothing is written until I've approved the reading.
-6. I get the whole file, with its headers and trailers, or none of it, and my own files, the control file among them, are never overwritten by it.
+6. I get the whole file, with its headers and trailers, or none of it, and my own files, the control file among them, are never overwritten by it or by the old file that's kept.
 7. No saved file pays an account that has no digit from 1 to 9.
 8. A saved file has at least one worker.
 9. Every count and total in a saved header or trailer is exactly that of the lines saved in that file. One that doesn't fit is never cut.
 10. The workers' lines are byte for byte what they'd be without `--control`.
+11. With `--keep`, whatever stops the run, even a power cut, the old file is still whole, in OUT or in FILE.
+12. The new OUT is byte for byte what it would be without `--keep`.
 
 ## Other rules
 - The clerk's choice of kind says whether an account's leading zeros count. A provider may pad an `account` with zeros, though `0123` and `123` then get the same columns.
@@ -28,6 +30,7 @@
 - Any payroll line that the command asks for is accepted as an example. As in the payroll, an example's field that isn't sent may be blank or hold something other than its kind. A payroll wage with too many digits is a bad record, and isn't asked for.
 - A field that's bad in some example can't be sent. If no reading fits without such fields, or none that holds the wage and an account, the examples are refused. The message names each of those fields with its first bad line, and then what didn't fit, since the cause may be another mistake.
 - A `number` or an `amount` that's bad in some examples and zero in all the rest is in doubt if the fixed text has a zero, even one that looks like padding. The command asks for an example in which it isn't zero, once any doubt about which field goes where is settled.
+- So is an account of either kind that's bad in some examples and has no digit from 1 to 9 in all the rest. The command asks for an example in which it has such a digit. If no other account is sent, there's no reading, and the examples are refused.
 - A field that's bad in every example is refused, since that points to a mistake in the fields file.
 - A record with a tab or any other byte below a space is refused. The first bad record stops the conversion.
 - Payroll lines may end with LF or CR LF, and the last needs no ending. Empty lines and a byte-order mark are passed over. Every output line ends as the provider's lines in the examples do.
@@ -41,4 +44,8 @@
 - Each record counts as one worker, even if two are alike.
 - A payroll file that's edited or replaced after the command opens it, even while the question waits, is refused. That's judged by its size, its modification time and which file its name leads to. An edit that keeps all three isn't noticed, and can give a mix of old and new records.
 - An existing output file is replaced, once the whole payroll has been converted.
-- A run that's interrupted or killed can leave a hidden, partial draft beside the output. The next run that saves that output removes it.
+- With `--keep FILE`, the old file is copied to FILE just before it's replaced. So a payroll that's bad or needs another example, or a slot that's too narrow, is reported ahead of a FILE that can't be written. If there's no old file, FILE isn't looked at.
+- FILE counts as one that can't be written if it's one of the inputs (rule 6), or if it's OUT itself, a pipe or a device such as /dev/null (rule 11). That goes for any name or link that leads to them, even a hard link.
+- If FILE is a link, the file that it leads to gets the old file, and the link stays. FILE's folder isn't created, and a FILE that's read-only isn't replaced.
+- The permissions that FILE gets are the old file's group, its access list and its bits for reading, writing and running.
+- A run that's interrupted or killed can leave a hidden, partial draft beside the output or FILE. The next run that saves that file removes it.
