@@ -48,7 +48,7 @@ Write a source record on one line and the provider's version on the next, keepin
 
 If they fit two mappings, the command names the doubtful fields and asks for another example. It also asks if the payroll has a longer value than any example, or needs padding that none shows, and then it quotes the payroll line to use.
 
-As in the payroll, a field that isn't sent may be blank in an example, or hold something other than its kind. A field that's bad in any example can't be sent, and one that's bad in all of them is taken for a mistake in the fields file. If a number or an amount is bad in some examples and zero in the rest, zeros in the fixed text could stand for it, so the command asks for an example in which it isn't zero.
+As in the payroll, a field that isn't sent may be blank in an example, or hold something other than its kind. A field that's bad in any example can't be sent, and one that's bad in all of them is taken for a mistake in the fields file. If a number or an amount is bad in some examples and zero in the rest, zeros in the fixed text could stand for it, so the command asks for an example in which it isn't zero. Likewise, if a second account is bad in some examples and has no digit from 1 to 9 in the rest, it asks for one in which it has such a digit.
 
 ## Headers and trailers
 `--control FILE` names the lines that go before and after the workers. With `--control demo/bank-control.txt --set date=20270107`, the demo's bank gets two:
@@ -102,7 +102,7 @@ Checked on every run, and the output is saved only if these hold:
 Only tested:
 - Good records and good examples are accepted, and a bad record's message names the right line.
 - What the columns of a text that may be cut hold, for any worker.
-- An account or an amount that's the same in every example isn't sent for everyone as mangled fixed text, nor is a number or an amount that's bad or zero in every example sent as zeros.
+- An account or an amount that's the same in every example isn't sent for everyone as mangled fixed text, nor is a number, an amount or a second account that's bad or zero in every example sent as zeros.
 - Giving the examples that are asked for settles the doubts, and a payroll line that's asked for is accepted as one.
 - A value that needs more columns or padding than the examples show gets a request for another example. That it isn't converted is proved, unless it's a cut text.
 - Learning never converts a record differently from the provider. This uses generated layouts and a separate model, and a script compares a million records with awk's.

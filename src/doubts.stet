@@ -1,4 +1,5 @@
 // Names the fields that the examples leave in doubt, and says what example would settle each.
+import ./accounts
 import ./examples { Examples }
 import ./fits { Piece }
 import ./layout { Field, Layout }
@@ -92,6 +93,12 @@ pub fn in_fixed_text(mapping: Mapping, layout: Layout, examples: Examples) -> Li
         question: "it's blank, bad or zero in every example, so zeros in the fixed text could stand "
           + "for it. Give an example whose {field.name} isn't zero.",
       })
+    } else if could_be_no_account(field, fixed, examples) {
+      doubts.push(Doubt {
+        field: field.name,
+        question: "it's blank, bad or has no digit from 1 to 9 in every example, so zeros in the fixed "
+          + "text could stand for it. Give an example whose {field.name} has such a digit.",
+      })
     }
   }
 
@@ -114,6 +121,14 @@ fn could_be_zeros(field: Field, fixed: [u8], examples: Examples) -> Bool {
     and fixed.has('0')
     and not examples.can_send(field)
     and examples.pairs.all(pair => pair.value(field) is none or pair.value(field) == "0".bytes)
+}
+
+// It may also write zeros for a worker who has no second account.
+fn could_be_no_account(field: Field, fixed: [u8], examples: Examples) -> Bool {
+  field.kind.is_account
+    and fixed.has('0')
+    and not examples.can_send(field)
+    and not examples.pairs.any(pair => pair.value(field) is some(held) and accounts.can_exist(held))
 }
 
 // The field's value, if every example has the same one.

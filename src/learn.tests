@@ -153,6 +153,30 @@ test "an example with a bonus shows whose zeros they are, and without zeros none
   expect refusal(fields, ["17   567", "17|567", "25000308", "25|308"]) == "accepted"
 }
 
+test "so could a second account that has no digit from 1 to 9 in all the rest" {
+  (kind, bad, unused) = each(
+    ("account", "    ", "0000"),
+    ("account", "    ", "N/A "),
+    ("numeric_account", "    ", "0000"),
+    ("numeric_account", "N/A ", "   0"),
+  )
+  fields = "id 2 account\nsavings 4 {kind}\nnet 3 wage 0"
+  lines = ["17{bad}567", "17|0000|567", "25{unused}308", "25|0000|308"]
+  expect questions(fields, lines) == [
+    "savings: it's blank, bad or has no digit from 1 to 9 in every example, so zeros in the fixed text could stand for it. Give an example whose savings has such a digit.",
+  ]
+
+  // An example with such a digit shows whose zeros they are, and without zeros none is needed.
+  expect refusal(fields, lines + ["390070124", "39|0000|124"]) == "accepted"
+  expect refusal(fields, lines + ["390070124", "39|0070|124"]).starts_with("line 1: savings ")
+  expect refusal(fields, ["17{bad}567", "17|567", "25{unused}308", "25|308"]) == "accepted"
+}
+
+test "a second account that's bad in no example isn't taken for the zeros in the fixed text" {
+  fields = "id 2 account\nsavings 4 account\nnet 3 wage 0"
+  expect refusal(fields, ["17N/A 567", "17|0|567", "25CASH308", "25|0|308"]) == "accepted"
+}
+
 test "if no reading fits without the bad fields, they're named with their lines" {
   fields = "id 2 number\nbank 4 account\nnet 3 wage 0"
   expect refusal(fields, ["171234567", "1234|567", "25    308", "    |308"]).starts_with(

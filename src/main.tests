@@ -288,6 +288,21 @@ test "a bonus of 250 doesn't go out as zeros" with scenarios {
   })
 }
 
+test "nor does a savings account" with scenarios {
+  with_tool(() => {
+    write_file("fields", "id 3 number\naccount 6 account\nnet 6 wage 2\nsavings 5 account\n")
+    write_file(
+      "examples",
+      "12345678976543200000\nX45678900000765432\n\n987123456214365     \nX12345600000214365\n",
+    )
+    write_file("payroll", "12345678976543288231\n")
+    outcome = run_command("{files} --yes")
+    expect outcome.stderr.contains("savings is in doubt")
+    expect (outcome.exit_code, outcome.stdout) == (3, "")
+    expect read_file("out") == "last week"
+  })
+}
+
 const bank_control: Str = embed "../demo/bank-control.txt"
 const bank_lines: Str = embed "../demo/bank-expected.txt"
 const mobile_lines: Str = embed "../demo/mobile-expected.txt"
