@@ -69,8 +69,13 @@ Numbers are padded with zeros. If a slot ends with `spaces`, as in `{total 13 . 
 
 The reading shows these lines for approval, and they're printed again as saved. The payroll itself has no header or trailer.
 
+## Keeping the old file
+With `--keep FILE`, the file that OUT replaces is first copied to FILE, with its permissions, in place of whatever FILE held. If OUT or FILE is a link, it's followed, and stays. The last line printed is `Kept the old file as FILE`, or `No old file to keep` if OUT is new or is /dev/null.
+
+FILE changes only once the whole payroll has been converted, and OUT only once FILE is safely on the disk. If FILE can't be written, or is one of the inputs or OUT itself, that's exit 2, and OUT stays as it was. FILE holds just one old file, so give each run a new name to keep them all.
+
 ## Exit codes
-0 converted, 1 a mistake in a file's contents, a payroll with no records or a slot that's too narrow, 2 a wrong argument or value, or a file that can't be read or written, 3 another example is needed, 4 not approved. With 2, OUT may already hold the whole new file, if only its last sync or the printing of the totals failed.
+0 converted, 1 a mistake in a file's contents, a payroll with no records or a slot that's too narrow, 2 a wrong argument or value, or a file that can't be read or written, 3 another example is needed, 4 not approved. With 2, OUT may already hold the whole new file, if only its last sync or the printing of the totals failed, and FILE may already hold the old one.
 
 ## Speed
 Records go through in batches. One pass finds the least and greatest byte in each of a batch's columns. That checks the lines, and often shows that one shuffle serves a field in every record. A payroll file of over about 1 MB is shared among three cores, while a fourth syncs the output. A pipe, or an OUT that's a link, gets one core.

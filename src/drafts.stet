@@ -13,7 +13,10 @@ pub fn can_save(path: Path) -> Bool {
 
 // `path` gets all that `fill` writes, durably, or else it keeps its old contents.
 pub fn save<E>(path: Path, fill: fn(io.File) fails E | io.Error) {
-  claim before Disk.publish(_, _, _) { io.File.sync returned _ }
+  // If `fill` saves another file, that save answers for its own draft.
+  claim before Disk.publish(published, _, _) {
+    any io.File.sync(synced) returned _ { synced.handle == published }
+  } except [save]
 
   name = path.name() else fail io.error(path, :invalid)
   folder = match Disk.open_to_change(:path(path)) {

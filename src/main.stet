@@ -1,4 +1,4 @@
-// rearrange FIELDS EXAMPLES PAYROLL OUT [--control FILE] [--set NAME=VALUE]...
+// rearrange FIELDS EXAMPLES PAYROLL OUT [--control FILE] [--set NAME=VALUE]... [--keep FILE]
 import cli
 import io
 import system
@@ -8,6 +8,7 @@ import ./doubts { Doubtful }
 import ./drafts
 import ./examples { BadExamples }
 import ./frames { Frame, TooNarrow }
+import ./keeping
 import ./layout { BadLayout }
 import ./learn { NoMapping }
 import ./mapping { Mapping }
@@ -25,6 +26,7 @@ data Options {
   yes: Bool,                // approve the reading without being asked
   control: cli.File?,       // the provider's header and trailer lines
   set: List<(Text, Text)>,  // a value for the control file's slots of that name
+  keep: cli.File?,          // where to keep the file that OUT replaces
 }
 
 Options is cli.Cli {
@@ -34,10 +36,16 @@ Options is cli.Cli {
   out as "OUT",
   yes as "-y --yes",
   control as "--control FILE",
-  set as "--set NAME=VALUE"
+  set as "--set NAME=VALUE",
+  keep as "--keep FILE"
 }
 
 type Stop = out_is_an_input | not_approved
+
+data CantKeep { file: cli.File, reason: Text }
+
+// What has become of the file that OUT replaces.
+type OldFile = untouched | being_kept | kept | missing
 
 fn run(options: Options) {
   // Nothing is written until the clerk approves.
@@ -71,7 +79,7 @@ fn run(options: Options) {
     after is_approved returned _ { check_apart(options, saved) returned _ }
   }
 
-  claim never uses files except [files.read, payroll.save, shares.save]
+  claim never uses files except [files.read, payroll.save, shares.save, keeping.copy_to]
 
   out = options.out.path()
   check_apart(options, out)
@@ -88,22 +96,23 @@ fn run(options: Options) {
   if not is_approved(options) { fail Stop.not_approved }
   check_apart(options, out)  // The question may have waited a long time.
 
-  var balance = Balance {}
+  var balance = Balance {}, old_file = OldFile.untouched
   {
     if records.size() is some(size)
         and shares.divide(mapping, size) is some(division)
         and drafts.can_save(out) {
       balance = shares.save(mapping, frame, file, size, division, out, () => {
-        payroll.check_unchanged(path, opened)
+        prepare_to_replace(options, opened, edit old_file)
       })
     } else {
       balance = payroll.save(mapping, frame, edit records, out, () => {
-        payroll.check_unchanged(path, opened)
+        prepare_to_replace(options, opened, edit old_file)
       })
     }
   } catch failure {
-    // A payroll that has changed can seem to have faults that it never had.
-    payroll.check_unchanged(path, opened)
+    // A payroll that has changed can seem to have faults that it never had. But once FILE may have
+    // been written, it's too late to say that nothing was, and the payroll is known to be good.
+    if old_file is :untouched { payroll.check_unchanged(path, opened) }
     fail failure
   }
 
@@ -111,6 +120,42 @@ fn run(options: Options) {
     "Before: {summary(balance.before, mapping)}\nAfter:  {summary(balance.after, mapping)}\n"
       + reading.describe_saved(frame.fill(balance.after, mapping.ending))
   )
+
+  if options.keep is some(kept) { io.write_stdout(describe_kept(old_file, kept)) }
+}
+
+// The last step before OUT is replaced. Nothing but a failing disk can stop the run after it.
+fn prepare_to_replace(options: Options, opened: io.Stat, edit old_file: OldFile) {
+  payroll.check_unchanged(options.payroll.path(), opened)
+  file = options.keep else return
+  old_file = :being_kept
+  old_file = keep_old_file(options, file)
+}
+
+fn keep_old_file(options: Options, file: cli.File) -> OldFile {
+  out = options.out.path()
+  if io.stat(out)?.kind != :file { return :missing }
+
+  original = io.open(out)
+  {
+    check_apart(options, file.path())
+    if io.is_same_file(out, file.path()) { fail CantKeep { file, reason: "it's OUT itself" } }
+    keeping.copy_to(original, file.path())
+  } catch failure {
+    fail match failure {
+      CantKeep(e) => e
+      Stop(_) => CantKeep { file, reason: "it's one of the inputs" }
+      io.Error(e) if e.reason is :not_file => CantKeep { file, reason: "it isn't a regular file" }
+      io.Error(e) => CantKeep { file, reason: "{e}" }
+    }
+  }
+
+  :kept
+}
+
+fn describe_kept(old_file: OldFile, file: cli.File) -> List<u8> {
+  if old_file is :missing { return copy "No old file to keep\n".bytes }
+  concat(["Kept the old file as ", file.setting().exact_bytes(), "\n"])
 }
 
 fn read_frame(options: Options, mapping: Mapping) -> Frame {
@@ -181,6 +226,7 @@ fn main() -> u8 {
       TooNarrow(e) => report(1, "{e.slot} is too narrow for {e.number}. Nothing was written.")
       io.Error(e) => report(2, "{e}")
       Stop(:out_is_an_input) => report(2, "{options.out} is one of the inputs, so it can't be OUT")
+      CantKeep(e) => report(2, "can't keep the old file as {e.file.text()}: {e.reason}")
       Doubtful(doubtful) => ask_for_example(doubtful, options.examples)
       Stop(:not_approved) => report(4, "the reading wasn't approved. Nothing was written.")
     }

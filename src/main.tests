@@ -1,5 +1,6 @@
 // These tests run the real main on a simulated machine.
 import file_details
+import sim
 import server/scenarios {
   CommandResult, becomes_true, check_all_or_nothing, check_concurrent, main_host, read_file,
   run_command, start_command, write_file,
@@ -15,6 +16,7 @@ fn with_tool(scene: fn()) {
       ("payroll", "078 10000\n900100005\n"),
       ("control", `header H{count 2}` + "\n" + `trailer T{total 6}`),
       ("out", "last week"),
+      ("sent", "last year"),
     ],
     scene,
   )
@@ -430,5 +432,134 @@ test "headers and trailers end as the provider's records do" with scenarios {
     outcome = run_command("{files} -y --control control")
     expect outcome.stdout.ends_with("{balanced}Header: \"H02\"\nTrailer: \"T010005\"\n")
     expect read_file("out") == "H02\r\n100.00>0078\r\n  0.05>9001\r\nT010005\r\n"
+  })
+}
+
+const converted = "100.00>0078\n  0.05>9001\n"
+
+fn out_and_sent() -> (Text?, Text?) { (read_file("out"), read_file("sent")) }
+
+fn make_link(target: Path, at: Path) {
+  main_host().edit_disk(disk => {
+    with Fs, Disk, FileInfo, FileControl = edit disk { file_details.make_symlink(target, at) }
+  })
+}
+
+test "the old file is kept, under the name that was typed, even if OUT is a link" with scenarios {
+  (out, file) = (each("out", "link"), each("sent", "./sent", "sent in May"))
+  with_tool(() => {
+    make_link("out", "link")
+    expect run_command("fields examples payroll {out} --keep '{file}'", input: "y\n")
+      == CommandResult { stdout: "{shown}{prompt}{balanced}Kept the old file as {file}\n" }
+    expect (read_file("out"), read_file(file)) == (converted, "last week")
+  })
+}
+
+test "that's said last, after the headers and trailers" with scenarios {
+  with_demo(bank, bank_control, () => {
+    write_file("archive/november.txt", "November")
+    outcome = run_command(
+      "{files} --control control --set date=20270107 --keep archive/december.txt",
+      input: "y\n",
+    )
+    expect outcome.exit_code == 0
+    expect after_fields(outcome) == """
+      Header, 21 columns: "HDRACME20270107\{count 6}"
+      Trailer, 22 columns: "TRL\{count 6}\{total 13}"
+      {prompt}{demo_balance}Header: "HDRACME20270107000008"
+      Trailer: "TRL0000080000018974710"
+      Kept the old file as archive/december.txt
+
+      """
+    expect read_file("out") == "HDRACME20270107000008\n{bank_lines}TRL0000080000018974710\n"
+    expect read_file("archive/december.txt") == "last week"
+    expect read_file("archive/november.txt") == "November"
+  })
+}
+
+test "a kept file can be read by a later run" with scenarios {
+  with_demo(bank, bank_control, () => {
+    write_file("out", "{demo_payroll.lines()[0]}\n{demo_payroll.lines()[2]}\n")
+    expect after_fields(run_command("{files} --yes --keep sent"))
+      == "{demo_balance}Kept the old file as sent\n"
+    expect after_fields(run_command("fields examples sent check --yes"))
+      == "Before: 2 workers, wage total 14,675.70\nAfter:  2 workers, wage total 14,675.70\n"
+  })
+}
+
+test "with no old file, FILE is left alone, whatever it is" with scenarios {
+  (out, file) = (each("new", "link", "/dev/null"), each("sent", "absent", "nowhere/sent", "fields"))
+  with_tool(() => {
+    make_link("new", "link")
+    had = read_file(file)
+    expect run_command("fields examples payroll {out} --keep {file} --yes")
+      == CommandResult { stdout: "{shown}{balanced}No old file to keep\n" }
+    expect read_file(file) == had
+    if out != "/dev/null" { expect read_file("new") == converted }
+  })
+}
+
+test "a run that isn't approved, or ends with 1 or 3, keeps nothing" with scenarios {
+  (file, text, answer, exit_code) = each(
+    ("payroll", "078 10000\n", "n\n", 4),
+    ("payroll", "078 10000\nCASH00005\n", "y\n", 1),
+    ("payroll", "", "y\n", 1),
+    ("control", `trailer {total 1}`, "y\n", 1),
+    ("examples", "123498765\n987.65>1234\n", "y\n", 3),
+    ("examples", "123408765\n 87.65>1234\n56  00120\n  1.20>0056\n", "y\n", 3),
+  )
+  with_tool(() => {
+    write_file(file, text)
+    outcome = run_command("{files} --control control --keep sent", input: answer)
+    expect outcome.exit_code == exit_code
+    expect not outcome.stdout.contains("old file")
+    expect out_and_sent() == ("last week", "last year")
+  })
+}
+
+test "nor does one whose payroll changes, at any moment, unless it goes on to the end"
+    with scenarios {
+  operation = each(1..=60)
+  with_tool(() => {
+    (outcome, change) = sim.pause_at_file_operation(
+      operation,
+      1m,
+      () => run_command("{files} -y --keep sent"),
+      _ => write_file("payroll", "078 10000\r\n900100005\r\n"),
+    )
+
+    if operation == 60 { expect change is none }  // So no operation was left out.
+    expect (outcome.exit_code, out_and_sent()) == (0, (converted, "last week"))
+      or (outcome.exit_code, out_and_sent()) == (1, ("last week", "last year"))
+  })
+}
+
+test "a FILE that can't be written, or mustn't be, is named after the question" with scenarios {
+  (file, reason) = each(
+    ("nowhere/sent.txt", `"nowhere/sent.txt": no such file or folder`),
+    ("/dev/null", "it isn't a regular file"),
+    (".", "it isn't a regular file"),
+    ("fields", "it's one of the inputs"),
+    ("examples", "it's one of the inputs"),
+    ("./payroll", "it's one of the inputs"),
+    ("control", "it's one of the inputs"),
+    ("to-payroll", "it's one of the inputs"),
+    ("./out", "it's OUT itself"),
+    ("to-out", "it's OUT itself"),
+  )
+  out = each("out", "to-out")
+  with_tool(() => {
+    make_link("payroll", "to-payroll")
+    make_link("out", "to-out")
+    names = ["fields", "examples", "payroll", "control", "out"]
+    had = names.map(name => read_file(name))
+    command = "fields examples payroll {out} --control control --keep {file}"
+    expect run_command(command, input: "y\n") == CommandResult {
+      exit_code: 2,
+      stdout: shown + shown_frame + prompt,
+      stderr: "rearrange: can't keep the old file as {file}: {reason}\n",
+    }
+
+    expect names.map(name => read_file(name)) == had
   })
 }

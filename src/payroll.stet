@@ -6,6 +6,7 @@ import ./accounts
 import ./blocks { Balance, Outcome }
 import ./doubts { Doubt, Doubtful }
 import ./frames { Frame }
+import ./keeping
 import ./mapping { Mapping }
 import ./moves
 import ./records { adds_up, have_accounts, is_line_start, records_between }
@@ -31,13 +32,13 @@ pub type Progress {
 }
 
 // Converts `input` on one core, and saves all of the result in its frame as `out`, or none of it.
-// `last_check` can still stop the save, once all has been read.
-pub fn save(
+// `last_step` runs once all has been read, and can still stop the save.
+pub fn save<E>(
   mapping: Mapping,
   frame: Frame,
   edit input: io.Reader,
   out: Path,
-  last_check: fn() fails BadPayroll | io.Error,
+  last_step: fn() fails E | BadPayroll | io.Error,
 ) -> Balance {
   require input.position() == 0, input.end == system.no_limit
   claim before convert(used, _, _) { used == mapping }
@@ -67,13 +68,14 @@ pub fn save(
     file_changes.save_by_writer,
     Writer.add,
     Writer.rewrite,
+    keeping.copy_to,
   ]
 
   // This is how a payroll is checked without being saved, and a Writer would refuse it.
   if out.display() == "/dev/null" {
     checked = convert(mapping, edit input, _ => {})
     _ = frame.fill(checked.after, mapping.ending)
-    last_check()
+    last_step()
     return checked
   }
 
@@ -85,7 +87,7 @@ pub fn save(
     filled = frame.fill(balance.after, mapping.ending)
     draft.add(filled.trailers)
     draft.rewrite(0, filled.headers)
-    last_check()
+    last_step()
   })
 
   balance

@@ -7,6 +7,7 @@ import tasks
 import ./blocks { Balance, Outcome }
 import ./drafts
 import ./frames { Frame }
+import ./keeping
 import ./mapping { Mapping }
 import ./payroll { BadPayroll, Progress }
 import ./records { is_line_start, records_between }
@@ -48,17 +49,17 @@ const turn_passed = tasks.Notify.new()
 const sync_due = tasks.Notify.new()
 
 // Converts the first `size` bytes of `file`, and saves all of the result in its frame as `out`, or
-// none of it. `last_check` can still stop the save, once all has been read.
-pub fn save(
+// none of it. `last_step` runs once all has been read, and can still stop the save.
+pub fn save<E>(
   mapping: Mapping,
   frame: Frame,
   file: io.File,
   size: Size,
   division: Division,
   out: Path,
-  last_check: fn() fails BadPayroll | io.Error,
+  last_step: fn() fails E | BadPayroll | io.Error,
 ) -> Balance {
-  claim before Disk.publish(_, _, _) { convert returned _ }
+  claim before Disk.publish(_, _, _) { convert returned _ } except [keeping.copy_to]
 
   // It has the headers and trailers of the lines that were converted, and those follow the headers.
   claim before Disk.publish(_, _, _) {
@@ -72,7 +73,7 @@ pub fn save(
           and any io.File.add(_, bytes) returned _ { bytes == filled.trailers }
       }
     }
-  }
+  } except [keeping.copy_to]
 
   var balance = Balance {}
   drafts.save(out, draft => {
@@ -80,7 +81,7 @@ pub fn save(
     filled = frame.fill(balance.after, mapping.ending)
     draft.add(filled.trailers)
     draft.write_at(0, filled.headers)
-    last_check()
+    last_step()
   })
 
   balance
