@@ -2,8 +2,8 @@
 import file_details
 import sim
 import server/scenarios {
-  CommandResult, becomes_true, check_all_or_nothing, check_concurrent, main_host, read_file,
-  run_command, start_command, write_file,
+  CommandResult, becomes_true, check_all_or_nothing, check_concurrent, main_host, power_loss,
+  read_file, run_command, start_command, write_file,
 }
 
 fn with_tool(scene: fn()) {
@@ -561,5 +561,21 @@ test "a FILE that can't be written, or mustn't be, is named after the question" 
     }
 
     expect names.map(name => read_file(name)) == had
+  })
+}
+
+test "whatever fails, the old file is still whole, in OUT or in FILE" with scenarios {
+  (out, file) = each(("out", "sent"), ("link", "archive/sent"))
+  with_tool(() => {
+    make_link("out", "link")
+    write_file("archive/sent", "last year")
+    outcome = simulate(() => run_command("fields examples payroll {out} -y --keep {file}"))
+    if each(true, false) { power_loss() }
+
+    saved = (read_file("out"), read_file(file))
+    expect saved == (converted, "last week")
+      or (outcome.exit_code != 0
+        and saved.0 == "last week"
+        and saved.1 is some("last week" | "last year"))
   })
 }

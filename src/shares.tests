@@ -1,3 +1,4 @@
+import file_details
 import server/scenarios {
   check_all_or_nothing, check_concurrent, read_file, run_command, write_file,
 }
@@ -76,6 +77,37 @@ test "the shares stay in order, however the cores take turns"
   Disk.restart(Sim.below(9))
   saved = io.read_text("out")
   expect saved == framed(9) or (not is_saved and saved == "last week")
+}
+
+test "after a power cut, the cores leave the old file whole in OUT, or kept with its permissions"
+    with Fs, Disk, FileInfo, FileControl = FakeDisk.new() {
+  io.save("payroll", records(4))
+  io.save("out", "last week")
+  io.save("sent", "last year")
+  file_details.chmod("out", 0o600)
+  changes = each(0..=30)
+  Disk.power_loss_after = changes
+  var is_saved = true
+  _ = save(
+    samples.bank(),
+    samples.frame(),
+    io.open("payroll"),
+    records(4).size,
+    tiny,
+    "out",
+    () => { keeping.copy_to(io.open("out"), "sent") },
+  ) catch io.Error(_) {
+    is_saved = false
+  }
+
+  expect changes > 0 or not is_saved
+  expect changes < 30 or is_saved  // So no change was left out.
+
+  Disk.restart(each(0..10))
+  (out, sent) = (io.read_text("out"), io.read_text("sent"))
+  expect (out, sent) == (framed(4), "last week")
+    or (not is_saved and out == "last week" and sent is "last week" | "last year")
+  if sent == "last week" { expect file_details.metadata("sent", true)?.mode == 0o600 }
 }
 
 test "the cores take just the size that they're given, and refuse a file that's shorter"

@@ -54,6 +54,36 @@ for cores in 1 4; do
   done
 done
 
+# On any number of cores, a large old file is kept with its permissions, and OUT is the same.
+ln -s sent sent-link
+for cores in 1 4; do
+  for names in 'out --keep sent' 'link --keep sent-link'; do
+    cp payroll out
+    chmod 660 out
+    echo "last year" > sent
+    chmod 644 sent
+    (umask 077; STET_CORES=$cores "$PROGRAM" --yes fields examples payroll $names > kept)
+    { cat shown; echo "Kept the old file as ${names##* }"; } | cmp - kept
+    cmp out expected
+    cmp sent payroll
+    ls -l sent | grep -q '^-rw-rw----'
+  done
+done
+test -L link
+test -L sent-link
+
+# If it can't be kept, it isn't replaced.
+mkfifo pipe
+ln sent hard-link
+for file in nowhere/sent pipe /dev/null /dev/stdout payroll sent-link hard-link; do
+  code=0
+  STET_CORES=4 "$PROGRAM" --yes fields examples payroll sent --keep $file > kept 2> refused || code=$?
+  test "$code" = 2
+  grep -q "can't keep the old file as $file: " refused
+  cmp sent payroll
+done
+test -z "$(ls -A | grep '^\.sent')"
+
 # A payroll can be checked without saving it.
 "$PROGRAM" --yes fields examples payroll /dev/null | cmp - shown
 
@@ -139,3 +169,11 @@ test "$code" = 1
 grep -q 'line 1000001: expected 71 columns' refused
 cmp out expected
 test -z "$(ls -A | grep '^\.out')"
+
+# And the file that was kept.
+echo "last year" > sent
+code=0
+STET_CORES=4 "$PROGRAM" --yes fields examples payroll out --keep sent > shown 2> refused || code=$?
+test "$code" = 1
+cmp out expected
+echo "last year" | cmp - sent

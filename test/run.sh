@@ -18,6 +18,13 @@ printf 'header \351{ref 2}\n' | "$PROGRAM" -y "$demo/fields.txt" "$demo/bank-exa
   --control /dev/stdin --set "ref=$(printf '\377=')" > shown
 { printf '\351\377=\n'; cat "$demo/bank-expected.txt"; } | cmp - out
 
+# Nor does the name of the file that's kept.
+name=$(printf 'sent \351')
+cp out before
+"$PROGRAM" -y "$demo/fields.txt" "$demo/bank-examples.txt" "$demo/payroll.txt" out --keep "$name" > shown
+cmp "$name" before
+test "$(tail -1 shown)" = "Kept the old file as $name"
+
 code=0
 "$PROGRAM" -y "$demo/fields.txt" "$demo/doubtful-examples.txt" "$demo/payroll.txt" never 2> asked || code=$?
 test "$code" = 3
