@@ -48,4 +48,5 @@
 - FILE counts as one that can't be written if it's one of the inputs (rule 6), or if it's OUT itself, a pipe or a device such as /dev/null (rule 11). That goes for any name or link that leads to them, even a hard link.
 - If FILE is a link, the file that it leads to gets the old file, and the link stays. FILE's folder isn't created, and a FILE that's read-only isn't replaced.
 - The permissions that FILE gets are the old file's group, its access list and its bits for reading, writing and running.
+- Two runs with `--keep` take turns at an old file, so the second keeps the first one's output. They don't if there's no old file or the disk has no locks, and a run without `--keep` never waits. Then the last to finish wins.
 - A run that's interrupted or killed can leave a hidden, partial draft beside the output or FILE. The next run that saves that file removes it.

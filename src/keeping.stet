@@ -3,6 +3,25 @@ import file_details
 import io
 import ./drafts
 
+// Opens the regular file that `path` leads to, if there is one. Until that's closed, other runs
+// wait here, and then get the file that has replaced it. Otherwise two could keep the same file,
+// and the first one's output would be lost.
+pub fn open_in_turn(path: Path) -> io.File? {
+  while io.stat(path)?.kind == :file {
+    // A file that's opened this way can be locked, but its bytes can't be written.
+    file = match Disk.open(:path(path), :manage, :default) {
+      :ok(handle) => io.File.of(handle, path.display())
+      :failed(reason) => fail io.error(path, reason)
+    }
+
+    // Some disks refuse locks, in various ways. The old file is still kept there.
+    file.lock() catch io.Error(_) {}
+    if io.stat(path) is some(now) and now.is_same_file(file.stat()) { return file }
+  }
+
+  none
+}
+
 // Gives `path` the bytes and the permissions of `original`, durably, or else leaves it as it was.
 // `io.copy_file` wouldn't do, since it leaves a file with the permissions that it had.
 pub fn copy_to(original: io.File, path: Path) {

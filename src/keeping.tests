@@ -67,3 +67,13 @@ test "a disk that fills up leaves the earlier copy" {
   expect io.read_text("sent") == "last year"
   expect io.list_names(".") == ["out", "sent"]
 }
+
+test "only a regular file is opened to be kept, even on a disk with no locks" {
+  Fs.has_flock = each(true, false)
+  io.save("out", "last week")
+  file_details.make_symlink("out", "link")
+  file_details.make_symlink("new", "dangling")
+
+  expect open_in_turn(each("out", "link")) is some(file) and file.read_all() == "last week".bytes
+  expect open_in_turn(each("new", "dangling", "/dev/null")) is none
+}

@@ -44,8 +44,8 @@ type Stop = out_is_an_input | not_approved
 
 data CantKeep { file: cli.File, reason: Text }
 
-// What has become of the file that OUT replaces.
-type OldFile = untouched | being_kept | kept | missing
+// What has become of the file that OUT replaces. Once it's kept it stays open, to hold the turn.
+type OldFile = untouched | being_kept | kept(io.File) | missing
 
 fn run(options: Options) {
   // Nothing is written until the clerk approves.
@@ -79,7 +79,13 @@ fn run(options: Options) {
     after is_approved returned _ { check_apart(options, saved) returned _ }
   }
 
-  claim never uses files except [files.read, payroll.save, shares.save, keeping.copy_to]
+  claim never uses files except [
+    files.read,
+    payroll.save,
+    shares.save,
+    keeping.copy_to,
+    keeping.open_in_turn,
+  ]
 
   out = options.out.path()
   check_apart(options, out)
@@ -134,9 +140,7 @@ fn prepare_to_replace(options: Options, opened: io.Stat, edit old_file: OldFile)
 
 fn keep_old_file(options: Options, file: cli.File) -> OldFile {
   out = options.out.path()
-  if io.stat(out)?.kind != :file { return :missing }
-
-  original = io.open(out)
+  original = keeping.open_in_turn(out) else return :missing
   {
     check_apart(options, file.path())
     if io.is_same_file(out, file.path()) { fail CantKeep { file, reason: "it's OUT itself" } }
@@ -150,7 +154,7 @@ fn keep_old_file(options: Options, file: cli.File) -> OldFile {
     }
   }
 
-  :kept
+  :kept(original)
 }
 
 fn describe_kept(old_file: OldFile, file: cli.File) -> List<u8> {

@@ -519,7 +519,7 @@ test "a run that isn't approved, or ends with 1 or 3, keeps nothing" with scenar
 
 test "nor does one whose payroll changes, at any moment, unless it goes on to the end"
     with scenarios {
-  operation = each(1..=60)
+  operation = each(1..=80)
   with_tool(() => {
     (outcome, change) = sim.pause_at_file_operation(
       operation,
@@ -528,7 +528,7 @@ test "nor does one whose payroll changes, at any moment, unless it goes on to th
       _ => write_file("payroll", "078 10000\r\n900100005\r\n"),
     )
 
-    if operation == 60 { expect change is none }  // So no operation was left out.
+    if operation == 80 { expect change is none }  // So no operation was left out.
     expect (outcome.exit_code, out_and_sent()) == (0, (converted, "last week"))
       or (outcome.exit_code, out_and_sent()) == (1, ("last week", "last year"))
   })
@@ -577,5 +577,16 @@ test "whatever fails, the old file is still whole, in OUT or in FILE" with scena
       or (outcome.exit_code != 0
         and saved.0 == "last week"
         and saved.1 is some("last week" | "last year"))
+  })
+}
+
+test "two runs that keep act as if one ran after the other, so neither's file is lost"
+    with scenarios {
+  with_tool(() => {
+    write_file("other", "444400700\n")
+    check_concurrent(
+      "{files} -y --keep sent",
+      "fields examples other out -y --keep {each("sent", "also-sent")}",
+    )
   })
 }

@@ -69,6 +69,7 @@ pub fn save<E>(
     Writer.add,
     Writer.rewrite,
     keeping.copy_to,
+    keeping.open_in_turn,
   ]
 
   // This is how a payroll is checked without being saved, and a Writer would refuse it.

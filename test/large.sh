@@ -72,6 +72,19 @@ done
 test -L link
 test -L sent-link
 
+# Runs that keep take turns, so each output is still somewhere once they've all finished.
+echo "last week" > raced
+for run in 1 2 3 4; do
+  head -$((run * 20000)) payroll > part$run
+  head -$((run * 20000)) expected | cksum
+done > wanted
+cksum < raced >> wanted
+for run in 1 2 3 4; do
+  "$PROGRAM" --yes fields examples part$run raced --keep raced$run > /dev/null &
+done
+wait
+test "$(for file in raced*; do cksum < $file; done | sort)" = "$(sort wanted)"
+
 # If it can't be kept, it isn't replaced.
 mkfifo pipe
 ln sent hard-link
