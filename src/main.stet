@@ -79,6 +79,15 @@ fn run(options: Options) {
     after is_approved returned _ { check_apart(options, saved) returned _ }
   }
 
+  // So has FILE, which is written only if that was asked for, approved and the payroll converted.
+  claim before keeping.copy_to(_, kept) {
+    options.keep is some(file)
+      and kept == file.path()
+      and is_approved returned true
+      and Frame.fill returned _
+      and after is_approved returned _ { check_apart(options, kept) returned _ }
+  }
+
   claim never uses files except [
     files.read,
     payroll.save,
@@ -132,6 +141,21 @@ fn run(options: Options) {
 
 // The last step before OUT is replaced. Nothing but a failing disk can stop the run after it.
 fn prepare_to_replace(options: Options, opened: io.Stat, edit old_file: OldFile) {
+  claim before keeping.copy_to(_, _) { payroll.check_unchanged returned _ }
+
+  // It succeeds only if there's no old file, or that file has been copied to FILE.
+  claim if succeeds and options.keep is some(file) {
+    any keeping.open_in_turn(out) returned found {
+      out == options.out.path()
+        and (found is none or any keeping.copy_to(original, kept) returned _ {
+          found?.handle == original.handle and kept == file.path()
+        })
+    }
+  }
+
+  // The copy isn't made over the old file itself.
+  claim before keeping.copy_to(_, kept) { io.is_same_file(options.out.path(), kept) returned false }
+
   payroll.check_unchanged(options.payroll.path(), opened)
   file = options.keep else return
   old_file = :being_kept
