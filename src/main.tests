@@ -534,6 +534,25 @@ test "nor does one whose payroll changes, at any moment, unless it goes on to th
   })
 }
 
+test "if the disk also fills, exit 1 still means that nothing was written" with scenarios {
+  operation = each(1..=80)
+  with_tool(() => {
+    (outcome, _) = sim.pause_at_file_operation(
+      operation,
+      1m,
+      () => run_command("{files} -y --keep sent"),
+      _ => {
+        write_file("payroll", "078 10000\r\n900100005\r\n")
+        main_host().edit_disk(disk => disk.free_bytes = 0)
+      },
+    )
+
+    saved = out_and_sent()
+    expect outcome.exit_code != 1 or saved == ("last week", "last year")
+    expect saved.0 == "last week" or saved == (converted, "last week")
+  })
+}
+
 test "a FILE that can't be written, or mustn't be, is named after the question" with scenarios {
   (file, reason) = each(
     ("nowhere/sent.txt", `"nowhere/sent.txt": no such file or folder`),
