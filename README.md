@@ -78,7 +78,7 @@ FILE changes only once the whole payroll has been converted, and OUT only once F
 0 converted, 1 a mistake in a file's contents, a payroll with no records or a slot that's too narrow, 2 a wrong argument or value, or a file that can't be read or written, 3 another example is needed, 4 not approved. With 2, OUT may already hold the whole new file, if only its last sync or the printing of the totals failed, and FILE may already hold the old one.
 
 ## Speed
-Records go through in batches. One pass finds the least and greatest byte in each of a batch's columns. That checks the lines, and often shows that one shuffle serves a field in every record. A payroll file of over about 1 MB is shared among three cores, while a fourth syncs the output. A pipe, or an OUT that's a link, gets one core.
+Records go through in batches. One pass finds the least and greatest byte in each of a batch's columns. That checks the lines, and often shows that one shuffle serves a field in every record. A payroll file of over about 1 MB is shared among three cores, while a fourth syncs the output. A pipe, or an OUT that's a link, gets one core. `--keep` adds the time that it takes to copy the old file, and no memory to speak of.
 
     python3 bench/payroll.py 20000000 > tmp/payroll
     sh bench/time.sh tmp/payroll tmp/out tmp/rearrange
@@ -94,6 +94,7 @@ Proved, of the vector code that converts the payroll as well as the plain code:
 - **Headers and trailers have the converted lines' numbers.** Each is one line, with its text as given. A slot's digits spell the whole count, number of lines or wage total, with any point in its place. The count and the total are those of the converted bytes, and the headers are exactly the size that's worked out for them beforehand.
 - **It never guesses.** If two readings fit the examples and differ in where or how a field is written, the command stops and names that field. But if an example has a bad field and neither reading holds both the wage and an account, it may refuse the examples instead. If it does learn a mapping, every reading that fits has those same moves. This covers the readings that give a field no more columns or padding than some example shows, and that take the `0.` before an amount with no whole part for fixed text (see NOTES.md).
 - **Nothing is written until the approval step says yes,** and the mapping, headers and trailers that are used are those that were put into words. OUT is written only if the system has said, since that approval, that it's none of the inputs, which include the control file.
+- **FILE is written only with `--keep`,** after that approval and once the payroll has been converted, and only if the system has said that it's neither an input nor OUT. The step that keeps succeeds only if it has found no old file, or its copy to FILE has succeeded. What the copy holds, and that this step comes before OUT is replaced, are only tested.
 
 The proofs stop before the workers' lines are handed to the output file, and don't follow the cores as they work together.
 
@@ -115,3 +116,5 @@ Only tested:
 - Parsing the fields, the examples, the control file and its values, the words of the reading and that they're printed, reading the clerk's answer, and printing the totals, headers and trailers.
 - On one core, or however several take turns, the saved file has each line once, in its place, and the workers' lines are the same with a control file as without.
 - After a kill, a power cut or a failing disk, the output is the old file or the whole new one.
+- With `--keep`, FILE gets the old file's bytes and permissions, OUT gets the same bytes as without it, and exit 1, 3 or 4 changes neither. After a kill, a power cut or a failing disk, the old file is whole in one of them.
+- Two runs with `--keep` that replace the same file at once act as if one ran after the other.

@@ -77,3 +77,11 @@ test "only a regular file is opened to be kept, even on a disk with no locks" {
   expect open_in_turn(each("out", "link")) is some(file) and file.read_all() == "last week".bytes
   expect open_in_turn(each("new", "dangling", "/dev/null")) is none
 }
+
+test "a disk that gives every file the same permissions can hold a copy" {
+  Fs.fixed_mode = 0o755
+  Fs.user = each(0, 1000)
+  io.save("/tmp/out", "last week")
+  copy_to(io.open("/tmp/out"), "/tmp/sent")
+  expect io.read_text("/tmp/sent") == "last week"
+}
