@@ -44,7 +44,7 @@
 - Each record counts as one worker, even if two are alike.
 - A payroll file that's edited or replaced after the command opens it, even while the question waits, is refused. That's judged by its size, its modification time and which file its name leads to. An edit that keeps all three isn't noticed, and can give a mix of old and new records.
 - An existing output file is replaced, once the whole payroll has been converted.
-- With `--keep FILE`, the old file is copied to FILE just before it's replaced. So a payroll that's bad or needs another example, or a slot that's too narrow, is reported ahead of a FILE that can't be written. If there's no old file, FILE isn't looked at.
+- With `--keep FILE`, the old file is copied to FILE just before it's replaced. So a payroll that's bad or needs another example, or a slot that's too narrow, is reported ahead of a FILE that can't be written. A change to the payroll once the copy has begun doesn't stop the run, since it has all been read. If there's no old file, FILE isn't looked at.
 - FILE counts as one that can't be written if it's one of the inputs (rule 6), or if it's OUT itself, a pipe or a device such as /dev/null (rule 11). That goes for any name or link that leads to them, even a hard link.
 - If FILE is a link, the file that it leads to gets the old file, and the link stays. FILE's folder isn't created, and a FILE that's read-only isn't replaced.
 - The permissions that FILE gets are the old file's group, its access list and its bits for reading, writing and running.
