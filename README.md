@@ -84,19 +84,19 @@ Records go through in batches. One pass finds the least and greatest byte in eac
     sh bench/time.sh tmp/payroll tmp/out tmp/rearrange
 
 ## How sure it is
-The proofs are about runs that succeed, with the fields, the examples, the control file and its values as the command has parsed them.
+The proofs start from the fields, the examples, the control file and its values as the command has parsed them. They stop before the workers' lines are handed to the output file, and don't follow the cores as they work together. What they say about a conversion supposes that it succeeds, and that the payroll doesn't change while it's read.
+
+They cover only the fields that the reading sends, so check its "Not sent" line. If the provider does something that the command doesn't know, such as dropping the decimals or part of an account, a wrong reading can still fit the examples.
 
 Proved, of the vector code that converts the payroll as well as the plain code:
-- **No digit is lost.** In each line that's made, a number's digits spell the same number as in its record, with any point in its place. An account, a code or a text is there whole, with only its padding around it, and every other column holds the fixed text. The exception is a text that the reading says is "cut short if it's longer". Its values, even the short ones, are only proved not to spill out of its columns.
-- **Each record is taken once.** Each block of the payroll comes to one line for each of its records, in order, and "Before" counts just those records and their wages. On one core, the totals are those of the whole file. On several, each share has the records that start in it, the shares between them have every record once, and they're given places in the output that follow one another. This supposes that the file doesn't change while it's read.
-- **Nobody is paid without an account.** Each account that's sent has a digit from 1 to 9, in its record and in the provider's columns.
-- **There's at least one worker** in the converted lines, so a payroll with no records is never converted.
-- **Headers and trailers have the converted lines' numbers.** Each is one line, with its text as given. A slot's digits spell the whole count, number of lines or wage total, with any point in its place. The count and the total are those of the converted bytes, and the headers are exactly the size that's worked out for them beforehand.
-- **It never guesses.** If two readings fit the examples and differ in where or how a field is written, the command stops and names that field. But if an example has a bad field and neither reading holds both the wage and an account, it may refuse the examples instead. If it does learn a mapping, every reading that fits has those same moves. This covers the readings that give a field no more columns or padding than some example shows, and that take the `0.` before an amount with no whole part for fixed text (see NOTES.md).
-- **Nothing is written until the approval step says yes,** and the mapping, headers and trailers that are used are those that were put into words. OUT is written only if the system has said, since that approval, that it's none of the inputs, which include the control file.
-- **FILE is written only with `--keep`,** after that approval and once the payroll has been converted, and only if the system has said that it's neither an input nor OUT. The step that keeps succeeds only if it has found no old file, or its copy to FILE has succeeded. What the copy holds, and that this step comes before OUT is replaced, are only tested.
-
-The proofs stop before the workers' lines are handed to the output file, and don't follow the cores as they work together.
+- **No digit is lost from a field that's sent.** A number's digits spell the same number as in its record, with any point in its place. An account, a code or a text is there whole, with only its padding around it. Every other column holds the fixed text. The exception is a text that the reading says is "cut short if it's longer". Its values, even the short ones, are only proved not to spill out of its columns.
+- **Each record is taken once,** and makes one line, in order. On one core, "Before" and "After" are the count and the wage total of the whole payroll. On several, each record is in just one core's share, each share's totals are right, and the shares get places in the output that follow one another. Adding up the shares' totals is only tested.
+- **Each account that's sent has a digit from 1 to 9,** in its record and in the provider's columns. That the reading sends an account at all is only tested.
+- **There's at least one worker,** so a payroll with no records is never converted.
+- **Headers and trailers have the same count and total as "After".** Each is one line, with its text as given. A slot's digits spell the whole count, number of lines or wage total, with any point in its place. The headers exactly fill the room that's left for them.
+- **It never guesses between two readings.** If two fit the examples and differ in where or how a field is written, the command stops and names that field. It may refuse the examples instead, if one has a bad field and neither reading holds both the wage and an account. A reading here is made of fixed text and of fields that are good in every example, with no more columns or padding than some example shows. The `0.` before an amount with no whole part counts as fixed text (see NOTES.md).
+- **Nothing is written until the reading is approved,** and the mapping, headers and trailers that are used are those that the reading describes. OUT is written only if a check made after the approval finds that it's none of the inputs, which include the control file. That check can't see which file a pipe comes from.
+- **FILE is written only with `--keep`,** after the approval, and only if a check finds that it's neither an input nor OUT. Keeping succeeds only if no old file was found, or the copy succeeded. Finding the old file, what the copy holds, and that it's made after the conversion and before OUT is replaced, are only tested.
 
 Checked on every run, and the output is saved only if these hold:
 - The learned mapping gives back every example.
