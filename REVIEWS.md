@@ -38,3 +38,40 @@ Each was run, and may be deliberate. The first five end with exit 0, and only th
 9. **Two `--keep` runs at once, with no old file,** both said "No old file to keep" in four tries of five, so one's output was lost.
 10. **An edit that keeps the payroll's size and time,** made while the question waited, was converted without notice.
 11. **A quoted payroll line can't be pasted as an example if it isn't UTF-8.** A Latin-1 `é` is shown as `�`, and the pasted line was refused as two columns too long.
+
+## 2027-01-07, again, of commit 02783c4
+The code hasn't changed, so the two bugs above are still open. Tried, with the built program, what that review didn't:
+- Unhelpful examples, full of ties, blanks, zeros and repeated digits, for 40,000 made-up providers. All 102,000 conversions matched a separate model, and the other runs asked for an example.
+- 2,700 runs with `--keep` in which one system call failed or was met by a signal. OUT and FILE were always whole, and the old file was always in one. Power cuts weren't tried, but the syncs come in the right order, apart from item 14.
+- Refusals for lack of permission, as root with no capabilities: read-only and write-only files and folders, and other people's owners and groups. Each refusal was exit 2 and changed neither file.
+- Links and folders that change during a run, paths with `..` through a link, 255-byte names, closed and full streams, and the answer and the payroll on one pipe.
+- 5,000 runs on crowded or paused cores, which all gave the right file or named the first bad line. Ten million records that were double-spaced, had CR endings or none, or all needed an example, each took under 2 seconds.
+
+### Bugs
+Both use the demo's files.
+
+**3. With `--keep`, the old file is lost if OUT's link or folder is changed during the conversion.**
+
+    echo December > dec; echo January > jan; ln -s dec out
+    (cat payroll.txt; sleep 1; ln -sfn jan out) |
+      rearrange -y fields.txt bank-examples.txt /dev/stdin out --keep sent
+
+- Right: "December" is still whole, in `dec` or in `sent`, or the run stops and changes nothing. See rule 11. The same change is handled well if it comes while the question waits.
+- Seen: exit 0 and "Kept the old file as sent". `dec` has the new payroll, `sent` and `out` both have "January", and "December" is nowhere.
+- With an old `outbox/bank` as OUT, and `mv outbox old; mkdir outbox` at that moment, it said "No old file to keep" and overwrote `old/bank`. `outbox` stayed empty.
+- Both also happen with no pipe, if the change comes 0.15 seconds into a file of ten million records.
+
+**4. Minor: `--keep` can show a private old file to others.** With a umask of 022, give `out` mode 600 and run with `--keep sent`, in a folder that others can read. Meanwhile, have a program open each new file in that folder as it appears.
+- Right: the copy is never open to more people than `out` is. The ticket says that FILE gets the old file "with its permissions". The same watcher never caught OUT's own draft in 200 runs.
+- Seen: in 197 of 200 runs, the watcher opened the hidden `.sent.….saving~` while its mode was 644, and then read every name, account and wage through it. If `sent` already existed with mode 644, it was 68 of 200. The watcher was the same user, and checked the mode once it had the file open.
+
+### For the owner to decide
+Each was run, ends with exit 0, and may be deliberate.
+
+12. **A trailer's total can be a hundredth of its lines' total.** With `net 5 wage 0` and a provider that wants two implied decimals, the added `00` is read as fixed zeros. The lines had `1376000` and `0050000`, and `{total 10}` gave `0000014260`, not `0001426000`. The clerk has to know to write `{total 8}00`. Is that rule 9?
+13. **Repeating a `--keep` command loses the file that was sent.** The second run put the first run's output in FILE, though the new OUT was byte for byte the same. README.md warns of this, but a repeat is the natural thing to do after an exit 2 that has already replaced OUT.
+14. **If FILE's folder can be written but not read (mode 333), it isn't synced.** The sync fails unreported and OUT is replaced, though README.md says that FILE is "safely on the disk" first. If they're on different disks, a power cut could then lose the old file.
+15. **A second `--control` or `--keep` silently replaces the first.** With the header in one control file and the trailer in another, OUT had no header. A repeated `--set` is refused.
+16. **An `account` with any digit from 1 to 9 is paid.** A spreadsheet's `1.23E+11` and `TBD 2027` went out as they were, and `CASH-1` as `00CASH-1`. Accounts `123` and `0123` both went out as `00000123`.
+17. **The provider's file passes for a payroll, if it has the same width and only digits.** With `account 6 account` and `net 6 wage 2`, and a provider that swaps them, converting its file again took the wage for the account. With PAYROLL and OUT given the wrong way round, that replaced the real payroll.
+18. **A name that the source has already cut inside a UTF-8 character can be cut inside another.** The first 24 bytes of a Bengali name, ending in part of a letter, went into 11 columns as three letters and part of a fourth. The first 22, which end cleanly, were cut between letters.
