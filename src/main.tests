@@ -305,6 +305,85 @@ test "nor does a savings account" with scenarios {
   })
 }
 
+fn run_on(fields: Str, given: [Str], records: [Str]) -> CommandResult {
+  write_file("fields", fields)
+  write_file("examples", given.join("\n") + "\n")
+  write_file("payroll", records.join("\n") + "\n")
+  run_command("{files} --yes")
+}
+
+const paisa_fields = "account 8 account\nnet 7 wage 2\n"
+
+// This provider takes five digits of whole taka, and then a ten-digit account.
+const whole_taka: [Str] = [
+  "456789121290000", "129000045678912", "123456780451300", "045130012345678",
+]
+
+const whole_taka_reading = """
+  The provider's records have 15 columns, and end with LF:
+        1-7  net (from 9-15), with 2 implied decimals, padded with zeros before
+       8-15  account (from 1-8), unpadded
+
+  """
+
+test "a wage's paisa don't go out as the start of an account" with scenarios {
+  with_tool(() => {
+    expect run_on(paisa_fields, whole_taka, ["123456780091500", "456789121376050"])
+      == CommandResult {
+        exit_code: 3,
+        stdout: whole_taka_reading,
+        stderr: """
+          rearrange: please add another example to examples. Nothing was written.
+            net is in doubt: no example needs more than 0 decimals, but the payroll needs 1. Give payroll line 2 as an example: "456789121376050"
+
+          """,
+      }
+
+    expect read_file("out") == "last week"
+
+    // That example shows that the provider doesn't keep the decimals.
+    answered = whole_taka + ["456789121376050", "137600045678912"]
+    expect run_on(paisa_fields, answered, ["456789121376050"]).exit_code == 1
+  })
+}
+
+test "a round payroll needs no example with paisa" with scenarios {
+  with_tool(() => {
+    expect run_on(paisa_fields, whole_taka, ["456789121376000", "123456780091500"])
+      == CommandResult {
+        stdout: whole_taka_reading
+          + "Before: 2 workers, wage total 14,675.00\nAfter:  2 workers, wage total 14,675.00\n",
+      }
+
+    expect read_file("out") == "137600045678912\n009150012345678\n"
+  })
+}
+
+test "a second decimal is asked for too, even if the provider writes a point" with scenarios {
+  given = ["456789121290050", "P45678912/12900.50", "123456780451300", "P12345678/ 4513.00"]
+  records = ["123456780091570", "456789121376055"]
+  with_tool(() => {
+    asked = run_on(paisa_fields, given, records)
+    expect asked.exit_code == 3
+    expect asked.stdout == """
+      The provider's records have 18 columns, and end with LF:
+              1  fixed text "P"
+            2-9  account (from 1-8), unpadded
+             10  fixed text "/"
+          11-18  net (from 9-15), with a decimal period, padded with spaces before
+
+      """
+    expect asked.stderr.contains(
+      "more than 1 decimal, but the payroll needs 2. Give payroll line 2"
+    )
+    expect read_file("out") == "last week"
+
+    answered = [records[1], "P45678912/13760.55"]
+    expect run_on(paisa_fields, given[..] + answered, records).exit_code == 0
+    expect read_file("out") == "P12345678/  915.70\nP45678912/13760.55\n"
+  })
+}
+
 const bank_control: Str = embed "../demo/bank-control.txt"
 const bank_lines: Str = embed "../demo/bank-expected.txt"
 const mobile_lines: Str = embed "../demo/mobile-expected.txt"
