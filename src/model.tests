@@ -159,6 +159,20 @@ fn any_value(kind: Str, size: Size) -> Text {
   if digits.is_empty() { "0" } else { digits }
 }
 
+// Makes a value's last decimals zeros, as many as `count`, but never its first digit.
+pub fn Office.round(self, edit worker: Worker, field: Size, count: Size) {
+  value = copy worker.values[field]
+  zeros = min(min(count, @headings[field].decimals), max(value.size - 1, 0))
+  worker.values[field] = value[..value.size - zeros] + "0".repeat(zeros)
+}
+
+// How many decimals a value has, not counting zeros at the end.
+pub fn Office.decimals_of(self, worker: Worker, field: Size) -> Size {
+  decimals = @headings[field].decimals
+  digits = worker.values[field].pad_start(decimals, '0').last_bytes(decimals)
+  (digits.bytes.find_last_where(digit => digit != '0') else -1) + 1
+}
+
 pub fn Office.wage_of(self, worker: Worker) -> Int {
   field = @headings.find_where(heading => heading.kind == "wage") else panic("there's a wage")
   worker.values[field].to_int() else panic("a wage is a number")

@@ -228,6 +228,50 @@ test "any line that's asked for is taken as an example, until the payroll conver
   panic("it keeps asking for lines that it has been given")
 }
 
+test "an amount is sent if some example has as many decimals, and else it's asked for" (count: u8) {
+  office = model.any_office()
+  var given = office.telling_workers()
+  var workers = List.filled_by(1 + Int(count) % 20, _ => office.any_account_holder(true))
+  for field, heading in office.headings {
+    if heading.decimals == 0 { continue }
+
+    zeros = Sim.below(heading.decimals + 1)
+    office.round(edit given[0], field, zeros)
+    given[1].values[field] = "0"
+    is_round = Sim.below(3) > 0
+    for edit worker in workers {
+      office.round(edit worker, field, if is_round { zeros } else { Sim.below(4) })
+      if is_round and worker.values[field].size <= zeros { worker.values[field] = "0" }
+    }
+  }
+
+  source = layout.parse(office.fields_file())
+  file = office.examples_file(given)
+  mapping = learn.learn(source, examples.parse(source, file)) catch Doubtful(_) { return }
+
+  // Each column asks for the first worker who has the most decimals there.
+  var asked = List<Doubt>()
+  for column in office.provider.filter(column => column.width > 0) {
+    shown = office.decimals_of(given[0], column.field)
+    needs = workers.map(worker => office.decimals_of(worker, column.field))
+    at = needs.find_min_by(needed => -needed) else panic("there's a worker")
+    if needs[at] <= shown { continue }
+
+    asked.push(Doubt {
+      field: "f{column.field}",
+      question: "no example needs more than {shown.with_noun("decimal", "decimals")}, "
+        + "but the payroll needs {needs[at]}. "
+        + "Give payroll line {at + 1} as an example: \"{office.source_record(workers[at])}\"",
+    })
+  }
+
+  lines = workers.map(worker => "{office.provider_record(worker) else panic("it's payable")}\n")
+  expected = if asked.is_empty() { lines.join("") } else { "{asked}" }
+  payroll = workers.map(worker => "{office.source_record(worker)}\n").join("")
+  expect answer(() => converted(mapping, payroll).0) == expected
+  expect answer(() => shared_out(mapping, payroll, 1 + Sim.below(900), 500)) == expected
+}
+
 test "it doesn't ask for a wage that's too large to be an example" {
   source = layout.parse("net 20 wage 2")
   point = each("", ".")
