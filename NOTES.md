@@ -16,11 +16,13 @@
 10. The workers' lines are byte for byte what they'd be without `--control`.
 11. With `--keep`, whatever stops the run, even a power cut, the old file is still whole, in OUT or in FILE.
 12. The new OUT is byte for byte what it would be without `--keep`.
+13. A decimal that no example has shown is never sent.
 
 ## Other rules
 - The clerk's choice of kind says whether an account's leading zeros count. A provider may pad an `account` with zeros, though `0123` and `123` then get the same columns.
 - A field only gets the columns that some example has filled, since no example can show whether `00001234` is an eight-digit amount, or the fixed text `00` and a six-digit one. A doubt about padding is raised when a payroll record needs more columns, or padding that no example shows. A doubt about which field goes where is raised at once, whatever the payroll holds.
 - A provider may pad with spaces on either side, or with zeros before a number or an account. It may write money with a period, a comma or implied decimals, always with the source's number of decimals. If the source has no column for a whole part, the provider's `0.` is read as fixed text.
+- If several payroll lines need more decimals than the examples, the one that's asked for is the first that needs the most. An example of 12.05 shows both decimals, and so covers 13.50.
 - The provider's record has to hold the wage, and one of the accounts if the source has any.
 - An account or an amount that's the same in every example is in doubt if the fixed text has any of its digits from 1 to 9, since that text could be a mangled copy of it. If it varies and the provider's part of it doesn't, as with accounts that end alike, only the reading shows that.
 - Columns count bytes. Text that's valid UTF-8 is cut between characters.

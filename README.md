@@ -44,9 +44,11 @@ In the payroll, an account that's sent must have a digit from 1 to 9, so `N/A`, 
 Only whole fields move, so to reorder a date, name its year, month and day separately.
 
 ## The examples
-Write a source record on one line and the provider's version on the next, keeping any trailing spaces. Two examples are usually enough: one with the longest values and one with short ones, with every field different from the others and starting differently in each. They can be made up, and a long text tells the most if it has only letters from A to Z.
+Write a source record on one line and the provider's version on the next, keeping any trailing spaces. Two examples are usually enough: one with the longest values and every decimal, and one with short values, with every field different from the others and starting differently in each. They can be made up, and a long text tells the most if it has only letters from A to Z.
 
-If they fit two mappings, the command names the doubtful fields and asks for another example. It also asks if the payroll has a longer value than any example, or needs padding that none shows, and then it quotes the payroll line to use.
+If they fit two mappings, the command names the doubtful fields and asks for another example. It also asks if the payroll has a longer value than any example, needs padding that none shows, or has a wage or an amount to send that needs more decimals than it does in any example. Then it quotes the payroll line to use. Zeros at the end don't count, so 12.50 needs one decimal, and a round payroll needs none.
+
+A provider has to keep the source's decimals. One that takes whole taka can seem to fit round examples, and then gets only round payrolls. An example with paisa is refused.
 
 As in the payroll, a field that isn't sent may be blank in an example, or hold something other than its kind. A field that's bad in any example can't be sent, and one that's bad in all of them is taken for a mistake in the fields file. If a number or an amount is bad in some examples and zero in the rest, zeros in the fixed text could stand for it, so the command asks for an example in which it isn't zero. Likewise, if a second account is bad in some examples and has no digit from 1 to 9 in the rest, it asks for one in which it has such a digit.
 
@@ -92,9 +94,10 @@ Proved, of the vector code that converts the payroll as well as the plain code:
 - **No digit is lost from a field that's sent.** A number's digits spell the same number as in its record, with any point in its place. An account, a code or a text is there whole, with only its padding around it. Every other column holds the fixed text. The exception is a text that the reading says is "cut short if it's longer". Its values, even the short ones, are only proved not to spill out of its columns.
 - **Each record is taken once,** and makes one line, in order. On one core, "Before" and "After" are the count and the wage total of the whole payroll. On several, each record is in just one core's share, each share's totals are right, and the shares get places in the output that follow one another. Adding up the shares' totals is only tested.
 - **Each account that's sent has a digit from 1 to 9,** in its record and in the provider's columns. That the reading sends an account at all is only tested.
+- **No wage or amount is sent with more decimals than it has in some example,** not counting zeros at the end.
 - **There's at least one worker,** so a payroll with no records is never converted.
 - **Headers and trailers have the same count and total as "After".** Each is one line, with its text as given. A slot's digits spell the whole count, number of lines or wage total, with any point in its place. The headers exactly fill the room that's left for them.
-- **It never guesses between two readings.** If two fit the examples and differ in where or how a field is written, the command stops and names that field. It may refuse the examples instead, if one has a bad field and neither reading holds both the wage and an account. A reading here is made of fixed text and of fields that are good in every example, with no more columns or padding than some example shows. The `0.` before an amount with no whole part counts as fixed text (see NOTES.md).
+- **It never guesses between two readings.** If two fit the examples and differ in where or how a field is written, the command stops and names that field. It may refuse the examples instead, if one has a bad field and neither reading holds both the wage and an account. A reading here is made of fixed text and of fields that are good in every example, with no more columns, padding or decimals than some example shows. The `0.` before an amount with no whole part counts as fixed text (see NOTES.md).
 - **Nothing is written until the reading is approved,** and the mapping, headers and trailers that are used are those that the reading describes. OUT is written only if a check made after the approval finds that it's none of the inputs, which include the control file. That check can't see which file a pipe comes from.
 - **FILE is written only with `--keep`,** after the approval, and only if a check finds that it's neither an input nor OUT. Keeping succeeds only if no old file was found, or the copy succeeded. Finding the old file, what the copy holds, and that it's made after the conversion and before OUT is replaced, are only tested.
 
@@ -110,7 +113,7 @@ Only tested:
 - What the columns of a text that may be cut hold, for any worker.
 - An account or an amount that's the same in every example isn't sent for everyone as mangled fixed text, nor is a number, an amount or a second account that's bad or zero in every example sent as zeros.
 - Giving the examples that are asked for settles the doubts, and a payroll line that's asked for is accepted as one.
-- A value that needs more columns or padding than the examples show gets a request for another example. That it isn't converted is proved, unless it's a cut text.
+- A value that needs more columns, padding or decimals than the examples show gets a request for another example. That it isn't converted is proved, unless it's a cut text.
 - Learning never converts a record differently from the provider. This uses generated layouts and a separate model, and a script compares a million records with awk's.
 - A number that fits its slot is accepted, and gets spaces and not zeros if the slot asks for them.
 - Parsing the fields, the examples, the control file and its values, the words of the reading and that they're printed, reading the clerk's answer, and printing the totals, headers and trailers.

@@ -4,7 +4,7 @@
 // pieces from the first column to the last. There can be exponentially many chains, but one pass in
 // each direction finds the pieces that belong to any of them.
 import ./examples { Example, Examples }
-import ./layout { Field, Layout, Point }
+import ./layout { Decimals, Field, Layout, Point }
 import ./moves { Move }
 import ./values
 
@@ -34,6 +34,7 @@ pub spec fn is_shown(move: Move, examples: Examples) -> Bool {
   move.width > 0
     and (move.point is none or move.field.has_whole_part())
     and has_shown_padding(move, examples)
+    and are_unseen(move.unseen_decimals, move.field, examples)
     and if move.is_cut {
       any pair in examples.pairs { needed(move.field, move.point, pair) > move.width }
     } else {
@@ -46,6 +47,14 @@ pub spec fn has_shown_padding(move: Move, examples: Examples) -> Bool {
   takes_all(move, examples)
     and (move.padding is :unknown or not takes_all(Move { ..move, padding: :unknown }, examples))
     and not (move.padding is :zeros_before and move.field.kind.may_be_blank)
+}
+
+// Whether just the last `count` of a field's decimals are zeros in every example.
+pub spec fn are_unseen(count: Int, field: Field, examples: Examples) -> Bool {
+  count <= field.decimals
+    and (every pair in examples.pairs { values.is_round(field.cell_in(pair.source), count) })
+    and (count == field.decimals
+      or any pair in examples.pairs { not values.is_round(field.cell_in(pair.source), count + 1) })
 }
 
 pub spec fn has_candidate(found: [Candidate], move: Move, examples: Examples) -> Bool {
@@ -62,6 +71,10 @@ pub spec fn Candidate.is_right(self, examples: Examples) -> Bool {
 // left to be fixed text, since it might be just that.
 pub fn candidates(layout: Layout, examples: Examples) -> List<Candidate> {
   claim every each in result { layout.fields.has(each.move.field) }
+  claim every each in result {
+    are_unseen(each.move.unseen_decimals, each.move.field, examples)
+  }
+
   claim every move: Move {
     if layout.fields.has(move.field)
         and move.field.kind is not :skip
@@ -82,7 +95,10 @@ pub fn candidates(layout: Layout, examples: Examples) -> List<Candidate> {
 }
 
 fn with_each_point(field: Field, examples: Examples) -> List<Candidate> {
-  claim every each in result { each.move.field == field }
+  claim every each in result {
+    each.move.field == field and are_unseen(each.move.unseen_decimals, field, examples)
+  }
+
   claim every move: Move {
     if move.field == field and move.at == 0 and is_shown(move, examples) {
       has_candidate(result, move, examples)
@@ -99,7 +115,10 @@ fn with_each_point(field: Field, examples: Examples) -> List<Candidate> {
 }
 
 fn with_each_width(field: Field, point: Point?, examples: Examples) -> List<Candidate> {
-  claim every each in result { each.move.field == field }
+  claim every each in result {
+    each.move.field == field and are_unseen(each.move.unseen_decimals, field, examples)
+  }
+
   claim every move: Move {
     if move.field == field and move.point == point and move.at == 0 and is_shown(move, examples) {
       has_candidate(result, move, examples)
@@ -108,6 +127,7 @@ fn with_each_width(field: Field, point: Point?, examples: Examples) -> List<Cand
 
   longest = longest_written(field, point, examples)
   narrowest = if field.kind is :text { 1 } else { longest }
+  unseen_decimals = fewest_zero_decimals(field, examples)
 
   var found = List<Candidate>()
   for width in narrowest..longest + 1 {
@@ -121,7 +141,16 @@ fn with_each_width(field: Field, point: Point?, examples: Examples) -> List<Cand
       }
     }
 
-    unpadded = Move { field, at: 0, width, padding: :unknown, point, is_cut: width < longest }
+    unpadded = Move {
+      field,
+      at: 0,
+      width,
+      padding: :unknown,
+      point,
+      is_cut: width < longest,
+      unseen_decimals,
+    }
+
     found.append(with_each_padding(unpadded, examples))
   }
 
@@ -142,9 +171,20 @@ fn longest_written(field: Field, point: Point?, examples: Examples) -> Size {
   longest
 }
 
+fn fewest_zero_decimals(field: Field, examples: Examples) -> Decimals {
+  claim are_unseen(result, field, examples)
+
+  var fewest = field.decimals
+  for pair in examples.pairs {
+    fewest = min(fewest, values.zero_decimals(field, field.cell(pair.source)))
+  }
+
+  fewest
+}
+
 fn with_each_padding(unpadded: Move, examples: Examples) -> List<Candidate> {
   require unpadded.padding is :unknown
-  claim every each in result { each.move.field == unpadded.field }
+  claim every each in result { Move { ..each.move, padding: :unknown } == unpadded }
   claim every move: Move {
     if Move { ..move, padding: :unknown } == unpadded and has_shown_padding(move, examples) {
       has_candidate(result, move, examples)

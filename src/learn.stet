@@ -75,6 +75,11 @@ pub fn learn(layout: Layout, examples: Examples) -> Mapping {
     }
   }
 
+  // A move allows just the decimals that some example has.
+  claim if succeeds {
+    every move in result.moves { fits.are_unseen(move.unseen_decimals, move.field, examples) }
+  }
+
   candidates = fits.candidates(layout, examples)
   prove every reading: List<Piece> {
     if is_reading(reading, layout, examples) { fits.is_chain_of(reading, candidates, examples) }

@@ -1,7 +1,7 @@
 // How one source field is written into the provider's record.
 part proofs/moves
 
-import ./layout { Field, Point }
+import ./layout { Decimals, Field, Point }
 import ./totals { number_in }
 import ./values { Span, value_size, value_start }
 
@@ -17,10 +17,12 @@ pub data Move {
   at: Size,
   width: Size,
   padding: Padding,
-  point: Point? = none,  // The provider's decimal point.
-  is_cut: Bool = false,  // If this is true, a longer value loses its end.
+  point: Point? = none,           // The provider's decimal point.
+  is_cut: Bool = false,           // If this is true, a longer value loses its end.
+  unseen_decimals: Decimals = 0,  // How many of the last decimals are zeros in every example.
 }
   where not is_cut or field.kind is :text,
+    unseen_decimals <= field.decimals,
     point is none or field.decimals > 0,
     field.kind.is_numeric or (point is none and field.point is none)
 

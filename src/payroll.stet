@@ -9,18 +9,18 @@ import ./frames { Frame }
 import ./keeping
 import ./mapping { Mapping }
 import ./moves
-import ./records { adds_up, have_accounts, is_line_start, records_between }
+import ./records { adds_up, have_accounts, have_seen_decimals, is_line_start, records_between }
 import ./shuffles
 import ./totals { Totals }
 import ./values
 
 pub data BadPayroll { message: Text }
 
-// A record that the examples don't cover, and how many columns its doubtful value needs.
+// A record that the examples don't cover, and how many columns or decimals its value needs.
 type Uncovered { line: Size, record: List<u8>, needed: Size }
 
-// For one move, the two records that would settle all the rest if they were examples.
-type Gaps { longest: Uncovered? = none, short: Uncovered? = none }
+// For one move, the records that would settle all the rest if they were examples.
+type Gaps { longest: Uncovered? = none, short: Uncovered? = none, finest: Uncovered? = none }
 
 // What the payroll has come to so far.
 pub type Progress {
@@ -113,6 +113,13 @@ pub fn convert(mapping: Mapping, edit input: io.Reader, write: fn([u8]) fails io
     }
   }
 
+  // No decimal is sent that the examples didn't show.
+  claim every contents: List<u8> {
+    if succeeds and io.holds(input.name, contents) {
+      have_seen_decimals(mapping, records_between(contents, 0, contents.size))
+    }
+  }
+
   program = shuffles.compile(mapping)
   var progress = Progress.new(mapping), output = List<u8>()
   loop {
@@ -149,7 +156,9 @@ spec fn Progress.has_read(self, mapping: Mapping, payroll: [u8], end: Int) -> Bo
   end <= payroll.size
     and is_line_start(payroll, end)
     and (@has_refusals
-      or (adds_up(mapping, taken, Totals {}, @balance.before) and have_accounts(mapping, taken)))
+      or (adds_up(mapping, taken, Totals {}, @balance.before)
+        and have_accounts(mapping, taken)
+        and have_seen_decimals(mapping, taken)))
 }
 
 // Fails if the payroll has been edited or replaced since it was opened, since what was read may
@@ -273,6 +282,14 @@ fn is_covered(mapping: Mapping, record: [u8], line: Size, edit gaps: [Gaps]) -> 
         }
       }
     }
+
+    zeros = values.zero_decimals(move.field, cell)
+    if zeros < move.unseen_decimals {
+      fits = false
+      needed = move.field.decimals - zeros
+      edit gap = gaps[index]
+      if needed > (gap.finest?.needed else 0) { gap.finest = Uncovered { line, record, needed } }
+    }
   }
 
   fits
@@ -297,6 +314,13 @@ fn questions(mapping: Mapping, gaps: [Gaps]) -> List<Doubt> {
 
     if gaps[index].short is some(short) {
       found.push(short.doubt(name, "no example shows how a short one is padded"))
+    }
+
+    if gaps[index].finest is some(fine) {
+      seen = (move.field.decimals - move.unseen_decimals).with_noun("decimal", "decimals")
+      found.push(
+        fine.doubt(name, "no example needs more than {seen}, but the payroll needs {fine.needed}")
+      )
     }
   }
 

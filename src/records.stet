@@ -5,6 +5,7 @@ import ./mapping { Mapping }
 import ./moves { Move }
 import ./survey { byte_at, part_at }
 import ./totals { Totals, number_in, total_in }
+import ./values
 
 // Each line that isn't empty, without its LF or CR LF.
 pub spec fn records_in(text: [u8]) -> [[u8]] {
@@ -48,6 +49,15 @@ pub spec fn have_accounts(mapping: Mapping, records: [[u8]]) -> Bool {
   every record in records {
     every move in mapping.moves {
       not move.field.kind.is_account or has_nonzero_digit(move.field.cell_in(record))
+    }
+  }
+}
+
+// Whether each amount that's sent has zeros for the decimals that no example has shown.
+pub spec fn have_seen_decimals(mapping: Mapping, records: [[u8]]) -> Bool {
+  every record in records {
+    every move in mapping.moves {
+      values.is_round(move.field.cell_in(record), move.unseen_decimals)
     }
   }
 }

@@ -1,6 +1,6 @@
 // Finds values with vector compares, 32 bytes at a time.
 import masks
-import ./layout { Field, Width }
+import ./layout { Decimals, Field, Width }
 import ./values { Span, filled_start, is_readable, is_value, value_end }
 
 // A scan may read this many bytes from any column, so that many have to follow the record.
@@ -112,6 +112,15 @@ pub inline fn aligned_size(is_zero_filled: Bool, width: Width, half: [u8]) -> Si
   filled = common_bits(masks.bitmask_x16(lane => half[lane] != ' '), bits_between(0, width))
   proof mask_ends(filled)
   filled.bit_width()
+}
+
+// Whether a cell that fits at the start of `window` has zeros in its value's last `count` places.
+pub inline fn is_round(width: Width, window: [u8], count: Decimals) -> Bool {
+  require width <= reach, window.size == reach
+  claim result == values.is_round(window[..width], count)
+
+  end = filled_mask(width, window).bit_width()
+  has_all(mask_of(window, byte => byte -% '1' > 8), bits_between(max(end - count, 0), end))
 }
 
 // Has a bit for each byte that passes the test.

@@ -1,6 +1,6 @@
 // Tells a field's value from its padding.
 import printf
-import ./layout { Field }
+import ./layout { Decimals, Field }
 
 // Where a value lies in its field. A number's runs from its first significant digit to its last
 // digit, so it includes the point only if there's a whole part. Zero keeps its last digit.
@@ -115,6 +115,24 @@ fn are_digits(cell: [u8], start: Size, end: Size) -> Bool {
   }
 
   true
+}
+
+// Whether there's no digit from 1 to 9 in the last `count` places of a cell's value.
+pub spec fn is_round(cell: [u8], count: Int) -> Bool {
+  every i in max(value_end(cell) - count, 0)..value_end(cell) { not ('1' <= cell[i] <= '9') }
+}
+
+// How many of an amount's decimals are zeros at its end. That's one in 12.50, and both in 12.00.
+pub fn zero_decimals(field: Field, cell: [u8]) -> Decimals {
+  claim result <= field.decimals and is_round(cell, result)
+  claim result == field.decimals or not is_round(cell, result + 1)
+
+  end = without_spaces(cell).end
+  for count in 0..min(field.decimals, end) {
+    if cell[end - 1 - count] is '1'..='9' { return count }
+  }
+
+  field.decimals
 }
 
 // Says why `find` refused a cell.
