@@ -384,6 +384,64 @@ test "a second decimal is asked for too, even if the provider writes a point" wi
   })
 }
 
+const savings_examples: [Str] = [
+  "45678976543200000000", "X456789765432S000000", "12345621436500000000", "X123456214365S000000",
+]
+
+// Expects each of the fields to be named before the reading.
+fn expect_in_doubt(names: [Str], fields: Str, given: [Str], record: Str) {
+  with_tool(() => {
+    outcome = run_on(fields, given, [record])
+    expect (outcome.exit_code, outcome.stdout) == (3, "")
+    for name in names { expect outcome.stderr.contains("\n  {name} is in doubt") }
+    expect read_file("out") == "last week"
+  })
+}
+
+test "a second account doesn't go out as the fewer zeros that the provider had for it"
+    with scenarios {
+  fields = "account 6 account\nnet 6 wage 2\nsavings 8 account\n"
+  expect_in_doubt(["savings"], fields, savings_examples, "45678976543200882317")
+}
+
+test "nor as the zeros that stood for N/A" with scenarios {
+  fields = "id 3 number\naccount 6 account\nsavings 4 account\nnet 6 wage 2\n"
+  given = [
+    "123456789N/A 987654",
+    "P456789X0000Y987654",
+    " 45  32150000   321",
+    "P3215  X0000Y000321",
+  ]
+  expect_in_doubt(["savings"], fields, given, "1234567897788987654")
+}
+
+test "nor does a bonus go out as the spaces that stood for zero" with scenarios {
+  fields = "account 6 account\nbonus 3 amount 0\nnet 6 wage 2\n"
+  given = ["456789000987654", "P456789X   Y987654", "123456000214365", "P123456X   Y214365"]
+  expect_in_doubt(["bonus"], fields, given, "456789250987654")
+}
+
+test "a field that the clerk skips needs no example with a digit" with scenarios {
+  fields = "account 6 account\nnet 6 wage 2\nsavings 8 skip\n"
+  with_tool(() => {
+    expect run_on(fields, savings_examples, ["45678976543200882317"]) == CommandResult {
+      stdout: """
+        The provider's records have 20 columns, and end with LF:
+                1  fixed text "X"
+              2-7  account (from 1-6), unpadded
+             8-13  net (from 7-12), with 2 implied decimals, unpadded
+            14-20  fixed text "S000000"
+        Not sent: savings
+        Before: 1 worker, wage total 7,654.32
+        After:  1 worker, wage total 7,654.32
+
+        """,
+    }
+
+    expect read_file("out") == "X456789765432S000000\n"
+  })
+}
+
 const bank_control: Str = embed "../demo/bank-control.txt"
 const bank_lines: Str = embed "../demo/bank-expected.txt"
 const mobile_lines: Str = embed "../demo/mobile-expected.txt"
