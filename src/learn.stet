@@ -7,6 +7,7 @@ import ./fits { Candidate, Piece }
 import ./layout { Layout }
 import ./mapping { Mapping }
 import ./moves { Move, too_large }
+import ./records
 import ./values
 
 pub data NoMapping { message: Text }
@@ -71,6 +72,17 @@ pub fn learn(layout: Layout, examples: Examples) -> Mapping {
             and (are_good(layout, examples) or pays(a, layout) or pays(b, layout)) {
           fails Doubtful { doubts: named } and doubts.is_named(move.field, named)
         }
+      }
+    }
+  }
+
+  // A number, an amount or an account is left out only if the provider was seen to leave out a real
+  // one.
+  claim every field in layout.fields {
+    if succeeds and field.kind is :number | :amount | :account | :numeric_account {
+      (any move in result.moves { move.field == field }) or any pair in examples.pairs {
+        values.is_readable(field, field.cell_in(pair.source))
+          and records.has_nonzero_digit(field.cell_in(pair.source))
       }
     }
   }

@@ -267,6 +267,33 @@ test "a bonus is never sent as zeros because the examples had it blank or zero" 
   }
 }
 
+test "a field with no real value in any example is asked about, whatever the provider has for it" (
+  _seed: u32,
+) {
+  var office = model.any_office()
+  fixed = sim.one_of(["", "0", "0000", "000000", "   ", "N/A", "NONE", "-"])
+  office.provider.insert(Sim.below(office.provider.size + 1), model.Column {
+    field: 0,
+    width: 0,
+    align: :left,
+    fixed,
+  })
+
+  kind = sim.one_of(["number", "amount 2", "account", "numeric_account"])
+  workers = office.telling_workers()
+  var cells: List<Str> = [sim.one_of(["0000", "0   ", "  00"])]
+  cells.insert(Sim.below(2), sim.one_of(["0000", "    ", "N/A ", "CASH"]))
+  lines = List.filled_by(2, at => office.example_with(workers[at], cells[at])).join("")
+  fields = "{office.fields_file()}extra 4 {kind}"
+  expect questions(fields, [lines]).any(
+    asked => asked.starts_with("extra: ") and asked.contains("1 to 9") and asked.contains("skip")
+  )
+
+  // Either answer settles it.
+  expect questions("{office.fields_file()}extra 4 skip", [lines]) == []
+  expect questions(fields, [lines, office.example_with(workers[0], "8765")]) == []
+}
+
 test "a long example and a short one settle every doubt" (_seed: u32) {
   office = model.any_office()
   mapping = learned(office.fields_file(), [office.examples_file(office.telling_workers())])

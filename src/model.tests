@@ -197,6 +197,11 @@ pub fn Office.examples_file(self, workers: [Worker]) -> Text {
     .join("")
 }
 
+// One example, whose source has another field at its end that the provider ignores.
+pub fn Office.example_with(self, worker: Worker, cell: Str) -> Text {
+  "{@source_record(worker)}{cell}\n{@provider_record(worker) else panic("it's payable")}\n"
+}
+
 pub fn Office.source_record(self, worker: Worker) -> Text {
   @record(@source, worker) else panic("values are made to fit the source")
 }
