@@ -1,7 +1,7 @@
 # Notes
 
 ## Open questions
-- **Should a second `account` that's `N/A` in some examples and zeros in the rest be asked about too?** In an example, an `account` is bad only if it's blank, so this one isn't in doubt. If the provider writes zeros for both, they're read as fixed text, and only the reading's "Not sent" shows it.
+None.
 
 ## Rules that must always hold
 1. No account number or amount ever loses a significant digit.
@@ -31,8 +31,7 @@
 - A payroll record is bad if an account that's sent has no digit from 1 to 9, even one that's longer than the examples show. Nothing else about an account is judged, and an example isn't held to this. A wage of zero is sent.
 - Any payroll line that the command asks for is accepted as an example. As in the payroll, an example's field that isn't sent may be blank or hold something other than its kind. A payroll wage with too many digits is a bad record, and isn't asked for.
 - A field that's bad in some example can't be sent. If no reading fits without such fields, or none that holds the wage and an account, the examples are refused. The message names each of those fields with its first bad line, and then what didn't fit, since the cause may be another mistake.
-- A `number` or an `amount` that's bad in some examples and zero in all the rest is in doubt if the fixed text has a zero, even one that looks like padding. The command asks for an example in which it isn't zero, once any doubt about which field goes where is settled.
-- So is an account of either kind that's bad in some examples and has no digit from 1 to 9 in all the rest. The command asks for an example in which it has such a digit. If no other account is sent, there's no reading, and the examples are refused.
+- Examples that no reading fits, or none that holds the wage and an account, are refused even if a field that isn't sent is also in doubt.
 - A field that's bad in every example is refused, since that points to a mistake in the fields file.
 - A record with a tab or any other byte below a space is refused. The first bad record stops the conversion.
 - Payroll lines may end with LF or CR LF, and the last needs no ending. Empty lines and a byte-order mark are passed over. Every output line ends as the provider's lines in the examples do.

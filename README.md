@@ -50,7 +50,9 @@ If they fit two mappings, the command names the doubtful fields and asks for ano
 
 A provider has to keep the source's decimals. One that takes whole taka can seem to fit round examples, and then gets only round payrolls. An example with paisa is refused.
 
-As in the payroll, a field that isn't sent may be blank in an example, or hold something other than its kind. A field that's bad in any example can't be sent, and one that's bad in all of them is taken for a mistake in the fields file. If a number or an amount is bad in some examples and zero in the rest, zeros in the fixed text could stand for it, so the command asks for an example in which it isn't zero. Likewise, if a second account is bad in some examples and has no digit from 1 to 9 in the rest, it asks for one in which it has such a digit.
+As in the payroll, a field that isn't sent may be blank in an example, or hold something other than its kind. A field that's bad in any example can't be sent, and one that's bad in all of them is taken for a mistake in the fields file.
+
+A number, an amount or an account that isn't sent is in doubt, unless some example has a good value for it with a digit from 1 to 9. Otherwise whatever the provider writes for "none" would pass for fixed text. Give such an example, or make its kind `skip` if it's never sent.
 
 ## Headers and trailers
 `--control FILE` names the lines that go before and after the workers. With `--control demo/bank-control.txt --set date=20270107`, the demo's bank gets two:
@@ -88,13 +90,14 @@ Records go through in batches. One pass finds the least and greatest byte in eac
 ## How sure it is
 The proofs start from the fields, the examples, the control file and its values as the command has parsed them. They stop before the workers' lines are handed to the output file, and don't follow the cores as they work together. What they say about a conversion supposes that it succeeds, and that the payroll doesn't change while it's read.
 
-They cover only the fields that the reading sends, so check its "Not sent" line. If the provider does something that the command doesn't know, such as dropping the decimals or part of an account, a wrong reading can still fit the examples.
+They follow only the fields that the reading sends, so check its "Not sent" line. If the provider does something that the command doesn't know, such as dropping the decimals or part of an account, a wrong reading can still fit the examples.
 
 Proved, of the vector code that converts the payroll as well as the plain code:
 - **No digit is lost from a field that's sent.** A number's digits spell the same number as in its record, with any point in its place. An account, a code or a text is there whole, with only its padding around it. Every other column holds the fixed text. The exception is a text that the reading says is "cut short if it's longer". Its values, even the short ones, are only proved not to spill out of its columns.
 - **Each record is taken once,** and makes one line, in order. On one core, "Before" and "After" are the count and the wage total of the whole payroll. On several, each record is in just one core's share, each share's totals are right, and the shares get places in the output that follow one another. Adding up the shares' totals is only tested.
 - **Each account that's sent has a digit from 1 to 9,** in its record and in the provider's columns. That the reading sends an account at all is only tested.
 - **No wage or amount is sent with more decimals than it has in some example,** not counting zeros at the end.
+- **A number, an amount or an account is left out only if some example has a good value for it with a digit from 1 to 9.**
 - **There's at least one worker,** so a payroll with no records is never converted.
 - **Headers and trailers have the same count and total as "After".** Each is one line, with its text as given. A slot's digits spell the whole count, number of lines or wage total, with any point in its place. The headers exactly fill the room that's left for them.
 - **It never guesses between two readings.** If two fit the examples and differ in where or how a field is written, the command stops and names that field. It may refuse the examples instead, if one has a bad field and neither reading holds both the wage and an account. A reading here is made of fixed text and of fields that are good in every example, with no more columns, padding or decimals than some example shows. The `0.` before an amount with no whole part counts as fixed text (see NOTES.md).
@@ -111,7 +114,7 @@ Checked on every run, and the output is saved only if these hold:
 Only tested:
 - Good records and good examples are accepted, and a bad record's message names the right line.
 - What the columns of a text that may be cut hold, for any worker.
-- An account or an amount that's the same in every example isn't sent for everyone as mangled fixed text, nor is a number, an amount or a second account that's bad or zero in every example sent as zeros.
+- An account or an amount that's the same in every example isn't sent for everyone as mangled fixed text.
 - Giving the examples that are asked for settles the doubts, and a payroll line that's asked for is accepted as one.
 - A value that needs more columns, padding or decimals than the examples show gets a request for another example. That it isn't converted is proved, unless it's a cut text.
 - Learning never converts a record differently from the provider. This uses generated layouts and a separate model, and a script compares a million records with awk's.

@@ -1,5 +1,4 @@
 // Names the fields that the examples leave in doubt, and says what example would settle each.
-import ./accounts
 import ./examples { Examples }
 import ./fits { Piece }
 import ./layout { Field, Layout }
@@ -76,6 +75,24 @@ fn question(move: Move, rival: Move?) -> Text {
   "{opening} or {other.field.name}. Give an example in which those two are quite different."
 }
 
+// A provider may write anything for a value that's missing or zero, and that passes for fixed text.
+// So only an example with a real value shows that a field isn't sent.
+pub fn about_unsent(sent: [Move], layout: Layout, examples: Examples) -> List<Doubt> {
+  layout.fields
+    .filter(field => is_figure(field) and sent.all(move => move.field != field))
+    .filter(field => not examples.pairs.any(pair => pair.has_digit(field)))
+    .map(field => Doubt {
+      field: field.name,
+      question: "no example has a good value for it with a digit from 1 to 9, so none shows whether "
+        + "it's sent. Give an example that has one, or make its kind skip if it's never sent.",
+    })
+}
+
+// Whether it's a number, an amount or an account. The wage is always good, and always sent.
+fn is_figure(field: Field) -> Bool {
+  field.kind is :number | :amount | :account | :numeric_account
+}
+
 // Asks about the fields that the provider could be sending, though the reading has fixed text.
 pub fn in_fixed_text(mapping: Mapping, layout: Layout, examples: Examples) -> List<Doubt> {
   var fixed = List<u8>(), doubts = List<Doubt>()
@@ -86,18 +103,6 @@ pub fn in_fixed_text(mapping: Mapping, layout: Layout, examples: Examples) -> Li
         field: field.name,
         question: "it's the same in every example, so the fixed text could be a copy of it that has "
           + "lost digits. Give an example whose {field.name} is quite different.",
-      })
-    } else if could_be_zeros(field, fixed, examples) {
-      doubts.push(Doubt {
-        field: field.name,
-        question: "it's blank, bad or zero in every example, so zeros in the fixed text could stand "
-          + "for it. Give an example whose {field.name} isn't zero.",
-      })
-    } else if could_be_no_account(field, fixed, examples) {
-      doubts.push(Doubt {
-        field: field.name,
-        question: "it's blank, bad or has no digit from 1 to 9 in every example, so zeros in the fixed "
-          + "text could stand for it. Give an example whose {field.name} has such a digit.",
       })
     }
   }
@@ -112,23 +117,6 @@ fn could_be_mangled(field: Field, fixed: [u8], examples: Examples) -> Bool {
 
   value = only_value(field, examples) else return false
   value.any(byte => byte is '1'..='9' and fixed.has(byte))
-}
-
-// A provider may write zeros for a blank. A bad field has no moves to rival those zeros, so
-// everyone would get them, whatever their own bonus.
-fn could_be_zeros(field: Field, fixed: [u8], examples: Examples) -> Bool {
-  field.kind is :number | :amount
-    and fixed.has('0')
-    and not examples.can_send(field)
-    and examples.pairs.all(pair => pair.value(field) is none or pair.value(field) == "0".bytes)
-}
-
-// It may also write zeros for a worker who has no second account.
-fn could_be_no_account(field: Field, fixed: [u8], examples: Examples) -> Bool {
-  field.kind.is_account
-    and fixed.has('0')
-    and not examples.can_send(field)
-    and not examples.pairs.any(pair => pair.value(field) is some(held) and accounts.can_exist(held))
 }
 
 // The field's value, if every example has the same one.

@@ -13,6 +13,11 @@ pub fn Example.value(self, field: Field) -> [u8]? {
   cell[span.start..span.end]
 }
 
+// Whether a field of the source record is good, and has a digit from 1 to 9.
+pub fn Example.has_digit(self, field: Field) -> Bool {
+  @value(field) is not none and field.cell(@source).any(byte => byte is '1'..='9')
+}
+
 fn Example.complaint(self, field: Field) -> Text {
   "line {@source_line}: {values.complaint(field, field.cell(@source))}"
 }

@@ -125,7 +125,11 @@ pub fn learn(layout: Layout, examples: Examples) -> Mapping {
     fail no_mapping(reason, layout, examples)
   }
 
-  if not found.is_empty() { fail Doubtful { doubts: found } }
+  if not found.is_empty() {
+    settled = moves.filter(move => found.all(doubt => doubt.field != move.field.name))
+    fail Doubtful { doubts: found + doubts.about_unsent(settled, layout, examples) }
+  }
+
   if moves.any(move => move.is_too_large(move.width)) { fail NoMapping { message: too_large } }
 
   learned = Mapping {
@@ -137,7 +141,8 @@ pub fn learn(layout: Layout, examples: Examples) -> Mapping {
 
   if not gives_examples(learned, examples) { panic("a chain of pieces gives every example") }
 
-  hidden = doubts.in_fixed_text(learned, layout, examples)
+  hidden =
+    doubts.in_fixed_text(learned, layout, examples) + doubts.about_unsent(moves, layout, examples)
   if not hidden.is_empty() { fail Doubtful { doubts: hidden } }
   learned
 }

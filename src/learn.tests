@@ -136,21 +136,22 @@ test "a field that's bad in an example isn't sent, and raises no doubt" {
   expect learned(fields, ordered).moves.map(move => move.field.name) == ["phone", "net"]
 }
 
+const no_digit: Text = "no example has a good value for it with a digit from 1 to 9, so none shows "
+  + "whether it's sent. Give an example that has one, or make its kind skip if it's never sent."
+
 test "but a number that's zero in all the rest could be the zeros in the fixed text" {
   (kind, zero) = each(("number", "0000"), ("amount 0", "0   "), ("amount .2", "0.00"))
   fields = "id 2 account\nbonus 4 {kind}\nnet 3 wage 0"
   lines = ["17{each("    ", "N/A ")}567", "17|000|567", "25{zero}308", "25|000|308"]
-  expect questions(fields, lines) == [
-    "bonus: it's blank, bad or zero in every example, so zeros in the fixed text could stand for it. Give an example whose bonus isn't zero.",
-  ]
+  expect questions(fields, lines) == ["bonus: {no_digit}"]
 }
 
-test "an example with a bonus shows whose zeros they are, and without zeros none is needed" {
+test "an example with a bonus shows whose zeros they are, and is needed even without zeros" {
   fields = "id 2 account\nbonus 3 amount 0\nnet 3 wage 0"
   lines = ["17   567", "17|000|567", "25000308", "25|000|308"]
   expect refusal(fields, lines + ["39250124", "39|000|124"]) == "accepted"
   expect refusal(fields, lines + ["39250124", "39|250|124"]).starts_with("line 1: bonus is blank")
-  expect refusal(fields, ["17   567", "17|567", "25000308", "25|308"]) == "accepted"
+  expect questions(fields, ["17   567", "17|567", "25000308", "25|308"]) == ["bonus: {no_digit}"]
 }
 
 test "so could a second account that has no digit from 1 to 9 in all the rest" {
@@ -162,19 +163,34 @@ test "so could a second account that has no digit from 1 to 9 in all the rest" {
   )
   fields = "id 2 account\nsavings 4 {kind}\nnet 3 wage 0"
   lines = ["17{bad}567", "17|0000|567", "25{unused}308", "25|0000|308"]
-  expect questions(fields, lines) == [
-    "savings: it's blank, bad or has no digit from 1 to 9 in every example, so zeros in the fixed text could stand for it. Give an example whose savings has such a digit.",
-  ]
+  expect questions(fields, lines) == ["savings: {no_digit}"]
 
-  // An example with such a digit shows whose zeros they are, and without zeros none is needed.
+  // An example with such a digit shows whose zeros they are, and is needed even without zeros.
   expect refusal(fields, lines + ["390070124", "39|0000|124"]) == "accepted"
   expect refusal(fields, lines + ["390070124", "39|0070|124"]).starts_with("line 1: savings ")
-  expect refusal(fields, ["17{bad}567", "17|567", "25{unused}308", "25|308"]) == "accepted"
+  expect questions(fields, ["17{bad}567", "17|567", "25{unused}308", "25|308"])
+    == ["savings: {no_digit}"]
 }
 
-test "a second account that's bad in no example isn't taken for the zeros in the fixed text" {
+test "a second account needs such a digit even if it's bad in no example" {
   fields = "id 2 account\nsavings 4 account\nnet 3 wage 0"
-  expect refusal(fields, ["17N/A 567", "17|0|567", "25CASH308", "25|0|308"]) == "accepted"
+  expect questions(fields, ["17N/A 567", "17|0|567", "25CASH308", "25|0|308"])
+    == ["savings: {no_digit}"]
+
+  // One that's sent needs none.
+  expect refusal(fields, ["17N/A 567", "17|N/A |567", "25CASH308", "25|CASH|308"]) == "accepted"
+}
+
+test "a digit in a bad value doesn't count" {
+  fields = "id 2 account\nbonus 3 amount 0\nnet 3 wage 0"
+  expect questions(fields, ["17-50567", "17|567", "25000308", "25|308"]) == ["bonus: {no_digit}"]
+}
+
+test "examples that no reading fits are refused, and not asked to show such a field" {
+  fields = "id 2 account\nbonus 3 amount 0\nnet 3 wage 0"
+  expect refusal(fields, ["17000567", "17|56", "25000308", "25|30"]).starts_with("nothing explains")
+  expect refusal(fields, ["00000567", "|567", "00000308", "|308"])
+    == "the provider's records don't hold a whole account number"
 }
 
 test "if no reading fits without the bad fields, they're named with their lines" {
