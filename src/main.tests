@@ -442,6 +442,12 @@ test "a field that the clerk skips needs no example with a digit" with scenarios
   })
 }
 
+test "the fine doesn't go out in place of the bonus" with scenarios {
+  fields = "account 6 account\nbonus 3 amount 0\nfine 3 amount 0\nnet 6 wage 2\n"
+  given = ["456789   000987654", "P456789X000Y987654", "123456500500214365", "P123456X500Y214365"]
+  expect_in_doubt(["bonus", "fine"], fields, given, "456789250100987654")
+}
+
 const bank_control: Str = embed "../demo/bank-control.txt"
 const bank_lines: Str = embed "../demo/bank-expected.txt"
 const mobile_lines: Str = embed "../demo/mobile-expected.txt"
