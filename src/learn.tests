@@ -310,6 +310,38 @@ test "a field with no real value in any example is asked about, whatever the pro
   expect questions(fields, [lines, office.example_with(workers[0], "8765")]) == []
 }
 
+test "a field that a provider could be writing in another's place is asked about" (_seed: u32) {
+  office = model.any_office()
+  sent = sim.one_of(office.provider.filter(column => column.width > 0)).field
+  workers = office.telling_workers()
+  var unpaid = copy workers[1]
+  unpaid.values[sent] = "0"
+
+  // The twin has the digits of the field that's sent, and something for "none" where that's zero.
+  (kind, point) = sim.one_of([
+    ("number", ""),
+    ("amount 2", ""),
+    ("amount .1", "."),
+    ("account", ""),
+    ("account", "-"),
+    ("numeric_account", ""),
+  ])
+  var lines = office.example_with(unpaid, sim.one_of(["", "N/A", "000"]).pad_end(60))
+  for worker in workers {
+    var cell = sim.one_of(["", "00"]) + worker.values[sent]
+    cell.insert(cell.size - 1, point)
+    lines.add(office.example_with(worker, cell.pad_start(60)))
+  }
+
+  fields = "{office.fields_file()}twin 60 {kind}"
+  named = questions(fields, [lines]).map(asked => asked.cut(':').0)
+  expect named.has("twin") and named.has("f{sent}")
+
+  // An example in which they differ settles it.
+  other = office.example_with(workers[1], "{workers[1].values[sent]}{point}7".pad_start(60))
+  expect questions(fields, [lines, other]) == []
+}
+
 test "a long example and a short one settle every doubt" (_seed: u32) {
   office = model.any_office()
   mapping = learned(office.fields_file(), [office.examples_file(office.telling_workers())])
