@@ -54,6 +54,8 @@ As in the payroll, a field that isn't sent may be blank in an example, or hold s
 
 A number, an amount or an account that isn't sent is in doubt, unless some example has a good value for it with a digit from 1 to 9. Otherwise whatever the provider writes for "none" would pass for fixed text. Give such an example, or make its kind `skip` if it's never sent.
 
+A number, an amount or an account is also in doubt if it has the same digits as a field that's sent in every example, leading zeros apart and taking a bad value as zero. A bonus of blank and 500 could be what the provider writes, as well as a fine of 0 and 500. Both are named, so give an example in which they differ.
+
 ## Headers and trailers
 `--control FILE` names the lines that go before and after the workers. With `--control demo/bank-control.txt --set date=20270107`, the demo's bank gets two:
 
@@ -115,6 +117,7 @@ Only tested:
 - Good records and good examples are accepted, and a bad record's message names the right line.
 - What the columns of a text that may be cut hold, for any worker.
 - An account or an amount that's the same in every example isn't sent for everyone as mangled fixed text.
+- A number, an amount or an account that has the same digits as a field that's sent is asked about.
 - Giving the examples that are asked for settles the doubts, and a payroll line that's asked for is accepted as one.
 - A value that needs more columns, padding or decimals than the examples show gets a request for another example. That it isn't converted is proved, unless it's a cut text.
 - Learning never converts a record differently from the provider. This uses generated layouts and a separate model, and a script compares a million records with awk's.

@@ -75,18 +75,57 @@ fn question(move: Move, rival: Move?) -> Text {
   "{opening} or {other.field.name}. Give an example in which those two are quite different."
 }
 
+// Asks about the fields that the provider could be sending, though no other reading shows it.
+pub fn about_values(sent: [Move], layout: Layout, examples: Examples) -> List<Doubt> {
+  claim if result.is_empty() {
+    every field in layout.fields {
+      not is_figure(field) or is_sent(field, sent) or examples.shows_digit(field)
+    }
+  }
+
+  var doubts = List<Doubt>()
+  for field in layout.fields {
+    if could_be_hidden(field, sent, examples) {
+      doubts.push(Doubt {
+        field: field.name,
+        question: "no example has a good value for it with a digit from 1 to 9, so none shows whether "
+          + "it's sent. Give an example that has one, or make its kind skip if it's never sent.",
+      })
+    } else if twin_of(field, sent, layout, examples) is some(twin) {
+      doubts.push(Doubt {
+        field: field.name,
+        question: "it has the same digits as {twin.name} in every example, taking a blank or a bad "
+          + "value as zero. Give an example in which those two differ.",
+      })
+    }
+  }
+
+  doubts
+}
+
 // A provider may write anything for a value that's missing or zero, and that passes for fixed text.
 // So only an example with a real value shows that a field isn't sent.
-pub fn about_unsent(sent: [Move], layout: Layout, examples: Examples) -> List<Doubt> {
-  layout.fields
-    .filter(field => is_figure(field) and sent.all(move => move.field != field))
-    .filter(field => not examples.pairs.any(pair => pair.has_digit(field)))
-    .map(field => Doubt {
-      field: field.name,
-      question: "no example has a good value for it with a digit from 1 to 9, so none shows whether "
-        + "it's sent. Give an example that has one, or make its kind skip if it's never sent.",
-    })
+fn could_be_hidden(field: Field, sent: [Move], examples: Examples) -> Bool {
+  is_figure(field) and not is_sent(field, sent) and not examples.has_digit(field)
 }
+
+fn twin_of(field: Field, sent: [Move], layout: Layout, examples: Examples) -> Field? {
+  layout.fields.first_where(other => {
+    could_pass_for(field, other, sent, examples) or could_pass_for(other, field, sent, examples)
+  })
+}
+
+// A provider may write zeros for a bad value. Such a field has no moves to rival another's, so the
+// other would be sent in its columns.
+fn could_pass_for(field: Field, other: Field, sent: [Move], examples: Examples) -> Bool {
+  field != other
+    and is_figure(field)
+    and is_sent(other, sent)
+    and examples.pairs.all(pair => pair.digits(field) == pair.digits(other))
+    and examples.has_digit(field)
+}
+
+fn is_sent(field: Field, sent: [Move]) -> Bool { sent.any(move => move.field == field) }
 
 // Whether it's a number, an amount or an account. The wage is always good, and always sent.
 fn is_figure(field: Field) -> Bool {

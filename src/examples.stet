@@ -1,6 +1,7 @@
 // The clerk's examples: a source record on one line, and the provider's version on the next.
 import ./layout { Field, Layout }
 import ./mapping { LineEnding }
+import ./records
 import ./values
 
 pub data Example { source: List<u8>, wanted: List<u8>, source_line: Size, wanted_line: Size }
@@ -13,9 +14,12 @@ pub fn Example.value(self, field: Field) -> [u8]? {
   cell[span.start..span.end]
 }
 
-// Whether a field of the source record is good, and has a digit from 1 to 9.
-pub fn Example.has_digit(self, field: Field) -> Bool {
-  @value(field) is not none and field.cell(@source).any(byte => byte is '1'..='9')
+// A field's digits, without leading zeros. It has none if it's zero or bad.
+pub fn Example.digits(self, field: Field) -> List<u8> {
+  value = @value(field) else return []
+  value[value.find_where(byte => byte is '1'..='9') else value.size..].filter(
+    byte => byte.is_digit()
+  )
 }
 
 fn Example.complaint(self, field: Field) -> Text {
@@ -36,6 +40,22 @@ pub fn Examples.can_send(self, field: Field) -> Bool {
 pub fn Examples.complaints(self, layout: Layout) -> List<Text> {
   layout.fields.filter_map(field => {
     (try @pairs.first_where(pair => pair.value(field) is none)).complaint(field)
+  })
+}
+
+// Whether some example has a good value for the field, with a digit from 1 to 9.
+pub spec fn Examples.shows_digit(self, field: Field) -> Bool {
+  any pair in @pairs {
+    values.is_readable(field, field.cell_in(pair.source))
+      and records.has_nonzero_digit(field.cell_in(pair.source))
+  }
+}
+
+pub fn Examples.has_digit(self, field: Field) -> Bool {
+  claim result == @shows_digit(field)
+
+  @pairs.any(pair => {
+    pair.value(field) is not none and field.cell(pair.source).any(byte => byte is '1'..='9')
   })
 }
 

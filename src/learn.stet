@@ -7,7 +7,6 @@ import ./fits { Candidate, Piece }
 import ./layout { Layout }
 import ./mapping { Mapping }
 import ./moves { Move, too_large }
-import ./records
 import ./values
 
 pub data NoMapping { message: Text }
@@ -80,10 +79,7 @@ pub fn learn(layout: Layout, examples: Examples) -> Mapping {
   // one.
   claim every field in layout.fields {
     if succeeds and field.kind is :number | :amount | :account | :numeric_account {
-      (any move in result.moves { move.field == field }) or any pair in examples.pairs {
-        values.is_readable(field, field.cell_in(pair.source))
-          and records.has_nonzero_digit(field.cell_in(pair.source))
-      }
+      (any move in result.moves { move.field == field }) or examples.shows_digit(field)
     }
   }
 
@@ -127,7 +123,7 @@ pub fn learn(layout: Layout, examples: Examples) -> Mapping {
 
   if not found.is_empty() {
     settled = moves.filter(move => found.all(doubt => doubt.field != move.field.name))
-    fail Doubtful { doubts: found + doubts.about_unsent(settled, layout, examples) }
+    fail Doubtful { doubts: found + doubts.about_values(settled, layout, examples) }
   }
 
   if moves.any(move => move.is_too_large(move.width)) { fail NoMapping { message: too_large } }
@@ -142,7 +138,7 @@ pub fn learn(layout: Layout, examples: Examples) -> Mapping {
   if not gives_examples(learned, examples) { panic("a chain of pieces gives every example") }
 
   hidden =
-    doubts.in_fixed_text(learned, layout, examples) + doubts.about_unsent(moves, layout, examples)
+    doubts.in_fixed_text(learned, layout, examples) + doubts.about_values(moves, layout, examples)
   if not hidden.is_empty() { fail Doubtful { doubts: hidden } }
   learned
 }

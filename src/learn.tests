@@ -193,6 +193,22 @@ test "examples that no reading fits are refused, and not asked to show such a fi
     == "the provider's records don't hold a whole account number"
 }
 
+test "a bonus and a fine that differ only by a blank are in doubt, until they really differ" {
+  fields = "id 2 account\nbonus 3 amount 0\nfine 3 amount 0\nnet 3 wage 0"
+  lines = ["17   000567", "17|000|567", "25500500308", "25|500|308"]
+  expect questions(fields, lines) == [
+    "bonus: it has the same digits as fine in every example, taking a blank or a bad value as zero. Give an example in which those two differ.",
+    "fine: it has the same digits as bonus in every example, taking a blank or a bad value as zero. Give an example in which those two differ.",
+  ]
+  expect refusal(fields, lines + ["39250100124", "39|100|124"]) == "accepted"
+  expect refusal(fields, lines + ["39250100124", "39|250|124"])
+    .starts_with("line 1: bonus is blank")
+
+  // Zeros at the end count, and it doesn't matter if neither is sent.
+  expect refusal(fields, lines[..2] + ["25050500308", "25|500|308"]) == "accepted"
+  expect refusal(fields, [lines[0], "17|567", lines[2], "25|308"]) == "accepted"
+}
+
 test "if no reading fits without the bad fields, they're named with their lines" {
   fields = "id 2 number\nbank 4 account\nnet 3 wage 0"
   expect refusal(fields, ["171234567", "1234|567", "25    308", "    |308"]).starts_with(
