@@ -588,6 +588,14 @@ fn make_link(target: Path, at: Path) {
   })
 }
 
+fn rename(from: Path, to: Path) {
+  main_host().edit_disk(disk => {
+    with Fs, Disk, FileInfo, FileControl = edit disk {
+      expect Fs.rename(:path(from), :path(to)) is :done
+    }
+  })
+}
+
 test "the old file is kept, under the name that was typed, even if OUT is a link" with scenarios {
   (out, file) = (each("out", "link"), each("sent", "./sent", "sent in May"))
   with_tool(() => {
@@ -750,5 +758,85 @@ test "two runs that keep act as if one ran after the other, so neither's file is
       "{files} -y --keep sent",
       "fields examples other out -y --keep {each("sent", "also-sent")}",
     )
+  })
+}
+
+const last_operation = 100
+
+test "wherever OUT comes to lead, at any moment, the file that's kept is the one that's replaced"
+    with scenarios {
+  set_time_limit(120s)
+  operation = each(1..=last_operation)
+  (out, from, to): (Str, Path, Path) = each(
+    ("link", "to-january", "link"),
+    ("link", "to-nothing", "link"),
+    ("link", "to-sent", "link"),
+    ("link", "spare", "outbox"),
+    ("outbox/dec", "spare", "outbox"),
+    ("outbox/dec", "empty", "outbox"),
+    ("outbox/jan", "spare", "outbox"),
+    ("outbox/jan", "empty", "outbox"),
+  )
+  originals = [("outbox/dec", "December"), ("spare/dec", "Spare"), ("spare/jan", "January")]
+  with_tool(() => {
+    for (path, text) in originals { write_file(path, text) }
+    write_file("empty/other", "")
+    make_link("outbox/dec", "link")
+    make_link("spare/jan", "to-january")
+    make_link("spare/new", "to-nothing")
+    make_link("sent", "to-sent")
+    (outcome, change) = sim.pause_at_file_operation(
+      operation,
+      1m,
+      () => run_command("fields examples payroll {out} -y --keep sent"),
+      _ => {
+        if to.display() == "outbox" { rename("outbox", "moved") }
+        rename(from, to)
+      },
+    )
+
+    if operation == last_operation { expect change is none }  // So no operation was left out.
+    held = ["outbox", "spare", "moved"].flat_map(folder => {
+      ["dec", "jan", "new"].filter_map(name => read_file("{folder}/{name}"))
+    })
+
+    replaced = originals.map(original => original.1).filter(text => not held.has(text))
+    expect (outcome.exit_code, held.count(text => text == converted), replaced.size) is (
+      0,
+      1,
+      0 | 1,
+    ) | (2, 0, 0)
+    expect read_file("sent") == (replaced.first() else "last year")
+    expect outcome.stdout.contains("Kept the old file") == not replaced.is_empty()
+  })
+}
+
+test "a file that takes OUT's place is kept or left alone, until the rename itself" with scenarios {
+  has_old_file = each(true, false)
+  with_tool(() => {
+    var lost = 0
+    for operation in 1..=last_operation {
+      write_file("newer", "yesterday")
+      write_file("sent", "last year")
+      write_file("out", "last week")
+      if not has_old_file { rename("out", "gone") }
+      (outcome, change) = sim.pause_at_file_operation(
+        operation,
+        1m,
+        () => run_command("{files} -y --keep sent"),
+        _ => rename("newer", "out"),
+      )
+
+      if change is none { break }
+      expect operation < last_operation
+      if outcome.exit_code != 0 {
+        expect (outcome.exit_code, read_file("out")) == (2, "yesterday")
+      }
+
+      if read_file("out") != "yesterday" and read_file("sent") != "yesterday" { lost += 1 }
+    }
+
+    // No program can look at a name and replace it in one step.
+    expect lost == 1
   })
 }
