@@ -78,7 +78,7 @@ The reading shows these lines for approval, and they're printed again as saved. 
 ## Keeping the old file
 With `--keep FILE`, the file that OUT replaces is first copied to FILE, with its permissions, in place of whatever FILE held. If OUT or FILE is a link, it's followed, and stays. The last line printed is `Kept the old file as FILE`, or `No old file to keep` if OUT is new or is /dev/null.
 
-FILE changes only once the whole payroll has been converted, and OUT only once FILE is safely on the disk. If FILE can't be written, or is one of the inputs or OUT itself, that's exit 2, and OUT stays as it was. FILE holds just one old file, so give each run a new name to keep them all.
+FILE changes only once the whole payroll has been converted, and OUT only once FILE is safely on the disk. If FILE can't be written, or is one of the inputs or OUT itself, that's exit 2, and OUT stays as it was. So it is if OUT's link or folder is changed during the conversion, so that it no longer leads to the file that would be replaced, or if that file changes while it's copied. Then FILE stays as it was too. FILE holds just one old file, so give each run a new name to keep them all.
 
 ## Exit codes
 0 converted, 1 a mistake in a file's contents, a payroll with no records or a slot that's too narrow, 2 a wrong argument or value, or a file that can't be read or written, 3 another example is needed, 4 not approved. With 2, OUT may already hold the whole new file, if only its last sync or the printing of the totals failed, and FILE may already hold the old one.
@@ -104,7 +104,7 @@ Proved, of the vector code that converts the payroll as well as the plain code:
 - **Headers and trailers have the same count and total as "After".** Each is one line, with its text as given. A slot's digits spell the whole count, number of lines or wage total, with any point in its place. The headers exactly fill the room that's left for them.
 - **It never guesses between two readings.** If two fit the examples and differ in where or how a field is written, the command stops and names that field. It may refuse the examples instead, if one has a bad field and neither reading holds both the wage and an account. A reading here is made of fixed text and of fields that are good in every example, with no more columns, padding or decimals than some example shows. The `0.` before an amount with no whole part counts as fixed text (see NOTES.md).
 - **Nothing is written until the reading is approved,** and the mapping, headers and trailers that are used are those that the reading describes. OUT is written only if a check made after the approval finds that it's none of the inputs, which include the control file. That check can't see which file a pipe comes from.
-- **FILE is written only with `--keep`,** after the approval, and only if a check finds that it's neither an input nor OUT. Keeping succeeds only if no old file was found, or the copy succeeded. Finding the old file, what the copy holds, and that it's made after the conversion and before OUT is replaced, are only tested.
+- **FILE is written only with `--keep`,** after the approval, and only if a check finds that it's neither an input nor OUT. Keeping succeeds only if no old file was found, or the copy succeeded, and a last look at where the new file goes found just that file, or nothing. That it looks in the right place, what the copy holds, and that it's made after the conversion and before OUT is replaced, are only tested.
 
 Checked on every run, and the output is saved only if these hold:
 - The learned mapping gives back every example.
@@ -126,4 +126,5 @@ Only tested:
 - On one core, or however several take turns, the saved file has each line once, in its place, and the workers' lines are the same with a control file as without.
 - After a kill, a power cut or a failing disk, the output is the old file or the whole new one.
 - With `--keep`, FILE gets the old file's bytes and permissions, OUT gets the same bytes as without it, and exit 1, 3 or 4 changes neither. After a kill, a power cut or a failing disk, the old file is whole in one of them.
+- Whenever OUT's link or folder changes, the file that's kept is the one that's replaced, or else neither changes.
 - Two runs with `--keep` that replace the same file at once act as if one ran after the other.

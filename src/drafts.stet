@@ -1,30 +1,70 @@
-// Saves a file in the steps that `io.save` takes, but lets several cores write it, with no copying.
+// Saves a file in the steps that `io.save` takes, but lets several cores write it, with no copying,
+// and can say which file it's about to replace.
+import file_details
 import io
-import system { FsError }
+import system { FileName, FsError }
 
-// A link, a device or a folder's name is left to `io.save_with`, which follows or refuses it.
-pub fn can_save(path: Path) -> Bool {
-  name = path.name() else return false
-  text = path.display()
-  is_device =
-    text.starts_with("/sys/") or (text.starts_with("/dev/") and not text.starts_with("/dev/shm/"))
-  text.ends_with("{name}") and not is_device and (io.stat_no_follow(path)?.kind else :file) is :file
+// Where a draft will go. Its folder is open, so this is the same place whatever becomes of the
+// links and the folders that led to it.
+pub type Place { folder: io.File, path: Path }
+
+// What's there now. A link isn't followed, since the draft would replace the link itself.
+pub fn Place.stat(self) -> io.Stat? {
+  match Fs.stat_path(:in_parent(@folder.handle.id(), @path)) {
+    :ok(found) => found
+    :failed(:missing) => none
+    :failed(reason) => fail io.error(@path, reason)
+  }
 }
 
-// `path` gets all that `fill` writes, durably, or else it keeps its old contents.
-pub fn save<E>(path: Path, fill: fn(io.File) fails E | io.Error) {
-  // If `fill` saves another file, that save answers for its own draft.
+// Whether `path` names a regular file or a new one, and not a link, a device or a folder.
+pub fn is_plain(path: Path) -> Bool {
+  file_name(path) is not none
+    and not is_device(path)
+    and (io.stat_no_follow(path)?.kind else :file) is :file
+}
+
+// It's none for a path such as "new/", which can only be a folder's.
+fn file_name(path: Path) -> FileName? {
+  name = try path.name()
+  if path.display().ends_with("{name}") { name } else { none }
+}
+
+fn is_device(path: Path) -> Bool {
+  text = path.display()
+  text.starts_with("/sys/") or (text.starts_with("/dev/") and not text.starts_with("/dev/shm/"))
+}
+
+// The file that `to` leads to gets all that `fill` writes, durably, or else it keeps its old
+// contents. `last_step` runs just before it's replaced, and can still stop that.
+pub fn save<E>(
+  to: Path,
+  fill: fn(io.File) fails E | io.Error,
+  last_step: fn(Place) fails E | io.Error,
+) {
+  // If `last_step` saves another file, that save answers for its own draft.
   claim before Disk.publish(published, _, _) {
     any io.File.sync(synced) returned _ { synced.handle == published }
   } except [save]
 
-  name = path.name() else fail io.error(path, :invalid)
-  folder = match Disk.open_to_change(:path(path)) {
-    :ok(handle) => io.File.of(handle, path.display())
+  path = file_details.resolve_link(to) catch io.Error { reason: :denied, .. } {
+    fail io.Error {
+      path: "{to.display()} (it's a link that this program can't follow)",
+      reason: :denied,
+    }
+  }
+
+  name = file_name(path) else fail io.error(path, :invalid)
+  if is_device(path) {
+    fail io.Error { path: "{path.display()} (it's a pipe or a device)", reason: :invalid }
+  }
+
+  place = match Disk.open_to_change(:path(path)) {
+    :ok(handle) => Place { folder: io.File.of(handle, path.display()), path }
     :failed(reason) => fail io.error(path, reason)
   }
 
-  draft = match Disk.draft(folder.handle, name.bytes, :writable, none) {
+  draft = match Disk.draft(place.folder.handle, name.bytes, :writable, none) {
     :ok(handle) => io.File.of(handle, path.display())
     :failed(reason) => fail io.error(path, reason)
   }
@@ -32,6 +72,7 @@ pub fn save<E>(path: Path, fill: fn(io.File) fails E | io.Error) {
   {
     fill(draft)
     draft.sync()
+    last_step(place)
     match Disk.publish(draft.handle, false, false) {
       :done => {}
       :failed(reason) => fail draft.error(reason)
@@ -43,5 +84,5 @@ pub fn save<E>(path: Path, fill: fn(io.File) fails E | io.Error) {
   }
 
   // Some disks can't sync a folder.
-  folder.sync() catch io.Error { reason: :invalid | :unsupported, .. } {}
+  place.folder.sync() catch io.Error { reason: :invalid | :unsupported, .. } {}
 }

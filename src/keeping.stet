@@ -24,13 +24,18 @@ pub fn open_in_turn(path: Path) -> io.File? {
 
 // Gives `path` the bytes and the permissions of `original`, durably, or else leaves it as it was.
 // `io.copy_file` wouldn't do, since it leaves a file with the permissions that it had.
-pub fn copy_to(original: io.File, path: Path) {
+// `last_step` runs once the copy is whole, and can still stop it.
+pub fn copy_to<E>(original: io.File, path: Path, last_step: fn() fails E | io.Error) {
   target = file_details.resolve_link(path)
-  if not drafts.can_save(target) { fail io.error(path, :not_file) }
+  if not drafts.is_plain(target) { fail io.error(path, :not_file) }
 
-  drafts.save(target, draft => {
-    // These come first, so that the wages are never in a file that more people may read.
-    if not file_details.copy_permissions(original, draft) { fail draft.error(:denied) }
-    original.fail_if_changed(() => original.read_with(chunk => draft.add(chunk)))
-  })
+  drafts.save(
+    target,
+    draft => {
+      // These come first, so that the wages are never in a file that more people may read.
+      if not file_details.copy_permissions(original, draft) { fail draft.error(:denied) }
+      original.fail_if_changed(() => original.read_with(chunk => draft.add(chunk)))
+    },
+    _ => last_step(),
+  )
 }

@@ -13,7 +13,7 @@ test "the copy has exactly the original's bytes, in place of any others" (
 ) {
   io.save("out", contents)
   if earlier is some(bytes) { io.save("sent", bytes) }
-  copy_to(io.open("out"), "sent")
+  copy_to(io.open("out"), "sent", () => {})
   expect io.read("sent") == contents
   expect io.read("out") == contents
 }
@@ -21,7 +21,7 @@ test "the copy has exactly the original's bytes, in place of any others" (
 test "so has one that takes many reads" {
   contents = List.filled_by(600_001, at => u8(at % 251))
   io.save("out", contents)
-  copy_to(io.open("out"), "sent")
+  copy_to(io.open("out"), "sent", () => {})
   expect io.read("sent") == contents
 }
 
@@ -32,7 +32,7 @@ test "it has the original's permissions, whatever the umask or the file that it 
   file_details.chmod("out", mode)
   if each(true, false) { io.save("sent", "last year") }
 
-  copy_to(io.open("out"), "sent")
+  copy_to(io.open("out"), "sent", () => {})
   expect permissions("sent") == (mode, 7)
 }
 
@@ -41,7 +41,7 @@ test "a link is followed, even to a file that isn't there yet, and stays" {
   if each(true, false) { io.save("sent", "last year") }
   file_details.make_symlink("sent", "link")
 
-  copy_to(io.open("out"), "link")
+  copy_to(io.open("out"), "link", () => {})
   expect io.read_text("sent") == "last week"
   expect file_details.link_target("link") == "sent".bytes
 }
@@ -54,7 +54,7 @@ test "what can't hold a copy is refused, and nothing is left behind" {
   file_details.chmod("sealed", 0o444)
 
   path: Path = each("nowhere/sent", "folder", "new/", "/dev/null", "null", "sealed")
-  expect copy_to(io.open("out"), path) fails io.Error { .. }
+  expect copy_to(io.open("out"), path, () => {}) fails io.Error { .. }
   expect io.list_names(".") == ["folder", "null", "out", "sealed"]
   expect io.read_text("sealed") == "last year"
 }
@@ -63,7 +63,7 @@ test "a disk that fills up leaves the earlier copy" {
   io.save("out", "last week".repeat(1000))
   io.save("sent", "last year")
   Fs.free_bytes = 100
-  expect copy_to(io.open("out"), "sent") fails io.Error { reason: :full, .. }
+  expect copy_to(io.open("out"), "sent", () => {}) fails io.Error { reason: :full, .. }
   expect io.read_text("sent") == "last year"
   expect io.list_names(".") == ["out", "sent"]
 }
@@ -82,6 +82,6 @@ test "a disk that gives every file the same permissions can hold a copy" {
   Fs.fixed_mode = 0o755
   Fs.user = each(0, 1000)
   io.save("/tmp/out", "last week")
-  copy_to(io.open("/tmp/out"), "/tmp/sent")
+  copy_to(io.open("/tmp/out"), "/tmp/sent", () => {})
   expect io.read_text("/tmp/sent") == "last week"
 }

@@ -5,7 +5,7 @@ import system
 import ./blocks { Balance }
 import ./control { BadControl, BadValues, Control }
 import ./doubts { Doubtful }
-import ./drafts
+import ./drafts { Place }
 import ./examples { BadExamples }
 import ./frames { Frame, TooNarrow }
 import ./keeping
@@ -44,6 +44,9 @@ type Stop = out_is_an_input | not_approved
 
 data CantKeep { file: cli.File, reason: Text }
 
+// The file that would be replaced isn't the one that OUT led to when that was opened to be kept.
+data OutChanged {}
+
 // What has become of the file that OUT replaces. Once it's kept it stays open, to hold the turn.
 type OldFile = untouched | being_kept | kept(io.File) | missing
 
@@ -80,7 +83,7 @@ fn run(options: Options) {
   }
 
   // So has FILE, which is written only if that was asked for, approved and the payroll converted.
-  claim before keeping.copy_to(_, kept) {
+  claim before keeping.copy_to(_, kept, _) {
     options.keep is some(file)
       and kept == file.path()
       and is_approved returned true
@@ -115,13 +118,13 @@ fn run(options: Options) {
   {
     if records.size() is some(size)
         and shares.divide(mapping, size) is some(division)
-        and drafts.can_save(out) {
-      balance = shares.save(mapping, frame, file, size, division, out, () => {
-        prepare_to_replace(options, opened, edit old_file)
+        and drafts.is_plain(out) {
+      balance = shares.save(mapping, frame, file, size, division, out, place => {
+        prepare_to_replace(options, opened, place, edit old_file)
       })
     } else {
-      balance = payroll.save(mapping, frame, edit records, out, () => {
-        prepare_to_replace(options, opened, edit old_file)
+      balance = payroll.save(mapping, frame, edit records, out, place => {
+        prepare_to_replace(options, opened, place, edit old_file)
       })
     }
   } catch failure {
@@ -140,45 +143,83 @@ fn run(options: Options) {
 }
 
 // The last step before OUT is replaced. Nothing but a failing disk can stop the run after it.
-fn prepare_to_replace(options: Options, opened: io.Stat, edit old_file: OldFile) {
-  claim before keeping.copy_to(_, _) { payroll.check_unchanged returned _ }
+fn prepare_to_replace(
+  options: Options,
+  opened: io.Stat,
+  place: read Place?,
+  edit old_file: OldFile,
+) {
+  claim before keeping.copy_to(_, _, _) { payroll.check_unchanged returned _ }
 
   // It succeeds only if there's no old file, or that file has been copied to FILE.
   claim if succeeds and options.keep is some(file) {
     any keeping.open_in_turn(out) returned found {
       out == options.out.path()
-        and (found is none or any keeping.copy_to(original, kept) returned _ {
+        and (found is none or any keeping.copy_to(original, kept, _) returned _ {
           found?.handle == original.handle and kept == file.path()
         })
     }
   }
 
+  // And the last look at the new file's place found that very file there, or else nothing.
+  claim if succeeds and options.keep is not none {
+    any keeping.open_in_turn returned found {
+      last check_holds(_, expected) returned _ and match found {
+        none => expected is none
+        some(original) => any io.File.stat(opened_file) returned stat {
+          opened_file.handle == original.handle and expected == stat
+        }
+      }
+    }
+  }
+
   // The copy isn't made over the old file itself.
-  claim before keeping.copy_to(_, kept) { io.is_same_file(options.out.path(), kept) returned false }
+  claim before keeping.copy_to(_, kept, _) {
+    io.is_same_file(options.out.path(), kept) returned false
+  }
 
   payroll.check_unchanged(options.payroll.path(), opened)
   file = options.keep else return
   old_file = :being_kept
-  old_file = keep_old_file(options, file)
+  old_file = keep_old_file(options, file, place)
 }
 
-fn keep_old_file(options: Options, file: cli.File) -> OldFile {
+fn keep_old_file(options: Options, file: cli.File, place: read Place?) -> OldFile {
   out = options.out.path()
-  original = keeping.open_in_turn(out) else return :missing
+  original = keeping.open_in_turn(out) else {
+    check_holds(place, none)
+    return :missing
+  }
+
+  stat = original.stat()
+  check_holds(place, stat)
   {
     check_apart(options, file.path())
     if io.is_same_file(out, file.path()) { fail CantKeep { file, reason: "it's OUT itself" } }
-    keeping.copy_to(original, file.path())
+
+    // A copy takes a while, and FILE mustn't change if it has gone stale.
+    keeping.copy_to(original, file.path(), () => check_holds(place, stat))
   } catch failure {
     fail match failure {
       CantKeep(e) => e
+      OutChanged(e) => fail e
       Stop(_) => CantKeep { file, reason: "it's one of the inputs" }
       io.Error(e) if e.reason is :not_file => CantKeep { file, reason: "it isn't a regular file" }
       io.Error(e) => CantKeep { file, reason: "{e}" }
     }
   }
 
+  check_holds(place, stat)
   :kept(original)
+}
+
+// OUT's links and folders may have changed since the new file's place was chosen, and so may
+// what's there.
+fn check_holds(place: read Place?, expected: io.Stat?) {
+  claim if succeeds and place is not none { last Place.stat returned seen and seen == expected }
+
+  found = if place is some(known) { known.stat() } else { none }
+  if found != expected { fail OutChanged {} }
 }
 
 fn describe_kept(old_file: OldFile, file: cli.File) -> List<u8> {
@@ -255,6 +296,8 @@ fn main() -> u8 {
       io.Error(e) => report(2, "{e}")
       Stop(:out_is_an_input) => report(2, "{options.out} is one of the inputs, so it can't be OUT")
       CantKeep(e) => report(2, "can't keep the old file as {e.file.text()}: {e.reason}")
+      OutChanged(_) =>
+        report(2, "{options.out} changed while the command was running, so it wasn't replaced")
       Doubtful(doubtful) => ask_for_example(doubtful, options.examples)
       Stop(:not_approved) => report(4, "the reading wasn't approved. Nothing was written.")
     }

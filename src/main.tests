@@ -814,7 +814,7 @@ test "wherever OUT comes to lead, at any moment, the file that's kept is the one
 test "a file that takes OUT's place is kept or left alone, until the rename itself" with scenarios {
   has_old_file = each(true, false)
   with_tool(() => {
-    var lost = 0
+    var lost = 0, stopped_late = 0
     for operation in 1..=last_operation {
       write_file("newer", "yesterday")
       write_file("sent", "last year")
@@ -834,9 +834,13 @@ test "a file that takes OUT's place is kept or left alone, until the rename itse
       }
 
       if read_file("out") != "yesterday" and read_file("sent") != "yesterday" { lost += 1 }
+      if outcome.exit_code != 0 and read_file("sent") != "last year" { stopped_late += 1 }
     }
 
     // No program can look at a name and replace it in one step.
     expect lost == 1
+
+    // FILE stays as it was too, unless the file comes between FILE's rename and the last look.
+    expect stopped_late == if has_old_file { 3 } else { 0 }
   })
 }

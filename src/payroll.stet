@@ -5,6 +5,7 @@ import system
 import ./accounts
 import ./blocks { Balance, Outcome }
 import ./doubts { Doubt, Doubtful }
+import ./drafts { Place }
 import ./frames { Frame }
 import ./keeping
 import ./mapping { Mapping }
@@ -32,17 +33,17 @@ pub type Progress {
 }
 
 // Converts `input` on one core, and saves all of the result in its frame as `out`, or none of it.
-// `last_step` runs once all has been read, and can still stop the save.
+// `last_step` is told where that will go, if anywhere, and can still stop the save.
 pub fn save<E>(
   mapping: Mapping,
   frame: Frame,
   edit input: io.Reader,
   out: Path,
-  last_step: fn() fails E | BadPayroll | io.Error,
+  last_step: fn(read Place?) fails E | BadPayroll | io.Error,
 ) -> Balance {
   require input.position() == 0, input.end == system.no_limit
   claim before convert(used, _, _) { used == mapping }
-  claim before file_changes.save_by_writer(saved, _, _) { saved == out }
+  claim before drafts.save(saved, _, _) { saved == out } except [keeping.copy_to]
 
   // The headers and trailers are those of the lines that were converted.
   claim before Frame.fill(used, totals, ending) {
@@ -65,31 +66,35 @@ pub fn save<E>(
 
   claim never uses files except [
     files.read,
-    file_changes.save_by_writer,
+    drafts.save,
+    file_changes.write_from,
     Writer.add,
     Writer.rewrite,
     keeping.copy_to,
     keeping.open_in_turn,
   ]
 
-  // This is how a payroll is checked without being saved, and a Writer would refuse it.
+  // This is how a payroll is checked without being saved, and a device can't have a draft.
   if out.display() == "/dev/null" {
     checked = convert(mapping, edit input, _ => {})
     _ = frame.fill(checked.after, mapping.ending)
-    last_step()
+    last_step(none)
     return checked
   }
 
   var balance = Balance {}
-  file_changes.save_by_writer(out, draft => {
-    // The headers' numbers aren't known until the end, and a pipe can't be read twice.
-    draft.add(List.filled(frame.header_size(mapping.ending), u8(0)))
-    balance = convert(mapping, edit input, lines => draft.add(lines))
-    filled = frame.fill(balance.after, mapping.ending)
-    draft.add(filled.trailers)
-    draft.rewrite(0, filled.headers)
-    last_step()
-  })
+  drafts.save(
+    out,
+    draft => file_changes.write_from(draft, 0, writer => {
+      // The headers' numbers aren't known until the end, and a pipe can't be read twice.
+      writer.add(List.filled(frame.header_size(mapping.ending), u8(0)))
+      balance = convert(mapping, edit input, lines => writer.add(lines))
+      filled = frame.fill(balance.after, mapping.ending)
+      writer.add(filled.trailers)
+      writer.rewrite(0, filled.headers)
+    }),
+    place => last_step(place),
+  )
 
   balance
 }

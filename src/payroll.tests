@@ -70,7 +70,7 @@ fn plainly_converted(mapping: Mapping, payroll: Str) -> Text {
 fn shared_out(mapping: Mapping, payroll: Str, share_size: Size, read_size: Size) -> Text {
   io.save("payroll", payroll)
   division = Division { cores: 3, share_size, read_size, sync_size: 100, looks: 2 }
-  _ = shares.save(mapping, Frame {}, io.open("payroll"), payroll.size, division, "out", () => {})
+  _ = shares.save(mapping, Frame {}, io.open("payroll"), payroll.size, division, "out", _ => {})
   io.read("out").utf8_lossy()
 }
 
@@ -323,10 +323,10 @@ fn saved(mapping: Mapping, frame: Frame, payroll: Str, cores: Size) -> Text {
   io.save("out", "last week")
   if cores == 1 {
     var input = io.reader("payroll")
-    _ = save(mapping, frame, edit input, "out", () => {})
+    _ = save(mapping, frame, edit input, "out", _ => {})
   } else {
     division = Division { cores, share_size: 200, read_size: 99, sync_size: 100, looks: 2 }
-    _ = shares.save(mapping, frame, io.open("payroll"), payroll.size, division, "out", () => {})
+    _ = shares.save(mapping, frame, io.open("payroll"), payroll.size, division, "out", _ => {})
   }
 
   io.read_text("out")

@@ -5,7 +5,7 @@ import cores
 import io
 import tasks
 import ./blocks { Balance, Outcome }
-import ./drafts
+import ./drafts { Place }
 import ./frames { Frame }
 import ./keeping
 import ./mapping { Mapping }
@@ -49,7 +49,7 @@ const turn_passed = tasks.Notify.new()
 const sync_due = tasks.Notify.new()
 
 // Converts the first `size` bytes of `file`, and saves all of the result in its frame as `out`, or
-// none of it. `last_step` runs once all has been read, and can still stop the save.
+// none of it. `last_step` is told where that will go, and can still stop the save.
 pub fn save<E>(
   mapping: Mapping,
   frame: Frame,
@@ -57,7 +57,7 @@ pub fn save<E>(
   size: Size,
   division: Division,
   out: Path,
-  last_step: fn() fails E | BadPayroll | io.Error,
+  last_step: fn(read Place?) fails E | BadPayroll | io.Error,
 ) -> Balance {
   claim before Disk.publish(_, _, _) { convert returned _ } except [keeping.copy_to]
 
@@ -76,13 +76,16 @@ pub fn save<E>(
   } except [keeping.copy_to]
 
   var balance = Balance {}
-  drafts.save(out, draft => {
-    balance = convert(mapping, file, size, division, draft, frame.header_size(mapping.ending))
-    filled = frame.fill(balance.after, mapping.ending)
-    draft.add(filled.trailers)
-    draft.write_at(0, filled.headers)
-    last_step()
-  })
+  drafts.save(
+    out,
+    draft => {
+      balance = convert(mapping, file, size, division, draft, frame.header_size(mapping.ending))
+      filled = frame.fill(balance.after, mapping.ending)
+      draft.add(filled.trailers)
+      draft.write_at(0, filled.headers)
+    },
+    place => last_step(place),
+  )
 
   balance
 }

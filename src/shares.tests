@@ -26,7 +26,7 @@ fn framed(count: Size) -> Text {
 fn small_main() -> u8 {
   [from] = Env.args() else panic("the tests name one payroll")
   file = io.open("{from}") catch _ { return 1 }
-  _ = save(samples.bank(), samples.frame(), file, file.size(), tiny, "out", () => {}) catch _ {
+  _ = save(samples.bank(), samples.frame(), file, file.size(), tiny, "out", _ => {}) catch _ {
     return 1
   }
 
@@ -68,7 +68,7 @@ test "the shares stay in order, however the cores take turns"
       records(9).size,
       tiny,
       "out",
-      () => {},
+      _ => {},
     ) catch io.Error(_) {
       is_saved = false
     }
@@ -88,15 +88,9 @@ test "after a power cut, the cores leave the old file whole in OUT, or kept with
   changes = each(0..=30)
   Disk.power_loss_after = changes
   var is_saved = true
-  _ = save(
-    samples.bank(),
-    samples.frame(),
-    io.open("payroll"),
-    records(4).size,
-    tiny,
-    "out",
-    () => { keeping.copy_to(io.open("out"), "sent") },
-  ) catch io.Error(_) {
+  _ = save(samples.bank(), samples.frame(), io.open("payroll"), records(4).size, tiny, "out", _ => {
+    keeping.copy_to(io.open("out"), "sent", () => {})
+  }) catch io.Error(_) {
     is_saved = false
   }
 
@@ -121,12 +115,12 @@ test "the cores take just the size that they're given, and refuse a file that's 
     records(6).size,
     tiny,
     "out",
-    () => {},
+    _ => {},
   ) fails io.Error { reason: :busy, .. }
 
   expect io.list_names(".") == ["payroll"]
 
-  expect save(samples.bank(), Frame {}, file, records(4).size, tiny, "out", () => {}).after.workers
+  expect save(samples.bank(), Frame {}, file, records(4).size, tiny, "out", _ => {}).after.workers
     == 4
   expect io.read_text("out") == lines(4)
 }
