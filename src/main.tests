@@ -844,3 +844,44 @@ test "a file that takes OUT's place is kept or left alone, until the rename itse
     expect stopped_late == if has_old_file { 3 } else { 0 }
   })
 }
+
+// The mode and the group of everything in a folder, hidden or not.
+fn permissions_in(folder: Path) -> List<(Int, Int)> {
+  main_host().edit_disk(disk => {
+    with Fs, Disk, FileInfo, FileControl = edit disk {
+      opened = io.Folder.open_to_read(folder)
+      :ok(entries) = FileInfo.read_folder(opened.handle) else panic("it's a folder")
+      entries.map(entry => {
+        found = file_details.metadata_in(opened, entry.name.utf8_lossy()) else panic("it's listed")
+        (found.mode, found.group)
+      })
+    }
+  })
+}
+
+fn set_permissions(path: Path, mode: Int, group: Int) {
+  main_host().edit_disk(disk => {
+    with Fs, Disk, FileInfo, FileControl = edit disk {
+      file_details.chown(path, none, group)
+      file_details.chmod(path, mode)
+    }
+  })
+}
+
+test "the copy of a private file is private from the start" with scenarios {
+  operation = each(1..=last_operation)
+  with_tool(() => {
+    set_permissions("out", 0o600, 0)
+    write_file("archive/november", "November")
+    set_permissions("archive/november", 0o600, 0)
+    (outcome, seen) = sim.pause_at_file_operation(
+      operation,
+      1m,
+      () => run_command("{files} -y --keep archive/sent"),
+      _ => permissions_in("archive"),
+    )
+
+    expect outcome.exit_code == 0
+    if seen is some(found) { expect found.all(((mode, _)) => mode == 0o600) }
+  })
+}
