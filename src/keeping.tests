@@ -85,3 +85,13 @@ test "a disk that gives every file the same permissions can hold a copy" {
   copy_to(io.open("/tmp/out"), "/tmp/sent", () => {})
   expect io.read_text("/tmp/sent") == "last week"
 }
+
+test "but not if those would open it to more people" {
+  io.save("out", "last week")
+  io.save("sent", "last year")
+  file_details.chmod("out", 0o640)
+  Fs.fixed_mode = each(0o644, 0o660, 0o777)
+  expect copy_to(io.open("out"), "sent", () => {}) fails io.Error { reason: :denied, .. }
+  expect io.read_text("sent") == "last year"
+  expect io.list_names(".") == ["out", "sent"]
+}

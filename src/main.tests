@@ -3,7 +3,7 @@ import file_details
 import sim
 import server/scenarios {
   CommandResult, becomes_true, check_all_or_nothing, check_concurrent, main_host, power_loss,
-  read_file, run_command, start_command, write_file,
+  read_file, remove_file, run_command, start_command, write_file,
 }
 
 fn with_tool(scene: fn()) {
@@ -883,5 +883,43 @@ test "the copy of a private file is private from the start" with scenarios {
 
     expect outcome.exit_code == 0
     if seen is some(found) { expect found.all(((mode, _)) => mode == 0o600) }
+  })
+}
+
+test "at no moment is it open to more people, whatever the umask or the file that it replaces"
+    with scenarios {
+  set_time_limit(120s)
+  (mode, umask) = (each(0o600, 0o640, 0o604), each(0o022, 0))
+  earlier: (Int, Int)? = each(none, (0o644, 0), (0o660, 9), (0o666, 7))
+  with_tool(() => {
+    main_host().edit_disk(disk => disk.default_umask = umask)
+    for operation in 1..=last_operation {
+      set_permissions("out", mode, 7)
+      write_file("archive/sent", "last year")
+      match earlier {
+        some((its_mode, its_group)) => set_permissions("archive/sent", its_mode, its_group)
+        none => remove_file("archive/sent")
+      }
+
+      (outcome, seen) = sim.pause_at_file_operation(
+        operation,
+        1m,
+        () => run_command("{files} -y --keep archive/sent"),
+        _ => permissions_in("archive"),
+      )
+
+      expect (outcome.exit_code, permissions_in("archive")) == (0, [(mode, 7)])
+      found = seen else return
+      wider = found.filter(((seen_mode, group)) => {
+        // In another group, anyone could count as a member or as an outsider.
+        for_anyone = (mode >> 3) & mode & 0o7
+        allowed = if group == 7 { mode } else { 0o700 | (for_anyone << 3) | for_anyone }
+        (seen_mode & 0o077 & ~allowed) != 0
+      })
+
+      expect wider.is_empty() or (wider.size == 1 and wider.first() == earlier)
+    }
+
+    panic("an operation was left out")
   })
 }
