@@ -18,6 +18,7 @@ None.
 12. The new OUT is byte for byte what it would be without `--keep`.
 13. A decimal that no example has shown is never sent.
 14. With `--keep`, the file that's kept is the very one that's replaced.
+15. Its copy, even while it's a draft, is never open to more people than the old file is.
 
 ## Other rules
 - The clerk's choice of kind says whether an account's leading zeros count. A provider may pad an `account` with zeros, though `0123` and `123` then get the same columns.
@@ -51,6 +52,6 @@ None.
 - Which folder and name the new file goes to is settled as the conversion begins. With `--keep`, a file that's put there while the payroll converts is the one that's kept. If OUT's link or folder changes once the old file has been opened, the run goes on, since that file is still the one that's replaced.
 - FILE counts as one that can't be written if it's one of the inputs (rule 6), or if it's OUT itself, a pipe or a device such as /dev/null (rule 11). That goes for any name or link that leads to them, even a hard link.
 - If FILE is a link, the file that it leads to gets the old file, and the link stays. FILE's folder isn't created, and a FILE that's read-only isn't replaced.
-- The permissions that FILE gets are the old file's group, its access list and its bits for reading, writing and running.
+- The permissions that FILE gets are the old file's group, its access list and its bits for reading, writing and running. FILE counts as one that can't be written if its disk ignores those, and would let more people read or write it.
 - Two runs with `--keep` take turns at an old file, so the second keeps the first one's output. They don't if there's no old file or the disk has no locks, and a run without `--keep` never waits. Then a run with `--keep` that sees the file change under it ends with exit 2, and otherwise the last to finish wins.
 - A run that's interrupted or killed can leave a hidden, partial draft beside the output or FILE. The next run that saves that file removes it.

@@ -76,7 +76,7 @@ Numbers are padded with zeros. If a slot ends with `spaces`, as in `{total 13 . 
 The reading shows these lines for approval, and they're printed again as saved. The payroll itself has no header or trailer.
 
 ## Keeping the old file
-With `--keep FILE`, the file that OUT replaces is first copied to FILE, with its permissions, in place of whatever FILE held. If OUT or FILE is a link, it's followed, and stays. The last line printed is `Kept the old file as FILE`, or `No old file to keep` if OUT is new or is /dev/null.
+With `--keep FILE`, the file that OUT replaces is first copied to FILE, with its permissions, in place of whatever FILE held. The copy is never open to more people than the old file is, even while it's being made. If OUT or FILE is a link, it's followed, and stays. The last line printed is `Kept the old file as FILE`, or `No old file to keep` if OUT is new or is /dev/null.
 
 FILE changes only once the whole payroll has been converted, and OUT only once FILE is safely on the disk. If FILE can't be written, or is one of the inputs or OUT itself, that's exit 2, and OUT stays as it was. So it is if OUT's link or folder is changed during the conversion, so that it no longer leads to the file that would be replaced, or if that file changes while it's copied. Then FILE stays as it was too. FILE holds just one old file, so give each run a new name to keep them all.
 
@@ -127,4 +127,5 @@ Only tested:
 - After a kill, a power cut or a failing disk, the output is the old file or the whole new one.
 - With `--keep`, FILE gets the old file's bytes and permissions, OUT gets the same bytes as without it, and exit 1, 3 or 4 changes neither. After a kill, a power cut or a failing disk, the old file is whole in one of them.
 - Whenever OUT's link or folder changes, the file that's kept is the one that's replaced, or else neither changes.
+- The copy's mode and group never open it to more people than the old file's do.
 - Two runs with `--keep` that replace the same file at once act as if one ran after the other.

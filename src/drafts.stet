@@ -2,7 +2,13 @@
 // and can say which file it's about to replace.
 import file_details
 import io
-import system { FileName, FsError }
+import system { FileName, FsError, Overwrite }
+
+// The permissions that a draft starts with. Whoever opens it then can read all that it ever gets.
+pub table Access | overwrite: Overwrite | mode: Int? {
+  inherited      | :writable            | none  // Those of the file that it replaces, or of any new file.
+  private        | :any_file            | 0o600
+}
 
 // Where a draft will go. Its folder is open, so this is the same place whatever becomes of the
 // links and the folders that led to it.
@@ -14,6 +20,19 @@ pub fn Place.stat(self) -> io.Stat? {
     :ok(found) => found
     :failed(:missing) => none
     :failed(reason) => fail io.error(@path, reason)
+  }
+}
+
+// A private draft takes nothing from the file that it replaces, so the system doesn't look at
+// whether that may be written.
+fn Place.check_writable(self, name: FileName) {
+  match FileControl.check_write_access_in(@folder.handle, name.bytes, true) {
+    :done => {}
+    :failed(reason) => fail io.error(@path, reason)
+    :unsupported => if file_details.metadata(@path, false) is some(found)
+        and (found.mode & 0o200) == 0 {
+      fail io.error(@path, :denied)
+    }
   }
 }
 
@@ -39,6 +58,7 @@ fn is_device(path: Path) -> Bool {
 // contents. `last_step` runs just before it's replaced, and can still stop that.
 pub fn save<E>(
   to: Path,
+  access: Access,
   fill: fn(io.File) fails E | io.Error,
   last_step: fn(Place) fails E | io.Error,
 ) {
@@ -64,7 +84,8 @@ pub fn save<E>(
     :failed(reason) => fail io.error(path, reason)
   }
 
-  draft = match Disk.draft(place.folder.handle, name.bytes, :writable, none) {
+  if access is :private { place.check_writable(name) }
+  draft = match Disk.draft(place.folder.handle, name.bytes, access.overwrite, access.mode) {
     :ok(handle) => io.File.of(handle, path.display())
     :failed(reason) => fail io.error(path, reason)
   }
@@ -79,7 +100,7 @@ pub fn save<E>(
       else => fail draft.error(:other)
     }
   } catch failure {
-    _ = Disk.unlink(draft.handle)  // If this fails too, the next save removes the draft.
+    _ = Disk.unlink(draft.handle)  // If this fails too, a later save may remove the draft.
     fail failure
   }
 

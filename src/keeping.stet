@@ -31,11 +31,22 @@ pub fn copy_to<E>(original: io.File, path: Path, last_step: fn() fails E | io.Er
 
   drafts.save(
     target,
+    :private,
     draft => {
       // These come first, so that the wages are never in a file that more people may read.
-      if not file_details.copy_permissions(original, draft) { fail draft.error(:denied) }
+      copy_permissions(original, draft)
       original.fail_if_changed(() => original.read_with(chunk => draft.add(chunk)))
     },
     _ => last_step(),
   )
+}
+
+fn copy_permissions(original: io.File, draft: io.File) {
+  if not file_details.copy_permissions(original, draft) { fail draft.error(:denied) }
+
+  // Some disks give every file the same mode, and don't say so.
+  extra = file_details.metadata_of(draft).mode & ~file_details.metadata_of(original).mode
+  if (extra & 0o066) != 0 {
+    fail io.Error { path: "{draft.name} (its disk would open it to more people)", reason: :denied }
+  }
 }

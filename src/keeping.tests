@@ -59,6 +59,18 @@ test "what can't hold a copy is refused, and nothing is left behind" {
   expect io.read_text("sealed") == "last year"
 }
 
+test "a file that's read-only is refused even if the system can't be asked about it" {
+  io.save("out", "last week")
+  io.save("sent", "last year")
+  file_details.chmod("sent", 0o444)
+  FileControl.check_write_access_in.answer_next(:unsupported)
+  expect copy_to(io.open("out"), "sent", () => {}) fails io.Error { reason: :denied, .. }
+
+  FileControl.check_write_access_in.answer_next(:unsupported)
+  copy_to(io.open("out"), "new", () => {})
+  expect (io.read_text("sent"), io.read_text("new")) == ("last year", "last week")
+}
+
 test "a disk that fills up leaves the earlier copy" {
   io.save("out", "last week".repeat(1000))
   io.save("sent", "last year")

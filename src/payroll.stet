@@ -43,7 +43,7 @@ pub fn save<E>(
 ) -> Balance {
   require input.position() == 0, input.end == system.no_limit
   claim before convert(used, _, _) { used == mapping }
-  claim before drafts.save(saved, _, _) { saved == out } except [keeping.copy_to]
+  claim before drafts.save(saved, _, _, _) { saved == out } except [keeping.copy_to]
 
   // The headers and trailers are those of the lines that were converted.
   claim before Frame.fill(used, totals, ending) {
@@ -85,6 +85,7 @@ pub fn save<E>(
   var balance = Balance {}
   drafts.save(
     out,
+    :inherited,
     draft => file_changes.write_from(draft, 0, writer => {
       // The headers' numbers aren't known until the end, and a pipe can't be read twice.
       writer.add(List.filled(frame.header_size(mapping.ending), u8(0)))

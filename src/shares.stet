@@ -78,6 +78,7 @@ pub fn save<E>(
   var balance = Balance {}
   drafts.save(
     out,
+    :inherited,
     draft => {
       balance = convert(mapping, file, size, division, draft, frame.header_size(mapping.ending))
       filled = frame.fill(balance.after, mapping.ending)
