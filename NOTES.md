@@ -1,9 +1,11 @@
 # Notes
 
 ## Open questions
-None.
+- **Should two fields with the same digits be in doubt if neither is ever bad?** They are now, even if both are sent, as a code `A12` and an id `12` would be. The ticket's case had a blank, but its rule doesn't ask for one.
 
 ## Rules that must always hold
+README.md's "Limits" has the known cases in which rules 1, 3, 6, 9, 11, 14 and 15 fall short.
+
 1. No account number or amount ever loses a significant digit.
 2. The wage total and the worker count are identical before and after.
 3. The command never guesses. If my examples fit two mappings, it names the doubtful field and asks for another example.
@@ -31,10 +33,10 @@ None.
 - Spaces on either side of a source value are padding.
 - A number has no sign or thousands separator. A number or an account that's sent can't be blank, and a wage has at most 18 significant digits.
 - A payroll record is bad if an account that's sent has no digit from 1 to 9, even one that's longer than the examples show. Nothing else about an account is judged, and an example isn't held to this. A wage of zero is sent.
-- Any payroll line that the command asks for is accepted as an example. As in the payroll, an example's field that isn't sent may be blank or hold something other than its kind. A payroll wage with too many digits is a bad record, and isn't asked for.
+- Any payroll line that the command asks for is accepted as an example, if it's copied from the payroll and the provider keeps its digits and decimals. As in the payroll, an example's field that isn't sent may be blank or hold something other than its kind. A payroll wage with too many digits is a bad record, and isn't asked for.
 - A field that's bad in some example can't be sent. If no reading fits without such fields, or none that holds the wage and an account, the examples are refused. The message names each of those fields with its first bad line, and then what didn't fit, since the cause may be another mistake.
 - Examples that no reading fits, or none that holds the wage and an account, are refused even if a field has no digit from 1 to 9, or has the same digits as another.
-- Two fields have the same digits whatever else is among them, so `05.00`, `5-00` and `A500` all match `500`. The one that's sent may be of any kind. They're in doubt even if neither is ever bad, or both are sent, but not just because neither ever has a digit from 1 to 9.
+- Two fields have the same digits whatever else is among them, so `05.00`, `5-00` and `A500` all match `500`. The one that's sent may be of any kind. They don't match just because neither ever has a digit from 1 to 9.
 - A field that's bad in every example is refused, since that points to a mistake in the fields file.
 - A record with a tab or any other byte below a space is refused. The first bad record stops the conversion.
 - Payroll lines may end with LF or CR LF, and the last needs no ending. Empty lines and a byte-order mark are passed over. Every output line ends as the provider's lines in the examples do.
@@ -49,9 +51,9 @@ None.
 - A payroll file that's edited or replaced after the command opens it, even while the question waits, is refused. That's judged by its size, its modification time and which file its name leads to. An edit that keeps all three isn't noticed, and can give a mix of old and new records.
 - An existing output file is replaced, once the whole payroll has been converted.
 - With `--keep FILE`, the old file is copied to FILE just before it's replaced. So a payroll that's bad or needs another example, or a slot that's too narrow, is reported ahead of a FILE that can't be written. A change to the payroll once the copy has begun doesn't stop the run, since it has all been read. If there's no old file, FILE isn't looked at.
-- Which folder and name the new file goes to is settled as the conversion begins. With `--keep`, a file that's put there while the payroll converts is the one that's kept. If OUT's link or folder changes once the old file has been opened, the run goes on, since that file is still the one that's replaced.
+- Which folder and name the new file goes to is settled as the conversion begins. With `--keep`, a file that's put there while the payroll converts is the one that's kept. If OUT's link or folder changes once the old file has been opened, the run goes on, since that file is still the one that's replaced. If that file itself changes just after FILE has been replaced, the run ends with exit 2 and OUT is left alone, but FILE has the copy.
 - FILE counts as one that can't be written if it's one of the inputs (rule 6), or if it's OUT itself, a pipe or a device such as /dev/null (rule 11). That goes for any name or link that leads to them, even a hard link.
 - If FILE is a link, the file that it leads to gets the old file, and the link stays. FILE's folder isn't created, and a FILE that's read-only isn't replaced.
 - The permissions that FILE gets are the old file's group, its access list and its bits for reading, writing and running. FILE counts as one that can't be written if its disk ignores those, and would let more people read or write it.
 - Two runs with `--keep` take turns at an old file, so the second keeps the first one's output. They don't if there's no old file or the disk has no locks, and a run without `--keep` never waits. Then a run with `--keep` that sees the file change under it ends with exit 2, and otherwise the last to finish wins.
-- A run that's interrupted or killed can leave a hidden, partial draft beside the output or FILE. The next run that saves that file removes it.
+- A run that's interrupted or killed can leave a hidden, partial draft beside the output or FILE. The next run that saves that file removes it if it can, but one that was written beside another run's may stay until it's deleted by hand.

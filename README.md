@@ -78,10 +78,34 @@ The reading shows these lines for approval, and they're printed again as saved. 
 ## Keeping the old file
 With `--keep FILE`, the file that OUT replaces is first copied to FILE, with its permissions, in place of whatever FILE held. The copy is never open to more people than the old file is, even while it's being made. If OUT or FILE is a link, it's followed, and stays. The last line printed is `Kept the old file as FILE`, or `No old file to keep` if OUT is new or is /dev/null.
 
-FILE changes only once the whole payroll has been converted, and OUT only once FILE is safely on the disk. If FILE can't be written, or is one of the inputs or OUT itself, that's exit 2, and OUT stays as it was. So it is if OUT's link or folder is changed during the conversion, so that it no longer leads to the file that would be replaced, or if that file changes while it's copied. Then FILE stays as it was too. FILE holds just one old file, so give each run a new name to keep them all.
+FILE changes only once the whole payroll has been converted, and OUT only once FILE has been saved and synced. If FILE can't be written, or is one of the inputs or OUT itself, that's exit 2, and OUT stays as it was. The file that's kept is the very one that's replaced: if OUT's link or folder is changed to lead to another file during the conversion, or the old file changes while it's copied, that's exit 2 too, and neither OUT nor FILE changes. FILE holds just one old file, so give each run a new name to keep them all.
+
+## Limits
+Check the reading and the printed totals, since most of these end with exit 0.
+
+What's sent:
+- **Part of a value can pass for fixed text.** If a provider takes only the end of a number or an account, and that's the same in every example, everyone gets it: with 2026 as `26` in each, 2027 goes out as `26`. Only "Not sent" shows it.
+- **An account only needs a digit from 1 to 9.** A spreadsheet's `1.23E+11`, `TBD 2027` and `CASH-1` are all paid. A provider that pads with zeros gets `123` and `0123` alike.
+- **Extra or missing workers show only in the totals.** A closing total line with a count in the account's columns is paid, a payroll that's given twice pays everyone twice, and a pipe that ends early between two lines is saved.
+- **`{total}` has the source's decimals.** If wages are whole taka and the provider adds `00` to each, write `{total 8}00`, or the total is a hundredth of the lines'.
+- **An edit that keeps the payroll's size and modification time** isn't noticed.
+- **Text that isn't valid UTF-8** may be cut inside a character, as when the source has already cut a name inside one. A payroll line that has such text is quoted with `�`, so copy it from the payroll and not from the message.
+
+Your files:
+- **A payroll that's piped in can be overwritten,** as by `cat p | rearrange … /dev/stdin p`.
+- **A provider's file can pass for a payroll,** if it has the same width and only digits. With PAYROLL and OUT the wrong way round, that replaces the real payroll.
+- **A second `--control` or `--keep` silently replaces the first.**
+- **An interrupted run can leave wages in a hidden draft,** named like `.out.….saving~`, beside OUT or FILE. The next save of that file usually removes it, but one from runs that overlapped can stay until you delete it.
+
+With `--keep`:
+- **Repeating a command loses the file that was sent,** since FILE then gets the first run's output. Look at OUT and FILE before you repeat one that ended with exit 2.
+- **It waits without a word** while any other program has OUT locked.
+- **A file that's put at OUT in the instant before it's replaced is lost.** So if there's no old file, two runs at once can both say so, and one's output is lost.
+- **FILE's folder isn't synced if you may write it but not read it.** If OUT is on another disk, a power cut can then lose the old file.
+- **Only the old file's own permissions are copied.** If it's private only because of its folder, put FILE in such a folder too.
 
 ## Exit codes
-0 converted, 1 a mistake in a file's contents, a payroll with no records or a slot that's too narrow, 2 a wrong argument or value, or a file that can't be read or written, 3 another example is needed, 4 not approved. With 2, OUT may already hold the whole new file, if only its last sync or the printing of the totals failed, and FILE may already hold the old one.
+0 converted, 1 a mistake in a file's contents, a payroll with no records or a slot that's too narrow, 2 a wrong argument or value, a file that can't be read or written, or an OUT that changes under `--keep`, 3 another example is needed, 4 not approved. With 2, OUT may already hold the whole new file, if only its last sync or the printing of the totals failed, and FILE may already hold the old one.
 
 ## Speed
 Records go through in batches. One pass finds the least and greatest byte in each of a batch's columns. That checks the lines, and often shows that one shuffle serves a field in every record. A payroll file of over about 1 MB is shared among three cores, while a fourth syncs the output. A pipe, or an OUT that's a link, gets one core. `--keep` adds the time that it takes to copy the old file, and no memory to speak of.
@@ -92,7 +116,7 @@ Records go through in batches. One pass finds the least and greatest byte in eac
 ## How sure it is
 The proofs start from the fields, the examples, the control file and its values as the command has parsed them. They stop before the workers' lines are handed to the output file, and don't follow the cores as they work together. What they say about a conversion supposes that it succeeds, and that the payroll doesn't change while it's read.
 
-They follow only the fields that the reading sends, so check its "Not sent" line. If the provider does something that the command doesn't know, such as dropping the decimals or part of an account, a wrong reading can still fit the examples.
+They don't show that a field that's left out should be, so check the reading's "Not sent" line. If the provider does something that the command doesn't know, such as dropping the decimals or part of an account, a wrong reading can still fit the examples.
 
 Proved, of the vector code that converts the payroll as well as the plain code:
 - **No digit is lost from a field that's sent.** A number's digits spell the same number as in its record, with any point in its place. An account, a code or a text is there whole, with only its padding around it. Every other column holds the fixed text. The exception is a text that the reading says is "cut short if it's longer". Its values, even the short ones, are only proved not to spill out of its columns.
