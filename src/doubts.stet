@@ -118,10 +118,10 @@ fn twin_of(field: Field, sent: [Move], layout: Layout, examples: Examples) -> Fi
 // A provider may write zeros for a bad value. Such a field has no moves to rival another's, so the
 // other would be sent in its columns.
 fn could_pass_for(field: Field, other: Field, sent: [Move], examples: Examples) -> Bool {
-  field != other
-    and is_figure(field)
-    and is_sent(other, sent)
+  is_figure(field)
     and examples.pairs.all(pair => pair.digits(field) == pair.digits(other))
+    and field != other
+    and is_sent(other, sent)
     and examples.has_digit(field)
 }
 
