@@ -1,8 +1,5 @@
 # Notes
 
-## Open questions
-- **Should two fields with the same digits be in doubt if neither is ever bad?** They are now, even if both are sent, as a code `A12` and an id `12` would be. The ticket's case had a blank, but its rule doesn't ask for one.
-
 ## Rules that must always hold
 README.md's "Limits" has the known cases in which rules 1, 3, 6, 9, 11, 14 and 15 fall short.
 
@@ -36,7 +33,7 @@ README.md's "Limits" has the known cases in which rules 1, 3, 6, 9, 11, 14 and 1
 - Any payroll line that the command asks for is accepted as an example, if it's copied from the payroll and the provider keeps its digits and decimals. As in the payroll, an example's field that isn't sent may be blank or hold something other than its kind. A payroll wage with too many digits is a bad record, and isn't asked for.
 - A field that's bad in some example can't be sent. If no reading fits without such fields, or none that holds the wage and an account, the examples are refused. The message names each of those fields with its first bad line, and then what didn't fit, since the cause may be another mistake.
 - Examples that no reading fits, or none that holds the wage and an account, are refused even if a field has no digit from 1 to 9, or has the same digits as another.
-- Two fields have the same digits whatever else is among them, so `05.00`, `5-00` and `A500` all match `500`. The one that's sent may be of any kind. They don't match just because neither ever has a digit from 1 to 9.
+- Two fields have the same digits whatever else is among them, so `05.00`, `5-00` and `A500` all match `500`. The one that's sent may be of any kind. They don't match just because neither ever has a digit from 1 to 9. They're in doubt even if neither is ever bad, or both are sent, and a made-up example in which they differ ends the doubt.
 - A field that's bad in every example is refused, since that points to a mistake in the fields file.
 - A record with a tab or any other byte below a space is refused. The first bad record stops the conversion.
 - Payroll lines may end with LF or CR LF, and the last needs no ending. Empty lines and a byte-order mark are passed over. Every output line ends as the provider's lines in the examples do.
