@@ -5,15 +5,49 @@ import server/scenarios {
   run_command, start_command, write_file,
 }
 
-pub fn with_tool(scene: fn()) {
+// What the command's four input files hold.
+pub data Given { fields: Text, examples: Text, payroll: Text, control: Text = "" }
+
+pub const small = Given {
+  fields: "account 4 account\nnet 5 wage 2\n",
+  examples: "123498765\n987.65>1234\n56  00120\n  1.20>0056\n",
+  payroll: "078 10000\n900100005\n",
+  control: `header H{count 2}` + "\n" + `trailer T{total 6}`,
+}
+
+const demo_fields: Str = embed "../demo/fields.txt"
+const demo_payroll: Str = embed "../demo/payroll.txt"
+const bank_examples: Str = embed "../demo/bank-examples.txt"
+const bank_control: Str = embed "../demo/bank-control.txt"
+const mobile_examples: Str = embed "../demo/mobile-examples.txt"
+
+pub const bank = Given {
+  fields: demo_fields,
+  examples: bank_examples,
+  payroll: demo_payroll,
+  control: bank_control,
+}
+
+pub const mobile = Given { ..bank, examples: mobile_examples }
+
+pub fn Given.of(fields: Str, pairs: [Str], records: [Str]) -> Given {
+  Given { fields, examples: pairs.join("\n") + "\n", payroll: records.join("\n") + "\n" }
+}
+
+pub fn Given.with_record(self, record: Str) -> Given {
+  Given { ..self, payroll: "{@payroll}{record}\n" }
+}
+
+// Runs `scene` on a machine that has the given files, and an old OUT and FILE.
+pub fn with_tool(given: Given, scene: fn()) {
   scenarios.run(
     main,
     autostart: false,
     files: [
-      ("fields", "account 4 account\nnet 5 wage 2\n"),
-      ("examples", "123498765\n987.65>1234\n56  00120\n  1.20>0056\n"),
-      ("payroll", "078 10000\n900100005\n"),
-      ("control", `header H{count 2}` + "\n" + `trailer T{total 6}`),
+      ("fields", given.fields),
+      ("examples", given.examples),
+      ("payroll", given.payroll),
+      ("control", given.control),
       ("out", "last week"),
       ("sent", "last year"),
     ],
@@ -23,6 +57,7 @@ pub fn with_tool(scene: fn()) {
 
 pub const files = "fields examples payroll out"
 
+// What's printed for the small files.
 pub const shown = """
   The provider's records have 11 columns, and end with LF:
         1-6  net (from 5-9), with a decimal period, padded with spaces before
@@ -36,7 +71,7 @@ pub const balanced = "Before: 2 workers, wage total 100.05\nAfter:  2 workers, w
 
 // Replaces one file, and expects the command to stop and leave last week's output alone.
 pub fn expect_stop(file: Str, text: Str, exit_code: u8, message: Str) {
-  with_tool(() => {
+  with_tool(small, () => {
     write_file(file, text)
     outcome = run_command("{files} -y")
     expect outcome.stderr == "rearrange: {message}\n"
@@ -51,34 +86,10 @@ pub fn make_link(target: Path, at: Path) {
   })
 }
 
-pub const demo_fields: Str = embed "../demo/fields.txt"
-pub const demo_payroll: Str = embed "../demo/payroll.txt"
-pub const bank: Str = embed "../demo/bank-examples.txt"
-pub const mobile: Str = embed "../demo/mobile-examples.txt"
-
-// Converts the demo's payroll with one more record, which is its line 9.
-pub fn run_demo(given: Str, record: Str) -> CommandResult {
-  write_file("fields", demo_fields)
-  write_file("examples", given)
-  write_file("payroll", "{demo_payroll}{record}\n")
-  run_command("{files} -y")
-}
-
-pub const bank_control: Str = embed "../demo/bank-control.txt"
 pub const bank_lines: Str = embed "../demo/bank-expected.txt"
 
 pub const demo_balance =
   "Before: 8 workers, wage total 189,747.10\nAfter:  8 workers, wage total 189,747.10\n"
-
-pub fn with_demo(given: Str, control_file: Str, scene: fn()) {
-  with_tool(() => {
-    write_file("fields", demo_fields)
-    write_file("examples", given)
-    write_file("payroll", demo_payroll)
-    write_file("control", control_file)
-    scene()
-  })
-}
 
 // What's printed after the rows about the workers' lines.
 pub fn after_fields(outcome: CommandResult) -> Text {
@@ -88,7 +99,7 @@ pub fn after_fields(outcome: CommandResult) -> Text {
 
 test "it shows its reading, and converts once that's approved" with scenarios {
   answer = each("y\n", " YES\r\n")
-  with_tool(() => {
+  with_tool(small, () => {
     expect run_command(files, input: answer) == CommandResult { stdout: shown + prompt + balanced }
     expect read_file("out") == "100.00>0078\n  0.05>9001\n"
     expect run_command("{files} --yes") == CommandResult { stdout: shown + balanced }
@@ -97,7 +108,7 @@ test "it shows its reading, and converts once that's approved" with scenarios {
 
 test "any other answer writes nothing" with scenarios {
   answer = each("n\n", "\n", "", "yesterday\n")
-  with_tool(() => {
+  with_tool(small, () => {
     expect run_command(files, input: answer) == CommandResult {
       exit_code: 4,
       stdout: shown + prompt,
@@ -128,7 +139,7 @@ test "a mistake is reported with its file" with scenarios {
 
 test "a payroll with no records is refused, after the reading and the question" with scenarios {
   empty = each("", "\n\r\n", "\u{feff}", "\u{feff}\r\n\n")
-  with_tool(() => {
+  with_tool(small, () => {
     write_file("payroll", empty)
     expect run_command(files, input: "y\n") == CommandResult {
       exit_code: 1,
@@ -142,7 +153,7 @@ test "a payroll with no records is refused, after the reading and the question" 
 
 test "an input is never overwritten" with scenarios {
   out = each("fields", "examples", "./payroll", "control")
-  with_tool(() => {
+  with_tool(small, () => {
     expect run_command("fields examples payroll {out} -y --control control") == CommandResult {
       exit_code: 2,
       stderr: "rearrange: {out} is one of the inputs, so it can't be OUT\n",
@@ -152,14 +163,11 @@ test "an input is never overwritten" with scenarios {
 
 test "nor is one that OUT comes to lead to while the question waits" with scenarios {
   input: Path = each("fields", "examples", "payroll", "control")
-  with_tool(() => {
+  with_tool(small, () => {
     had = read_file(input.display())
     command = start_command("fields examples payroll link --control control")
     expect becomes_true(1s, () => command.stdout() == shown + shown_frame + prompt)
-    main_host().edit_disk(disk => {
-      with Fs, Disk, FileInfo, FileControl = edit disk { file_details.make_symlink(input, "link") }
-    })
-
+    make_link(input, "link")
     command.type_text("y\n")
     exit_code = command.wait_for_exit(1s)
     expect read_file(input.display()) == had
@@ -169,18 +177,18 @@ test "nor is one that OUT comes to lead to while the question waits" with scenar
 }
 
 test "a missing payroll is reported before the clerk is asked" with scenarios {
-  with_tool(() => {
+  with_tool(small, () => {
     expect run_command("fields examples lost out")
       == CommandResult { exit_code: 2, stderr: "rearrange: \"lost\": no such file or folder\n" }
   })
 }
 
 test "whatever fails, the output is the old file or the whole new one" with scenarios {
-  with_tool(() => check_all_or_nothing("{files} -y {each("", "--control control")}"))
+  with_tool(small, () => check_all_or_nothing("{files} -y {each("", "--control control")}"))
 }
 
 test "two conversions to one file act as if one ran after the other" with scenarios {
-  with_tool(() => {
+  with_tool(small, () => {
     write_file("other", "444400700\n")
     framing = each("", "--control control")
     check_concurrent("{files} -y {framing}", "fields examples other out -y {framing}")
@@ -188,7 +196,7 @@ test "two conversions to one file act as if one ran after the other" with scenar
 }
 
 fn expect_change_refused(changed: Str) {
-  with_tool(() => {
+  with_tool(small, () => {
     command = start_command(files)
     expect becomes_true(1s, () => command.stdout() == shown + prompt)
     write_file("payroll", changed)

@@ -7,11 +7,13 @@ import server/scenarios {
   write_file,
 }
 import ../main {
-  after_fields, balanced, bank, bank_control, bank_lines, demo_balance, demo_payroll, files,
-  make_link, prompt, shown, shown_frame, with_demo, with_tool,
+  after_fields, balanced, bank, bank_lines, demo_balance, files, make_link, prompt, shown,
+  shown_frame, small, with_tool,
 }
 
 const converted = "100.00>0078\n  0.05>9001\n"
+
+const last_operation = 100  // A run that keeps makes fewer file operations than this.
 
 fn out_and_sent() -> (Text?, Text?) { (read_file("out"), read_file("sent")) }
 
@@ -25,7 +27,7 @@ fn rename(from: Path, to: Path) {
 
 test "the old file is kept, under the name that was typed, even if OUT is a link" with scenarios {
   (out, file) = (each("out", "link"), each("sent", "./sent", "sent in May"))
-  with_tool(() => {
+  with_tool(small, () => {
     make_link("out", "link")
     expect run_command("fields examples payroll {out} --keep '{file}'", input: "y\n")
       == CommandResult { stdout: "{shown}{prompt}{balanced}Kept the old file as {file}\n" }
@@ -34,7 +36,7 @@ test "the old file is kept, under the name that was typed, even if OUT is a link
 }
 
 test "that's said last, after the headers and trailers" with scenarios {
-  with_demo(bank, bank_control, () => {
+  with_tool(bank, () => {
     write_file("archive/november.txt", "November")
     outcome = run_command(
       "{files} --control control --set date=20270107 --keep archive/december.txt",
@@ -56,8 +58,8 @@ test "that's said last, after the headers and trailers" with scenarios {
 }
 
 test "a kept file can be read by a later run" with scenarios {
-  with_demo(bank, bank_control, () => {
-    write_file("out", "{demo_payroll.lines()[0]}\n{demo_payroll.lines()[2]}\n")
+  with_tool(bank, () => {
+    write_file("out", "{bank.payroll.lines()[0]}\n{bank.payroll.lines()[2]}\n")
     expect after_fields(run_command("{files} --yes --keep sent"))
       == "{demo_balance}Kept the old file as sent\n"
     expect after_fields(run_command("fields examples sent check --yes"))
@@ -67,7 +69,7 @@ test "a kept file can be read by a later run" with scenarios {
 
 test "with no old file, FILE is left alone, whatever it is" with scenarios {
   (out, file) = (each("new", "link", "/dev/null"), each("sent", "absent", "nowhere/sent", "fields"))
-  with_tool(() => {
+  with_tool(small, () => {
     make_link("new", "link")
     had = read_file(file)
     expect run_command("fields examples payroll {out} --keep {file} --yes")
@@ -86,7 +88,7 @@ test "a run that isn't approved, or ends with 1 or 3, keeps nothing" with scenar
     ("examples", "123498765\n987.65>1234\n", "y\n", 3),
     ("examples", "123408765\n 87.65>1234\n56  00120\n  1.20>0056\n", "y\n", 3),
   )
-  with_tool(() => {
+  with_tool(small, () => {
     write_file(file, text)
     outcome = run_command("{files} --control control --keep sent", input: answer)
     expect outcome.exit_code == exit_code
@@ -97,8 +99,8 @@ test "a run that isn't approved, or ends with 1 or 3, keeps nothing" with scenar
 
 test "nor does one whose payroll changes, at any moment, unless it goes on to the end"
     with scenarios {
-  operation = each(1..=80)
-  with_tool(() => {
+  operation = each(1..=last_operation)
+  with_tool(small, () => {
     (outcome, change) = sim.pause_at_file_operation(
       operation,
       1m,
@@ -106,15 +108,15 @@ test "nor does one whose payroll changes, at any moment, unless it goes on to th
       _ => write_file("payroll", "078 10000\r\n900100005\r\n"),
     )
 
-    if operation == 80 { expect change is none }  // So no operation was left out.
+    if operation == last_operation { expect change is none }  // So no operation was left out.
     expect (outcome.exit_code, out_and_sent()) == (0, (converted, "last week"))
       or (outcome.exit_code, out_and_sent()) == (1, ("last week", "last year"))
   })
 }
 
 test "if the disk also fills, exit 1 still means that nothing was written" with scenarios {
-  operation = each(1..=80)
-  with_tool(() => {
+  operation = each(1..=last_operation)
+  with_tool(small, () => {
     (outcome, _) = sim.pause_at_file_operation(
       operation,
       1m,
@@ -145,7 +147,7 @@ test "a FILE that can't be written, or mustn't be, is named after the question" 
     ("to-out", "it's OUT itself"),
   )
   out = each("out", "to-out")
-  with_tool(() => {
+  with_tool(small, () => {
     make_link("payroll", "to-payroll")
     make_link("out", "to-out")
     names = ["fields", "examples", "payroll", "control", "out"]
@@ -163,7 +165,7 @@ test "a FILE that can't be written, or mustn't be, is named after the question" 
 
 test "whatever fails, the old file is still whole, in OUT or in FILE" with scenarios {
   (out, file) = each(("out", "sent"), ("link", "archive/sent"))
-  with_tool(() => {
+  with_tool(small, () => {
     make_link("out", "link")
     write_file("archive/sent", "last year")
     outcome = simulate(() => run_command("fields examples payroll {out} -y --keep {file}"))
@@ -179,7 +181,7 @@ test "whatever fails, the old file is still whole, in OUT or in FILE" with scena
 
 test "two runs that keep act as if one ran after the other, so neither's file is lost"
     with scenarios {
-  with_tool(() => {
+  with_tool(small, () => {
     write_file("other", "444400700\n")
     check_concurrent(
       "{files} -y --keep sent",
@@ -187,8 +189,6 @@ test "two runs that keep act as if one ran after the other, so neither's file is
     )
   })
 }
-
-const last_operation = 100
 
 test "wherever OUT comes to lead, at any moment, the file that's kept is the one that's replaced"
     with scenarios {
@@ -205,7 +205,7 @@ test "wherever OUT comes to lead, at any moment, the file that's kept is the one
     ("outbox/jan", "empty", "outbox"),
   )
   originals = [("outbox/dec", "December"), ("spare/dec", "Spare"), ("spare/jan", "January")]
-  with_tool(() => {
+  with_tool(small, () => {
     for (path, text) in originals { write_file(path, text) }
     write_file("empty/other", "")
     make_link("outbox/dec", "link")
@@ -240,7 +240,7 @@ test "wherever OUT comes to lead, at any moment, the file that's kept is the one
 
 test "a file that takes OUT's place is kept or left alone, until the rename itself" with scenarios {
   has_old_file = each(true, false)
-  with_tool(() => {
+  with_tool(small, () => {
     var lost = 0, stopped_late = 0
     for operation in 1..=last_operation {
       write_file("newer", "yesterday")
@@ -297,7 +297,7 @@ fn set_permissions(path: Path, mode: Int, group: Int) {
 
 test "the copy of a private file is private from the start" with scenarios {
   operation = each(1..=last_operation)
-  with_tool(() => {
+  with_tool(small, () => {
     set_permissions("out", 0o600, 0)
     write_file("archive/november", "November")
     set_permissions("archive/november", 0o600, 0)
@@ -318,7 +318,7 @@ test "at no moment is it open to more people, whatever the umask or the file tha
   set_time_limit(120s)
   (mode, umask) = (each(0o600, 0o640, 0o604), each(0o022, 0))
   earlier: (Int, Int)? = each(none, (0o644, 0), (0o660, 9), (0o666, 7))
-  with_tool(() => {
+  with_tool(small, () => {
     main_host().edit_disk(disk => disk.default_umask = umask)
     for operation in 1..=last_operation {
       set_permissions("out", mode, 7)
