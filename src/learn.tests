@@ -2,10 +2,7 @@ import sim
 import ./model
 import ./samples
 
-fn learned(fields: Str, lines: [Str]) -> Mapping {
-  source = layout.parse(fields)
-  learn(source, examples.parse(source, lines.join("\n")))
-}
+fn learned(fields: Str, lines: [Str]) -> Mapping { samples.learned(fields, lines.join("\n")) }
 
 fn questions(fields: Str, lines: [Str]) -> List<Text> {
   _ = learned(fields, lines) catch Doubtful(e) {
@@ -360,7 +357,7 @@ test "a field that a provider could be writing in another's place is asked about
 
 test "a long example and a short one settle every doubt" (_seed: u32) {
   office = model.any_office()
-  mapping = learned(office.fields_file(), [office.examples_file(office.telling_workers())])
+  mapping = samples.mapping_of(office)
   for _ in 0..20 {
     worker = office.any_worker(true)
     expect office.provider_record(worker).map(record => record + "\n")

@@ -1,10 +1,7 @@
 import sim
 import system { FakeDisk }
 import ./control
-import ./examples
 import ./frames { TooNarrow }
-import ./layout
-import ./learn
 import ./mapping { LineEnding }
 import ./model
 import ./samples
@@ -32,9 +29,7 @@ fn refusal(record: Str) -> Text {
 
 test "a payroll comes out as the provider would write it, whatever its line endings" (count: u8) {
   office = model.any_office()
-  source = layout.parse(office.fields_file())
-  mapping =
-    learn.learn(source, examples.parse(source, office.examples_file(office.telling_workers())))
+  mapping = samples.mapping_of(office)
   var payroll: Text = sim.one_of(["", "\u{feff}"]), expected = "", wages = 0
   workers = 1 + Int(count) % 30
   for _ in 0..workers {
@@ -87,9 +82,7 @@ fn answer(conversion: fn() -> Text fails BadPayroll | Doubtful | TooNarrow | io.
 
 test "a payroll gets the plain version's answer, however it's damaged" (count: u8) {
   office = model.any_office()
-  source = layout.parse(office.fields_file())
-  mapping =
-    learn.learn(source, examples.parse(source, office.examples_file(office.telling_workers())))
+  mapping = samples.mapping_of(office)
   usual = sim.one_of(["\n", "\r\n"])
   odd = sim.one_of(["\n", "\r\n", "\n\r\n", "\r\r\n", "\r", "", " \n", "\t", "\n\u{feff}"])
   is_payable = sim.one_of([true, false])
@@ -138,8 +131,8 @@ test "a record that can't be converted is reported with its line" {
 }
 
 test "an account that can't exist is refused, and never asked for as an example" {
-  source = layout.parse("account 6 account\nnet 3 wage 0")
-  mapping = learn.learn(source, examples.parse(source, "123   456\n456123  \n789   012\n012789  "))
+  fields = "account 6 account\nnet 3 wage 0"
+  mapping = samples.learned(fields, "123   456\n456123  \n789   012\n012789  ")
   cell = each("000   ", "CASH  ", "000000", "0     ")  // It fits, is long, has no room or is short.
   expect answer(() => converted(mapping, "1234  456\n{cell}456\n").0)
     == "line 2: account should have a digit from 1 to 9, but is \"{cell}\""
@@ -147,9 +140,7 @@ test "an account that can't exist is refused, and never asked for as an example"
 
 test "the first worker without an account stops it, in any office" (count: u8) {
   office = model.any_office()
-  source = layout.parse(office.fields_file())
-  mapping =
-    learn.learn(source, examples.parse(source, office.examples_file(office.telling_workers())))
+  mapping = samples.mapping_of(office)
   workers = List.filled_by(Int(count) % 30, _ => office.any_account_holder(true))
     + List.filled_by(3, _ => office.any_worker(true))
   payroll = workers.map(worker => "{office.source_record(worker)}\n").join("")
@@ -164,10 +155,10 @@ test "the first worker without an account stops it, in any office" (count: u8) {
 }
 
 test "it asks once for all the examples that the payroll needs" {
-  source = layout.parse("name 6 text\nnet 5 wage 0")
+  fields = "name 6 text\nnet 5 wage 0"
   given = "Ana   00120\n00120Ana  \nBob   00007\n00007Bob  \n"
   payroll = "Ana   01000\nLi    20000\nMariam03000\nJo    00001\n"
-  expect converted(learn.learn(source, examples.parse(source, given)), payroll) fails Doubtful {
+  expect converted(samples.learned(fields, given), payroll) fails Doubtful {
     doubts: [
       Doubt {
         field: "net",
@@ -185,7 +176,7 @@ test "it asks once for all the examples that the payroll needs" {
   }
 
   more = given + "Li    20000\n20000Li   \nMariam03000\n03000Maria\n"
-  expect converted(learn.learn(source, examples.parse(source, more)), payroll)
+  expect converted(samples.learned(fields, more), payroll)
     == ("01000Ana  \n20000Li   \n03000Maria\n00001Jo   \n", Totals { workers: 4, wages: 24001 })
 }
 
@@ -204,13 +195,13 @@ test "any line that's asked for is taken as an example, until the payroll conver
   wanted = workers.map(worker => "{office.provider_record(worker) else panic("it's payable")}\n")
 
   // These examples have only short values, so that the payroll needs more.
-  source = layout.parse(office.fields_file())
+  fields = office.fields_file()
   var given = office.examples_file(List.filled_by(3, turn => model.Worker {
     values: List.filled_by(office.headings.size, field => "{1 + (field + turn) % 9}"),
   }))
 
   for _ in 0..=workers.size {
-    mapping = learn.learn(source, examples.parse(source, given)) catch Doubtful(_) { return }
+    mapping = samples.learned(fields, given) catch Doubtful(_) { return }
     (output, _) = converted(mapping, records.join("\n")) catch Doubtful(e) {
       for index, record in records {
         if e.doubts.any(doubt => doubt.question.contains("Give payroll line {index + 1} as")) {
@@ -245,9 +236,9 @@ test "an amount is sent if some example has as many decimals, and else it's aske
     }
   }
 
-  source = layout.parse(office.fields_file())
+  fields = office.fields_file()
   file = office.examples_file(given)
-  mapping = learn.learn(source, examples.parse(source, file)) catch Doubtful(_) { return }
+  mapping = samples.learned(fields, file) catch Doubtful(_) { return }
 
   // Each column asks for the first worker who has the most decimals there.
   var asked = List<Doubt>()
@@ -273,13 +264,13 @@ test "an amount is sent if some example has as many decimals, and else it's aske
 }
 
 test "it doesn't ask for a wage that's too large to be an example" {
-  source = layout.parse("net 20 wage 2")
+  fields = "net 20 wage 2"
   point = each("", ".")
   given = ["123", "456"].map(digits => {
     "{digits.pad_start(20)}\n{"{digits[..1]}{point}{digits[1..]}".pad_start(21)}\n"
   })
 
-  mapping = learn.learn(source, examples.parse(source, given.join("")))
+  mapping = samples.learned(fields, given.join(""))
   expect converted(mapping, "9".repeat(18).pad_start(20)) fails Doubtful { .. }
   expect answer(() => converted(mapping, "9".repeat(19).pad_start(20)).0)
     == "line 1: a wage can have at most 18 significant digits"
@@ -336,9 +327,7 @@ test "a frame goes around the same lines, and has their count and total, in any 
   count: u8,
 ) {
   office = model.any_office()
-  source = layout.parse(office.fields_file())
-  var mapping =
-    learn.learn(source, examples.parse(source, office.examples_file(office.telling_workers())))
+  var mapping = samples.mapping_of(office)
   mapping.ending = sim.one_of(LineEnding.all)
   workers = List.filled_by(1 + Int(count) % 30, _ => office.any_account_holder(true))
   payroll = workers.map(worker => office.source_record(worker)).join(sim.one_of(["\n", "\r\n\n"]))

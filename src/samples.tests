@@ -1,8 +1,11 @@
-// A small layout, mapping and frame that several modules' tests share.
+// The layout, the mappings and the frame that several modules' tests share.
 import ./control
+import ./examples
 import ./frames { Frame }
 import ./layout { Layout }
+import ./learn
 import ./mapping { Mapping }
+import ./model { Office }
 import ./moves { Move }
 
 pub const fields = "name 8 text\naccount 6 account\nline 2 code\nnet 6 wage 2\n"
@@ -24,4 +27,15 @@ pub fn bank() -> Mapping {
 
 pub fn frame() -> Frame {
   control.parse(`header H{count 2}` + "\n" + `trailer T{lines 2}{total 5 .}`, 2).with_values([])
+}
+
+// What's learned from the contents of a fields file and an examples file.
+pub fn learned(fields_file: Str, examples_file: Str) -> Mapping {
+  parsed = layout.parse(fields_file)
+  learn.learn(parsed, examples.parse(parsed, examples_file))
+}
+
+// What's learned from a made-up office's long example and short one.
+pub fn mapping_of(office: Office) -> Mapping {
+  learned(office.fields_file(), office.examples_file(office.telling_workers()))
 }

@@ -1,11 +1,8 @@
 import sim
-import ./examples
 import ./layout { Field, Kind, Point }
-import ./learn
 import ./mapping { LineEnding }
 import ./model
-import ./moves { Padding }
-import ./moves { Move }
+import ./moves { Move, Padding }
 import ./samples
 
 // Each record's line, or none if it's refused.
@@ -40,14 +37,13 @@ test "the shuffles write what the plain code does, and refuse what it does" (
   stray: u8,
 ) {
   office = model.any_office()
-  source = layout.parse(office.fields_file())
-  mapping =
-    learn.learn(source, examples.parse(source, office.examples_file(office.telling_workers())))
+  mapping = samples.mapping_of(office)
   var records =
     List.filled_by(12, index => office.source_record(office.any_worker(index < 8)).into_bytes())
   expect shuffled(mapping, records, ending) == plain(mapping, records)
 
-  records[Sim.below(8)][Sim.below(source.width)] = sim.one_of([stray, ' ', '.', '0', '\n', 0xa9])
+  records[Sim.below(8)][Sim.below(mapping.source_width)] =
+    sim.one_of([stray, ' ', '.', '0', '\n', 0xa9])
   expect shuffled(mapping, records, ending) == plain(mapping, records)
 }
 
