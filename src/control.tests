@@ -33,13 +33,13 @@ test "two braces are one, and any other opens a slot" {
   ]
 }
 
-test "any other line is refused, by its number" {
+test "a line that isn't a header, a trailer or a comment is refused, by its number" {
   line = each("header", "header ", "trailer ", "Header H", "headerH", " header H", " ", " # note")
   expect refusal("# The bank\n\n{line}\r\ntrailer T")
     == "line 3: expected header or trailer, one space, and some text"
 }
 
-test "so is any other slot" {
+test "a slot that's written wrongly is refused" {
   inside = each(
     "",
     "count",

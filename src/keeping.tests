@@ -18,14 +18,14 @@ test "the copy has exactly the original's bytes, in place of any others" (
   expect io.read("out") == contents
 }
 
-test "so has one that takes many reads" {
+test "a copy that takes many reads has exactly the original's bytes" {
   contents = List.filled_by(600_001, at => u8(at % 251))
   io.save("out", contents)
   copy_to(io.open("out"), "sent", () => {})
   expect io.read("sent") == contents
 }
 
-test "it has the original's permissions, whatever the umask or the file that it replaces" {
+test "the copy has the original's permissions, whatever the umask or the file that it replaces" {
   mode = each(0o600, 0o640, 0o666, 0o755)
   io.save("out", "last week")
   file_details.chown("out", none, 7)
@@ -98,7 +98,7 @@ test "a disk that gives every file the same permissions can hold a copy" {
   expect io.read_text("/tmp/sent") == "last week"
 }
 
-test "but not if those would open it to more people" {
+test "a disk whose fixed permissions would open the copy to more people is refused" {
   io.save("out", "last week")
   io.save("sent", "last year")
   file_details.chmod("out", 0o640)

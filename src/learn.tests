@@ -113,7 +113,7 @@ test "a mangled wage or account isn't taken for fixed text" {
     == "the provider's records don't hold the whole wage"
 }
 
-test "nor is an account that never changes, when another one is sent" {
+test "an account that never changes isn't taken for fixed text, when another one is sent" {
   fields = "bank 6 account\nphone 4 account\nnet 3 wage 0"
   lines = ["0012341711567", "1234|1711|567", "0012349822008", "1234|9822|008"]
   expect questions(fields, lines) == [
@@ -136,7 +136,7 @@ test "a field that's bad in an example isn't sent, and raises no doubt" {
 const no_digit: Text = "no example has a good value for it with a digit from 1 to 9, so none shows "
   + "whether it's sent. Give an example that has one, or make its kind skip if it's never sent."
 
-test "but a number that's zero in all the rest could be the zeros in the fixed text" {
+test "a number that's bad or zero in every example could be the zeros in the fixed text" {
   (kind, zero) = each(("number", "0000"), ("amount 0", "0   "), ("amount .2", "0.00"))
   fields = "id 2 account\nbonus 4 {kind}\nnet 3 wage 0"
   lines = ["17{each("    ", "N/A ")}567", "17|000|567", "25{zero}308", "25|000|308"]
@@ -151,7 +151,7 @@ test "an example with a bonus shows whose zeros they are, and is needed even wit
   expect questions(fields, ["17   567", "17|567", "25000308", "25|308"]) == ["bonus: {no_digit}"]
 }
 
-test "so could a second account that has no digit from 1 to 9 in all the rest" {
+test "a second account with no digit from 1 to 9 could be the zeros in the fixed text" {
   (kind, bad, unused) = each(
     ("account", "    ", "0000"),
     ("account", "    ", "N/A "),
@@ -169,7 +169,7 @@ test "so could a second account that has no digit from 1 to 9 in all the rest" {
     == ["savings: {no_digit}"]
 }
 
-test "a second account needs such a digit even if it's bad in no example" {
+test "an unsent account needs a digit from 1 to 9, even if it's bad in no example" {
   fields = "id 2 account\nsavings 4 account\nnet 3 wage 0"
   expect questions(fields, ["17N/A 567", "17|0|567", "25CASH308", "25|0|308"])
     == ["savings: {no_digit}"]
@@ -178,12 +178,12 @@ test "a second account needs such a digit even if it's bad in no example" {
   expect refusal(fields, ["17N/A 567", "17|N/A |567", "25CASH308", "25|CASH|308"]) == "accepted"
 }
 
-test "a digit in a bad value doesn't count" {
+test "a digit in a bad value doesn't show that a field is left out" {
   fields = "id 2 account\nbonus 3 amount 0\nnet 3 wage 0"
   expect questions(fields, ["17-50567", "17|567", "25000308", "25|308"]) == ["bonus: {no_digit}"]
 }
 
-test "examples that no reading fits are refused, and not asked to show such a field" {
+test "examples that no reading fits are refused, even if a field is always zero" {
   fields = "id 2 account\nbonus 3 amount 0\nnet 3 wage 0"
   expect refusal(fields, ["17000567", "17|56", "25000308", "25|30"]).starts_with("nothing explains")
   expect refusal(fields, ["00000567", "|567", "00000308", "|308"])

@@ -97,7 +97,7 @@ pub fn after_fields(outcome: CommandResult) -> Text {
   rest.cut('\n').1 else panic("that row ends")
 }
 
-test "it shows its reading, and converts once that's approved" with scenarios {
+test "the command shows its reading, and converts once that's approved" with scenarios {
   answer = each("y\n", " YES\r\n")
   with_tool(small, () => {
     expect run_command(files, input: answer) == CommandResult { stdout: shown + prompt + balanced }
@@ -106,7 +106,7 @@ test "it shows its reading, and converts once that's approved" with scenarios {
   })
 }
 
-test "any other answer writes nothing" with scenarios {
+test "any answer but yes writes nothing" with scenarios {
   answer = each("n\n", "\n", "", "yesterday\n")
   with_tool(small, () => {
     expect run_command(files, input: answer) == CommandResult {
@@ -161,7 +161,8 @@ test "an input is never overwritten" with scenarios {
   })
 }
 
-test "nor is one that OUT comes to lead to while the question waits" with scenarios {
+test "an input isn't overwritten if OUT comes to lead to it while the question waits"
+    with scenarios {
   input: Path = each("fields", "examples", "payroll", "control")
   with_tool(small, () => {
     had = read_file(input.display())
@@ -219,6 +220,7 @@ test "a payroll that changes while the question waits is refused" with scenarios
   )
 }
 
-test "and for that reason, whatever has become of it" (changed: Text) with scenarios {
+test "a changed payroll is refused for having changed, whatever it now holds" (changed: Text)
+    with scenarios {
   expect_change_refused(changed)
 }

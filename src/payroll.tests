@@ -105,7 +105,7 @@ test "a payroll gets the plain version's answer, however it's damaged" (count: u
     == expected
 }
 
-test "so does one that starts or ends oddly" {
+test "a payroll that starts or ends oddly gets the plain version's answer" {
   mapping = samples.bank()
   start = each("", "\u{feff}", "\u{feff}\u{feff}", "\n\u{feff}", "\r\n")
   payroll = start + good.repeat(each(0, 1, 4)).trim_end() + each("", "\r", "\n\r", "\r\n")
@@ -130,7 +130,7 @@ test "a record that can't be converted is reported with its line" {
   expect refusal("Li      123456L\n000005\n") == "line 6: expected 22 columns, but there are 15"
 }
 
-test "an account that can't exist is refused, and never asked for as an example" {
+test "an account with no digit from 1 to 9 is refused, and never asked for as an example" {
   fields = "account 6 account\nnet 3 wage 0"
   mapping = samples.learned(fields, "123   456\n456123  \n789   012\n012789  ")
   cell = each("000   ", "CASH  ", "000000", "0     ")  // It fits, is long, has no room or is short.
@@ -138,7 +138,7 @@ test "an account that can't exist is refused, and never asked for as an example"
     == "line 2: account should have a digit from 1 to 9, but is \"{cell}\""
 }
 
-test "the first worker without an account stops it, in any office" (count: u8) {
+test "the first worker without an account stops the conversion, in any office" (count: u8) {
   office = model.any_office()
   mapping = samples.mapping_of(office)
   workers = List.filled_by(Int(count) % 30, _ => office.any_account_holder(true))
@@ -154,7 +154,7 @@ test "the first worker without an account stops it, in any office" (count: u8) {
   expect got.lines().size == workers.size
 }
 
-test "it asks once for all the examples that the payroll needs" {
+test "all the examples that a payroll needs are asked for at once" {
   fields = "name 6 text\nnet 5 wage 0"
   given = "Ana   00120\n00120Ana  \nBob   00007\n00007Bob  \n"
   payroll = "Ana   01000\nLi    20000\nMariam03000\nJo    00001\n"
@@ -263,7 +263,7 @@ test "an amount is sent if some example has as many decimals, and else it's aske
   expect answer(() => shared_out(mapping, payroll, 1 + Sim.below(900), 500)) == expected
 }
 
-test "it doesn't ask for a wage that's too large to be an example" {
+test "a wage that's too large to be an example isn't asked for" {
   fields = "net 20 wage 2"
   point = each("", ".")
   given = ["123", "456"].map(digits => {

@@ -16,7 +16,7 @@ test "the reading accounts for every column and every field" {
     """
 }
 
-test "it says when the decimals are implied, and when no padding has been seen" {
+test "the reading says when the decimals are implied, and when no padding has been seen" {
   var bank = samples.bank()
   bank.moves[0].padding = :unknown
   bank.moves[1].point = none

@@ -20,7 +20,7 @@ test "every short cell is read as the plain code reads it" {
   }
 }
 
-test "so is a cell of any width" (kind: Kind, point: Point?) {
+test "a cell of any width is read as the plain code reads it" (kind: Kind, point: Point?) {
   width = sim.one_of([31, 32, 33, 1 + Sim.below(40)])
   field = Field { name: "f", at: 0, width, kind, decimals: 2, point }
   number =

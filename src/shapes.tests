@@ -18,7 +18,7 @@ test "numbers need no search if their zeros are the provider's" {
   expect shape("0012| 345", :number, 3, :zeros_before) == :ragged
 }
 
-test "nor does text, if its spaces are" {
+test "text needs no search if its spaces are the provider's" {
   expect shape("A   |B C ", :code, 3, :spaces_after) == :same(Span { start: 0, end: 3 })
   expect shape("ABCD|B  C", :code, 4, :unknown) == :same(Span { start: 0, end: 4 })
   expect shape("A   |B  C", :code, 3, :spaces_after) == :left_aligned

@@ -67,7 +67,10 @@ fn any_cell(field: Field, size: Size) -> List<u8> {
   cell
 }
 
-test "so they do for any move, whatever shape a batch has" (kind: Kind, padding: Padding) {
+test "the shuffles match the plain code for any move, whatever shape a batch has" (
+  kind: Kind,
+  padding: Padding,
+) {
   width = sim.one_of([16, 17, 32, 33, 3 + Sim.below(6), 3 + Sim.below(70)])
   points: List<Point?> = if kind.is_money { [none, :period, :comma] } else { [none] }
   decimals = if kind.is_money { 2 } else { 0 }

@@ -44,7 +44,7 @@ test "a long column of nines doesn't overflow" {
   expect totals == Totals { workers, wages: i128(9_999_999_999_999_999) * workers }
 }
 
-test "nor does a count of lines" {
+test "a long count of lines doesn't overflow" {
   count = 256 * row_size + 5
   expect count_lines("\n".repeat(count)) == count
 }

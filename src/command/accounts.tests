@@ -22,7 +22,7 @@ test "an account with no digit from 1 to 9 isn't paid" with scenarios {
   })
 }
 
-test "nothing else about an account is judged, nor one that isn't sent" with scenarios {
+test "an account needs nothing but a digit from 1 to 9, and only if it's sent" with scenarios {
   (given, record, total) = each(
     (mobile, unbanked, "200,747.10"),
     (

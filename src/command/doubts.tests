@@ -42,7 +42,7 @@ test "the line that's asked for is taken as an example, though it has no bank ac
   })
 }
 
-test "but not for a provider that's sent the bank account" with scenarios {
+test "an example with no bank account is refused for a provider that's sent one" with scenarios {
   with_tool(bank, () => {
     add_example(best_paid, "CR00000000000000000125000000BDTRina Das          WAGES/009121")
     outcome = run_command("{files} -y")
@@ -58,7 +58,7 @@ test "a bonus of 250 doesn't go out as zeros" with scenarios {
   expect_in_doubt(["bonus"], fields, pairs, "2222220250001000")
 }
 
-test "nor does a savings account" with scenarios {
+test "a savings account doesn't go out as the zeros that stood for a blank" with scenarios {
   fields = "id 3 number\naccount 6 account\nnet 6 wage 2\nsavings 5 account\n"
   pairs = [
     "12345678976543200000",
@@ -116,7 +116,7 @@ test "a round payroll needs no example with paisa" with scenarios {
   })
 }
 
-test "a second decimal is asked for too, even if the provider writes a point" with scenarios {
+test "a second decimal is asked for, even if the provider writes a point" with scenarios {
   pairs = ["456789121290050", "P45678912/12900.50", "123456780451300", "P12345678/ 4513.00"]
   records = ["123456780091570", "456789121376055"]
   with_tool(Given.of(paisa_fields, pairs, records), () => {
@@ -151,7 +151,7 @@ test "a second account doesn't go out as the fewer zeros that the provider had f
   expect_in_doubt(["savings"], fields, savings_examples, "45678976543200882317")
 }
 
-test "nor as the zeros that stood for N/A" with scenarios {
+test "a second account doesn't go out as the zeros that stood for N/A" with scenarios {
   fields = "id 3 number\naccount 6 account\nsavings 4 account\nnet 6 wage 2\n"
   pairs = [
     "123456789N/A 987654",
@@ -162,7 +162,7 @@ test "nor as the zeros that stood for N/A" with scenarios {
   expect_in_doubt(["savings"], fields, pairs, "1234567897788987654")
 }
 
-test "nor does a bonus go out as the spaces that stood for zero" with scenarios {
+test "a bonus doesn't go out as the spaces that stood for zero" with scenarios {
   fields = "account 6 account\nbonus 3 amount 0\nnet 6 wage 2\n"
   pairs = ["456789000987654", "P456789X   Y987654", "123456000214365", "P123456X   Y214365"]
   expect_in_doubt(["bonus"], fields, pairs, "456789250987654")

@@ -85,7 +85,8 @@ test "a number is never cut, but an empty payroll is reported first" with scenar
   })
 }
 
-test "a bad control file, or else a bad value, stops it before the reading" with scenarios {
+test "a bad control file, or else a bad value, stops the command before the reading"
+    with scenarios {
   (control_file, options, exit_code, message) = each(
     (bank.control[..], "--control control --set date=2027017", 2, "--set date has 7 bytes"),
     (bank.control[..], "--set date=20270107", 2, "--set date isn't used"),

@@ -35,7 +35,7 @@ test "the old file is kept, under the name that was typed, even if OUT is a link
   })
 }
 
-test "that's said last, after the headers and trailers" with scenarios {
+test "the kept file is named last, after the headers and trailers" with scenarios {
   with_tool(bank, () => {
     write_file("archive/november.txt", "November")
     outcome = run_command(
@@ -97,7 +97,7 @@ test "a run that isn't approved, or ends with 1 or 3, keeps nothing" with scenar
   })
 }
 
-test "nor does one whose payroll changes, at any moment, unless it goes on to the end"
+test "a run whose payroll changes, at any moment, keeps nothing unless it goes on to the end"
     with scenarios {
   operation = each(1..=last_operation)
   with_tool(small, () => {
@@ -114,7 +114,8 @@ test "nor does one whose payroll changes, at any moment, unless it goes on to th
   })
 }
 
-test "if the disk also fills, exit 1 still means that nothing was written" with scenarios {
+test "if the disk fills as the payroll changes, exit 1 still means that nothing was written"
+    with scenarios {
   operation = each(1..=last_operation)
   with_tool(small, () => {
     (outcome, _) = sim.pause_at_file_operation(
@@ -313,7 +314,7 @@ test "the copy of a private file is private from the start" with scenarios {
   })
 }
 
-test "at no moment is it open to more people, whatever the umask or the file that it replaces"
+test "the copy is never open to more people, whatever the umask or the file that it replaces"
     with scenarios {
   set_time_limit(120s)
   (mode, umask) = (each(0o600, 0o640, 0o604), each(0o022, 0))
