@@ -106,6 +106,38 @@ test "the command shows its reading, and converts once that's approved" with sce
   })
 }
 
+test "an untidy payroll is saved to OUT, or only checked if that's /dev/null" with scenarios {
+  given = Given {
+    fields: "name 8 text\naccount 6 account\nnet 7 wage ,2\n",
+    examples: "Josefina4567891234,56\r\nP456789/1234.56/Josef\r\n"
+      + "Li      0417     7,05\r\nP000417/   7.05/Li   \r\n",
+    payroll: "\u{feff}André B98       0,05\r\n\nMohammed1234569999,95",
+    control: `trailer T{lines 2}{total 9 ,}`,
+  }
+
+  rows = """
+    The provider's records have 21 columns, and end with CR LF:
+            1  fixed text "P"
+          2-7  account (from 9-14), padded with zeros before
+            8  fixed text "/"
+         9-15  net (from 15-21), with a decimal period, padded with spaces before
+           16  fixed text "/"
+        17-21  name (from 1-8), padded with spaces after, cut short if it's longer
+
+    """
+  sums = "Before: 2 workers, wage total 10,000.00\nAfter:  2 workers, wage total 10,000.00\n"
+  with_tool(given, () => {
+    expect run_command("{files} --yes") == CommandResult { stdout: rows + sums }
+    expect read_file("out") == "P000098/   0.05/Andr \r\nP123456/9999.95/Moham\r\n"
+
+    expect run_command("fields examples payroll /dev/null --yes --control control --keep sent")
+      == CommandResult {
+        stdout: "{rows}Trailer, 12 columns: \"T\{lines 2}\{total 9 ,}\"\n"
+          + "{sums}Trailer: \"T03010000,00\"\nNo old file to keep\n",
+      }
+  })
+}
+
 test "any answer but yes writes nothing" with scenarios {
   answer = each("n\n", "\n", "", "yesterday\n")
   with_tool(small, () => {
@@ -196,9 +228,9 @@ test "two conversions to one file act as if one ran after the other" with scenar
   })
 }
 
-fn expect_change_refused(changed: Str) {
+fn expect_change_refused(changed: Str, out: Str = "out") {
   with_tool(small, () => {
-    command = start_command(files)
+    command = start_command("fields examples payroll {out}")
     expect becomes_true(1s, () => command.stdout() == shown + prompt)
     write_file("payroll", changed)
     command.type_text("y\n")
@@ -223,4 +255,9 @@ test "a payroll that changes while the question waits is refused" with scenarios
 test "a changed payroll is refused for having changed, whatever it now holds" (changed: Text)
     with scenarios {
   expect_change_refused(changed)
+}
+
+test "a changed payroll is refused even if it's only checked, or OUT can't be written"
+    with scenarios {
+  expect_change_refused(each("900100005\n", "cut short"), each("/dev/null", "nowhere/out"))
 }

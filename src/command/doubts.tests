@@ -194,3 +194,63 @@ test "the fine doesn't go out in place of the bonus" with scenarios {
   pairs = ["456789   000987654", "P456789X000Y987654", "123456500500214365", "P123456X500Y214365"]
   expect_in_doubt(["bonus", "fine"], fields, pairs, "456789250100987654")
 }
+
+test "a longer wage is asked for if the provider may have room, and else is refused"
+    with scenarios {
+  (zeros, exit_code, last_rows, message) = each(
+    ("00", 3, "     9-10  2 zeros\n    11-14", "the payroll needs 5. Give payroll line 2"),
+    ("", 1, "     9-12", "line 2: net needs 5 columns"),
+  )
+  pairs = ["456789001234", "P456789/{zeros}1234", "123456000057", "P123456/{zeros}0057"]
+  records = ["777888000912", "222333051234"]
+  with_tool(Given.of("account 6 account\nnet 6 wage 2\n", pairs, records), () => {
+    outcome = run_command("{files} --yes")
+    expect outcome.stdout == """
+      The provider's records have {12 + zeros.size} columns, and end with LF:
+              1  fixed text "P"
+            2-7  account (from 1-6), unpadded
+              8  fixed text "/"
+      {last_rows}  net (from 7-12), with 2 implied decimals, padded with zeros before
+
+      """
+    expect outcome.stderr.contains(message)
+    expect (Int(outcome.exit_code), read_file("out")) == (exit_code, "last week")
+  })
+}
+
+test "a gross that equals the net in every example isn't sent in its place" with scenarios {
+  fields = "account 6 account\ngross 6 amount 2\nnet 6 wage 2\n"
+  pairs = ["456789987654987654", "P456789/987654", "123456214365214365", "P123456/214365"]
+  expect_in_doubt(["gross", "net"], fields, pairs, "222333160000151275")
+}
+
+test "a mistyped example is refused, and not taken for a doubt" with scenarios {
+  pairs = [
+    "456789987654", "P987654/456789", "123456214365", "P214365/123465", "778899350127",
+    "P350127/778899",
+  ]
+  records = ["777888000912", "222333051234"]
+  with_tool(Given.of("account 6 account\nnet 6 wage 2\n", pairs, records), () => {
+    outcome = run_command("{files} --yes")
+    expect outcome.stderr.contains("It looks like account, but then line 4")
+    expect (outcome.exit_code, outcome.stdout) == (1, "")
+  })
+}
+
+test "two good fields with the same digits are in doubt though both are sent, until they differ"
+    with scenarios {
+  fields = "badge 4 code\nid 3 number\naccount 6 account\nnet 6 wage 2\n"
+  pairs = [
+    "A712712456789987654", "A712|712|456789|987654", "B305305123456214365",
+    "B305|305|123456|214365",
+  ]
+  with_tool(Given.of(fields, pairs, ["C848848222333151275"]), () => {
+    asked = run_command("{files} --yes")
+    expect asked.stderr.contains("badge is in doubt: it has the same digits as id")
+    expect (asked.exit_code, asked.stdout) == (3, "")
+
+    add_example("D961427778899350127", "D961|427|778899|350127")
+    expect run_command("{files} --yes").exit_code == 0
+    expect read_file("out") == "C848|848|222333|151275\n"
+  })
+}

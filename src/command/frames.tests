@@ -1,5 +1,5 @@
 // The headers and trailers that --control asks for.
-import server/scenarios { read_file, run_command, write_file }
+import server/scenarios { main_host, read_file, run_command, write_file }
 import ../main {
   after_fields, balanced, bank, Given, bank_lines, demo_balance, files, mobile, prompt, small,
   with_tool,
@@ -82,6 +82,15 @@ test "a number is never cut, but an empty payroll is reported first" with scenar
     write_file("payroll", "")
     expect run_command("{files} --yes --control control").stderr.contains("it has no records")
     expect read_file("out") == "last week"
+  })
+}
+
+test "a full disk doesn't hide a small payroll's slot that's too narrow" with scenarios {
+  with_tool(Given { ..small, control: `header H{total 1}` }, () => {
+    main_host().edit_disk(disk => disk.free_bytes = 0)
+    outcome = run_command("{files} --yes --control control")
+    expect outcome.stderr == "rearrange: \{total 1} is too narrow for 10005. Nothing was written.\n"
+    expect outcome.exit_code == 1
   })
 }
 
