@@ -8,7 +8,8 @@ import ./doubts { Doubtful }
 import ./drafts { Place }
 import ./examples { BadExamples }
 import ./frames { Frame, TooNarrow }
-import ./keeping
+import ./inputs { Inputs }
+import ./keeping { CantKeep, OutChanged }
 import ./layout { BadLayout }
 import ./learn { NoMapping }
 import ./mapping { Mapping }
@@ -40,12 +41,19 @@ Options is cli.Cli {
   keep as "--keep FILE"
 }
 
+fn Options.inputs(self) -> Inputs {
+  Inputs { fields: @fields, examples: @examples, payroll: @payroll, control: @control }
+}
+
+// Whether `path` has been compared with each of the inputs, and was none of them.
+spec fn is_found_apart(options: Options, path: Path) -> Bool {
+  io.is_same_file(options.fields.path(), path) returned false
+    and io.is_same_file(options.examples.path(), path) returned false
+    and io.is_same_file(options.payroll.path(), path) returned false
+    and if options.control is some(file) { io.is_same_file(file.path(), path) returned false }
+}
+
 type Stop = out_is_an_input | not_approved
-
-data CantKeep { file: cli.File, reason: Text }
-
-// The file that would be replaced isn't the one that OUT led to when that was opened to be kept.
-data OutChanged {}
 
 // What has become of the file that OUT replaces. Once it's kept it stays open, to hold the turn.
 type OldFile = untouched | being_kept | kept(io.File) | missing
@@ -75,11 +83,11 @@ fn run(options: Options) {
 
   // What's saved has been found to be none of the inputs, since the clerk answered.
   claim before payroll.save(_, _, _, saved, _) {
-    after is_approved returned _ { check_apart(options, saved) returned _ }
+    after is_approved returned _ { is_found_apart(options, saved) }
   }
 
   claim before shares.save(_, _, _, _, _, saved, _) {
-    after is_approved returned _ { check_apart(options, saved) returned _ }
+    after is_approved returned _ { is_found_apart(options, saved) }
   }
 
   // So has FILE, which is written only if that was asked for, approved and the payroll converted.
@@ -88,7 +96,7 @@ fn run(options: Options) {
       and kept == file.path()
       and is_approved returned true
       and Frame.fill returned _
-      and after is_approved returned _ { check_apart(options, kept) returned _ }
+      and after is_approved returned _ { is_found_apart(options, kept) }
   }
 
   claim never uses files except [
@@ -100,7 +108,7 @@ fn run(options: Options) {
   ]
 
   out = options.out.path()
-  check_apart(options, out)
+  check_out_is_apart(options)
 
   source = layout.parse(io.read_text(options.fields.path()))
   mapping = learn.learn(source, examples.parse(source, io.read(options.examples.path())))
@@ -112,7 +120,7 @@ fn run(options: Options) {
 
   io.write_stdout(reading.describe(mapping, source) + reading.describe_frame(frame))
   if not is_approved(options) { fail Stop.not_approved }
-  check_apart(options, out)  // The question may have waited a long time.
+  check_out_is_apart(options)  // The question may have waited a long time.
 
   var balance = Balance {}, old_file = OldFile.untouched
   {
@@ -151,75 +159,17 @@ fn prepare_to_replace(
 ) {
   claim before keeping.copy_to(_, _, _) { payroll.check_unchanged returned _ }
 
-  // It succeeds only if there's no old file, or that file has been copied to FILE.
   claim if succeeds and options.keep is some(file) {
-    any keeping.open_in_turn(out) returned found {
-      out == options.out.path()
-        and (found is none or any keeping.copy_to(original, kept, _) returned _ {
-          found?.handle == original.handle and kept == file.path()
-        })
+    any keeping.keep(request, out, _) returned _ {
+      request.file.path() == file.path() and out == options.out.path()
     }
-  }
-
-  // And the last look at the new file's place found that very file there, or else nothing.
-  claim if succeeds and options.keep is not none {
-    any keeping.open_in_turn returned found {
-      last check_holds(_, expected) returned _ and match found {
-        none => expected is none
-        some(original) => any io.File.stat(opened_file) returned stat {
-          opened_file.handle == original.handle and expected == stat
-        }
-      }
-    }
-  }
-
-  // The copy isn't made over the old file itself.
-  claim before keeping.copy_to(_, kept, _) {
-    io.is_same_file(options.out.path(), kept) returned false
   }
 
   payroll.check_unchanged(options.payroll.path(), opened)
   file = options.keep else return
   old_file = :being_kept
-  old_file = keep_old_file(options, file, place)
-}
-
-fn keep_old_file(options: Options, file: cli.File, place: read Place?) -> OldFile {
-  out = options.out.path()
-  original = keeping.open_in_turn(out) else {
-    check_holds(place, none)
-    return :missing
-  }
-
-  stat = original.stat()
-  check_holds(place, stat)
-  {
-    check_apart(options, file.path())
-    if io.is_same_file(out, file.path()) { fail CantKeep { file, reason: "it's OUT itself" } }
-
-    // A copy takes a while, and FILE mustn't change if it has gone stale.
-    keeping.copy_to(original, file.path(), () => check_holds(place, stat))
-  } catch failure {
-    fail match failure {
-      CantKeep(e) => e
-      OutChanged(e) => fail e
-      Stop(_) => CantKeep { file, reason: "it's one of the inputs" }
-      io.Error(e) if e.reason is :not_file => CantKeep { file, reason: "it isn't a regular file" }
-      io.Error(e) => CantKeep { file, reason: "{e}" }
-    }
-  }
-
-  check_holds(place, stat)
-  :kept(original)
-}
-
-// OUT's links and folders may have changed since the new file's place was chosen, and so may
-// what's there.
-fn check_holds(place: read Place?, expected: io.Stat?) {
-  claim if succeeds and place is not none { last Place.stat returned seen and seen == expected }
-
-  found = if place is some(known) { known.stat() } else { none }
-  if found != expected { fail OutChanged {} }
+  kept = keeping.keep(keeping.Request { file, inputs: options.inputs() }, options.out.path(), place)
+  old_file = if take kept is some(original) { :kept(original) } else { :missing }
 }
 
 fn describe_kept(old_file: OldFile, file: cli.File) -> List<u8> {
@@ -236,24 +186,8 @@ fn read_frame(options: Options, mapping: Mapping) -> Frame {
   parsed.with_values(options.set)
 }
 
-fn check_apart(options: Options, out: Path) {
-  claim if succeeds {
-    io.is_same_file(options.fields.path(), out) returned false
-      and io.is_same_file(options.examples.path(), out) returned false
-      and io.is_same_file(options.payroll.path(), out) returned false
-  }
-
-  claim if succeeds and options.control is some(file) {
-    io.is_same_file(file.path(), out) returned false
-  }
-
-  for input in [options.fields.path(), options.examples.path(), options.payroll.path()] {
-    if io.is_same_file(input, out) { fail Stop.out_is_an_input }
-  }
-
-  if options.control is some(file) and io.is_same_file(file.path(), out) {
-    fail Stop.out_is_an_input
-  }
+fn check_out_is_apart(options: Options) {
+  if options.inputs().has(options.out.path()) { fail Stop.out_is_an_input }
 }
 
 fn is_approved(options: Options) -> Bool {
