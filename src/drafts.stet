@@ -54,19 +54,12 @@ fn is_device(path: Path) -> Bool {
   text.starts_with("/sys/") or (text.starts_with("/dev/") and not text.starts_with("/dev/shm/"))
 }
 
-// The file that `to` leads to gets all that `fill` writes, durably, or else it keeps its old
-// contents. `last_step` runs just before it's replaced, and can still stop that.
-pub fn save<E>(
-  to: Path,
-  access: Access,
-  fill: fn(io.File) fails E | io.Error,
-  last_step: fn(Place) fails E | io.Error,
-) {
-  // If `last_step` saves another file, that save answers for its own draft.
-  claim before Disk.publish(published, _, _) {
-    any io.File.sync(synced) returned _ { synced.handle == published }
-  } except [save]
+// A whole new file that's on the disk under a hidden name.
+pub unique type Draft { file: io.File, place: Place } must finish
 
+// Makes a draft for the file that `to` leads to, with all that `fill` writes. If this fails,
+// there's no draft.
+pub fn write<E>(to: Path, access: Access, fill: fn(io.File) fails E | io.Error) -> Draft {
   path = file_details.resolve_link(to) catch io.Error { reason: :denied, .. } {
     fail io.Error {
       path: "{to.display()} (it's a link that this program can't follow)",
@@ -85,25 +78,39 @@ pub fn save<E>(
   }
 
   if access is :private { place.check_writable(name) }
-  draft = match Disk.draft(place.folder.handle, name.bytes, access.overwrite, access.mode) {
+  file = match Disk.draft(place.folder.handle, name.bytes, access.overwrite, access.mode) {
     :ok(handle) => io.File.of(handle, path.display())
     :failed(reason) => fail io.error(path, reason)
   }
 
-  {
-    fill(draft)
-    draft.sync()
+  discard_on_failure(file, () => {
+    fill(file)
+    file.sync()
+  })
+
+  Draft { file, place }
+}
+
+// The file that the draft is for gets all of it, durably, or else keeps its old contents.
+// `last_step` runs just before it's replaced, and can still stop that.
+pub fn Draft.publish<E>(take self, last_step: fn(Place) fails E | io.Error) {
+  Draft { file, place } = take self
+  discard_on_failure(file, () => {
     last_step(place)
-    match Disk.publish(draft.handle, false, false) {
+    match Disk.publish(file.handle, false, false) {
       :done => {}
-      :failed(reason) => fail draft.error(reason)
-      else => fail draft.error(:other)
+      :failed(reason) => fail file.error(reason)
+      else => fail file.error(:other)
     }
-  } catch failure {
-    _ = Disk.unlink(draft.handle)  // If this fails too, a later save may remove the draft.
-    fail failure
-  }
+  })
 
   // Some disks can't sync a folder.
   place.folder.sync() catch io.Error { reason: :invalid | :unsupported, .. } {}
+}
+
+fn discard_on_failure<E>(draft: io.File, work: fn() fails E | io.Error) {
+  work() catch failure {
+    _ = Disk.unlink(draft.handle)  // If this fails too, a later save may remove the draft.
+    fail failure
+  }
 }

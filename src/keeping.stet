@@ -15,7 +15,7 @@ pub data OutChanged {}
 
 // Copies the file that `out` leads to, which is about to be replaced at `place`. Returns that file,
 // which has to stay open until it's replaced to hold this run's turn, or none if there's none.
-pub fn keep(request: Request, out: Path, place: read Place?) -> io.File? {
+pub fn keep(request: Request, out: Path, place: Place) -> io.File? {
   // It succeeds only if there's no old file, or that file has been copied to FILE.
   claim if succeeds {
     any open_in_turn(opened) returned found {
@@ -68,11 +68,10 @@ pub fn keep(request: Request, out: Path, place: read Place?) -> io.File? {
 }
 
 // Fails unless the new file would replace just what's expected.
-fn check_place(place: read Place?, expected: io.Stat?) {
-  claim if succeeds and place is not none { last Place.stat returned seen and seen == expected }
+fn check_place(place: Place, expected: io.Stat?) {
+  claim if succeeds { last Place.stat returned seen and seen == expected }
 
-  found = if place is some(known) { known.stat() } else { none }
-  if found != expected { fail OutChanged {} }
+  if place.stat() != expected { fail OutChanged {} }
 }
 
 // Opens the regular file that `path` leads to, if there is one. Until that's closed, other runs
@@ -101,16 +100,13 @@ pub fn copy_to<E>(original: io.File, path: Path, last_step: fn() fails E | io.Er
   target = file_details.resolve_link(path)
   if not drafts.is_plain(target) { fail io.error(path, :not_file) }
 
-  drafts.save(
-    target,
-    :private,
-    draft => {
-      // These come first, so that the wages are never in a file that more people may read.
-      copy_permissions(original, draft)
-      original.fail_if_changed(() => original.read_with(chunk => draft.add(chunk)))
-    },
-    _ => last_step(),
-  )
+  draft = drafts.write(target, :private, file => {
+    // These come first, so that the wages are never in a file that more people may read.
+    copy_permissions(original, file)
+    original.fail_if_changed(() => original.read_with(chunk => file.add(chunk)))
+  })
+
+  draft.publish(_ => last_step())
 }
 
 fn copy_permissions(original: io.File, draft: io.File) {

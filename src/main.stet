@@ -2,10 +2,8 @@
 import cli
 import io
 import system
-import ./blocks { Balance }
 import ./control { BadControl, BadValues, Control }
 import ./doubts { Doubtful }
-import ./drafts { Place }
 import ./examples { BadExamples }
 import ./frames { Frame, TooNarrow }
 import ./inputs { Inputs }
@@ -15,7 +13,7 @@ import ./learn { NoMapping }
 import ./mapping { Mapping }
 import ./payroll { BadPayroll }
 import ./reading
-import ./shares
+import ./saving { Saved }
 import ./totals { Totals }
 
 // Learns a payment provider's record from examples, and converts a payroll to it.
@@ -55,38 +53,18 @@ spec fn is_found_apart(options: Options, path: Path) -> Bool {
 
 type Stop = out_is_an_input | not_approved
 
-// What has become of the file that OUT replaces. Once it's kept it stays open, to hold the turn.
-type OldFile = untouched | being_kept | kept(io.File) | missing
-
 fn run(options: Options) {
   // Nothing is written until the clerk approves.
-  claim before payroll.save(_, _, _, _, _) { is_approved returned true }
-  claim before shares.save(_, _, _, _, _, _, _) { is_approved returned true }
+  claim before saving.save(_, _, _, _, _) { is_approved returned true }
 
-  // The mapping that converts the payroll is the one that was put into words for the clerk.
-  claim before payroll.save(used, _, _, _, _) {
-    any reading.describe(shown, _) returned _ { shown == used }
-  }
-
-  claim before shares.save(used, _, _, _, _, _, _) {
-    any reading.describe(shown, _) returned _ { shown == used }
-  }
-
-  // So is the frame.
-  claim before payroll.save(_, used, _, _, _) {
-    any reading.describe_frame(shown) returned _ { shown == used }
-  }
-
-  claim before shares.save(_, used, _, _, _, _, _) {
-    any reading.describe_frame(shown) returned _ { shown == used }
+  // The mapping and the frame that are used are those that were put into words for the clerk.
+  claim before saving.save(used_mapping, used_frame, _, _, _) {
+    (any reading.describe(shown, _) returned _ { shown == used_mapping })
+      and any reading.describe_frame(shown) returned _ { shown == used_frame }
   }
 
   // What's saved has been found to be none of the inputs, since the clerk answered.
-  claim before payroll.save(_, _, _, saved, _) {
-    after is_approved returned _ { is_found_apart(options, saved) }
-  }
-
-  claim before shares.save(_, _, _, _, _, saved, _) {
+  claim before saving.save(_, _, _, saved, _) {
     after is_approved returned _ { is_found_apart(options, saved) }
   }
 
@@ -99,81 +77,38 @@ fn run(options: Options) {
       and after is_approved returned _ { is_found_apart(options, kept) }
   }
 
-  claim never uses files except [
-    files.read,
-    payroll.save,
-    shares.save,
-    keeping.copy_to,
-    keeping.open_in_turn,
-  ]
-
-  out = options.out.path()
-  check_out_is_apart(options)
-
-  source = layout.parse(io.read_text(options.fields.path()))
-  mapping = learn.learn(source, examples.parse(source, io.read(options.examples.path())))
-  frame = read_frame(options, mapping)
-  path = options.payroll.path()
-  file = io.open(path)
-  opened = file.stat()
-  var records = file.reader()
-
-  io.write_stdout(reading.describe(mapping, source) + reading.describe_frame(frame))
-  if not is_approved(options) { fail Stop.not_approved }
-  check_out_is_apart(options)  // The question may have waited a long time.
-
-  var balance = Balance {}, old_file = OldFile.untouched
-  {
-    if records.size() is some(size)
-        and shares.divide(mapping, size) is some(division)
-        and drafts.is_plain(out) {
-      balance = shares.save(mapping, frame, file, size, division, out, place => {
-        prepare_to_replace(options, opened, place, edit old_file)
-      })
-    } else {
-      balance = payroll.save(mapping, frame, edit records, out, place => {
-        prepare_to_replace(options, opened, place, edit old_file)
-      })
-    }
-  } catch failure {
-    // A payroll that has changed can seem to have faults that it never had. But once FILE may have
-    // been written, it's too late to say that nothing was, and the payroll is known to be good.
-    if old_file is :untouched { payroll.check_unchanged(path, opened) }
-    fail failure
-  }
-
-  io.write_stdout(
-    "Before: {summary(balance.before, mapping)}\nAfter:  {summary(balance.after, mapping)}\n"
-      + reading.describe_saved(frame.fill(balance.after, mapping.ending))
-  )
-
-  if options.keep is some(kept) { io.write_stdout(describe_kept(old_file, kept)) }
-}
-
-// The last step before OUT is replaced. Nothing but a failing disk can stop the run after it.
-fn prepare_to_replace(
-  options: Options,
-  opened: io.Stat,
-  place: read Place?,
-  edit old_file: OldFile,
-) {
-  claim before keeping.copy_to(_, _, _) { payroll.check_unchanged returned _ }
-
-  claim if succeeds and options.keep is some(file) {
+  // With --keep, it succeeds only if the keeping did.
+  claim if succeeds and options.keep is some(file) and options.out.path().display() != "/dev/null" {
     any keeping.keep(request, out, _) returned _ {
       request.file.path() == file.path() and out == options.out.path()
     }
   }
 
-  payroll.check_unchanged(options.payroll.path(), opened)
-  file = options.keep else return
-  old_file = :being_kept
-  kept = keeping.keep(keeping.Request { file, inputs: options.inputs() }, options.out.path(), place)
-  old_file = if take kept is some(original) { :kept(original) } else { :missing }
+  claim never uses files except [files.read, saving.save]
+
+  check_out_is_apart(options)
+
+  source = layout.parse(io.read_text(options.fields.path()))
+  mapping = learn.learn(source, examples.parse(source, io.read(options.examples.path())))
+  frame = read_frame(options, mapping)
+  var input = payroll.open(options.payroll.path())
+
+  io.write_stdout(reading.describe(mapping, source) + reading.describe_frame(frame))
+  if not is_approved(options) { fail Stop.not_approved }
+  check_out_is_apart(options)  // The question may have waited a long time.
+
+  request = options.keep.map(file => keeping.Request { file, inputs: options.inputs() })
+  Saved { balance, has_kept } = saving.save(mapping, frame, edit input, options.out.path(), request)
+  io.write_stdout(
+    "Before: {summary(balance.before, mapping)}\nAfter:  {summary(balance.after, mapping)}\n"
+      + reading.describe_saved(frame.fill(balance.after, mapping.ending))
+  )
+
+  if options.keep is some(kept) { io.write_stdout(describe_kept(has_kept, kept)) }
 }
 
-fn describe_kept(old_file: OldFile, file: cli.File) -> List<u8> {
-  if old_file is :missing { return copy "No old file to keep\n".bytes }
+fn describe_kept(has_kept: Bool, file: cli.File) -> List<u8> {
+  if not has_kept { return copy "No old file to keep\n".bytes }
   concat(["Kept the old file as ", file.setting().exact_bytes(), "\n"])
 }
 

@@ -1,13 +1,9 @@
 // Converts a whole payroll, a block at a time, and checks that it balances.
-import file_changes { Writer }
 import io
 import system
 import ./accounts
 import ./blocks { Balance, Outcome }
 import ./doubts { Doubt, Doubtful }
-import ./drafts { Place }
-import ./frames { Frame }
-import ./keeping
 import ./mapping { Mapping }
 import ./moves
 import ./records { adds_up, have_accounts, have_seen_decimals, is_line_start, records_between }
@@ -16,6 +12,24 @@ import ./totals { Totals }
 import ./values
 
 pub data BadPayroll { message: Text }
+
+// An open payroll. One core reads it in order by `reader`, and several read their shares of `file`.
+pub data Payroll { path: Path, file: io.File, opened: io.Stat, reader: io.Reader }
+
+pub fn open(path: Path) -> Payroll {
+  file = io.open(path)
+  opened = file.stat()
+  reader = file.reader()
+  Payroll { path, file, opened, reader }
+}
+
+// Fails if the payroll has been edited or replaced since it was opened, since what was read may
+// then lack some workers. A pipe is read to its end, so it can't.
+pub fn Payroll.check_unchanged(self) {
+  if @opened.kind is :file and io.stat(@path) != @opened {
+    fail BadPayroll { message: "it changed while the command was running" }
+  }
+}
 
 // A record that the examples don't cover, and how many columns or decimals its value needs.
 type Uncovered { line: Size, record: List<u8>, needed: Size }
@@ -30,74 +44,6 @@ pub type Progress {
   passed_over: Size = 0,
   balance: Balance = Balance {},
   has_refusals: Bool = false,
-}
-
-// Converts `input` on one core, and saves all of the result in its frame as `out`, or none of it.
-// `last_step` is told where that will go, if anywhere, and can still stop the save.
-pub fn save<E>(
-  mapping: Mapping,
-  frame: Frame,
-  edit input: io.Reader,
-  out: Path,
-  last_step: fn(read Place?) fails E | BadPayroll | io.Error,
-) -> Balance {
-  require input.position() == 0, input.end == system.no_limit
-  claim before convert(used, _, _) { used == mapping }
-  claim before drafts.save(saved, _, _, _) { saved == out } except [keeping.copy_to]
-
-  // The headers and trailers are those of the lines that were converted.
-  claim before Frame.fill(used, totals, ending) {
-    used == frame
-      and ending == mapping.ending
-      and any convert returned balance { totals == balance.after }
-  }
-
-  claim before Writer.rewrite(_, at, bytes) {
-    at == 0 and any Frame.fill returned filled { bytes == filled.headers }
-  }
-
-  claim if succeeds { Frame.fill returned _ }
-  claim if succeeds and out.display() != "/dev/null" {
-    Writer.rewrite returned _
-      and any Frame.fill returned filled {
-        last Writer.add(_, bytes) returned _ and bytes == filled.trailers
-      }
-  }
-
-  claim never uses files except [
-    files.read,
-    drafts.save,
-    file_changes.write_from,
-    Writer.add,
-    Writer.rewrite,
-    keeping.copy_to,
-    keeping.open_in_turn,
-  ]
-
-  // This is how a payroll is checked without being saved, and a device can't have a draft.
-  if out.display() == "/dev/null" {
-    checked = convert(mapping, edit input, _ => {})
-    _ = frame.fill(checked.after, mapping.ending)
-    last_step(none)
-    return checked
-  }
-
-  var balance = Balance {}
-  drafts.save(
-    out,
-    :inherited,
-    draft => file_changes.write_from(draft, 0, writer => {
-      // The headers' numbers aren't known until the end, and a pipe can't be read twice.
-      writer.add(List.filled(frame.header_size(mapping.ending), u8(0)))
-      balance = convert(mapping, edit input, lines => writer.add(lines))
-      filled = frame.fill(balance.after, mapping.ending)
-      writer.add(filled.trailers)
-      writer.rewrite(0, filled.headers)
-    }),
-    place => last_step(place),
-  )
-
-  balance
 }
 
 // Passes the provider's lines to `write`. If this fails, what it has written must be thrown away.
@@ -165,14 +111,6 @@ spec fn Progress.has_read(self, mapping: Mapping, payroll: [u8], end: Int) -> Bo
       or (adds_up(mapping, taken, Totals {}, @balance.before)
         and have_accounts(mapping, taken)
         and have_seen_decimals(mapping, taken)))
-}
-
-// Fails if the payroll has been edited or replaced since it was opened, since what was read may
-// then lack some workers. A pipe is read to its end, so it can't.
-pub fn check_unchanged(path: Path, opened: io.Stat) {
-  if opened.kind is :file and io.stat(path) != opened {
-    fail BadPayroll { message: "it changed while the command was running" }
-  }
 }
 
 pub fn Progress.new(mapping: Mapping) -> Progress {

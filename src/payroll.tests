@@ -1,10 +1,9 @@
 import sim
 import system { FakeDisk }
-import ./control
-import ./frames { TooNarrow }
-import ./mapping { LineEnding }
+import ./frames { Frame, TooNarrow }
 import ./model
 import ./samples
+import ./saving
 import ./shares { Division }
 import ./totals { Totals }
 
@@ -17,7 +16,7 @@ fn converted(mapping: Mapping, payroll: Str) -> (Text, Totals) {
   (output.utf8_lossy(), balance.after)
 }
 
-const good = "Li      123456L1000005\n"
+pub const good = "Li      123456L1000005\n"
 
 fn refusal(record: Str) -> Text {
   _ = converted(samples.bank(), good.repeat(5) + record + good.repeat(5)) catch BadPayroll(e) {
@@ -45,7 +44,7 @@ test "a payroll comes out as the provider would write it, whatever its line endi
 }
 
 // The plain version, which takes a line at a time.
-fn plainly_converted(mapping: Mapping, payroll: Str) -> Text {
+pub fn plainly_converted(mapping: Mapping, payroll: Str) -> Text {
   io.save("payroll", payroll)
   var input = io.reader("payroll"), output = List<u8>(), line: Size = 0
   var gaps = List.filled(mapping.moves.size, Gaps {})
@@ -64,8 +63,16 @@ fn plainly_converted(mapping: Mapping, payroll: Str) -> Text {
 
 fn shared_out(mapping: Mapping, payroll: Str, share_size: Size, read_size: Size) -> Text {
   io.save("payroll", payroll)
-  division = Division { cores: 3, share_size, read_size, sync_size: 100, looks: 2 }
-  _ = shares.save(mapping, Frame {}, io.open("payroll"), payroll.size, division, "out", _ => {})
+  division = Division {
+    size: payroll.size,
+    cores: 3,
+    share_size,
+    read_size,
+    sync_size: 100,
+    looks: 2,
+  }
+
+  _ = saving.save_as_out(mapping, Frame {}, "payroll", division)
   io.read("out").utf8_lossy()
 }
 
@@ -306,53 +313,4 @@ test "the audit catches a record that was dropped or repeated, and a wage that c
 
   progress.balance.after.wages += 1
   expect answer(() => "{progress.finish(mapping, 5 * good.size)}") == unbalanced().message
-}
-
-// Saves a payroll over last week's output, on one core or on several.
-fn saved(mapping: Mapping, frame: Frame, payroll: Str, cores: Size) -> Text {
-  io.save("payroll", payroll)
-  io.save("out", "last week")
-  if cores == 1 {
-    var input = io.reader("payroll")
-    _ = save(mapping, frame, edit input, "out", _ => {})
-  } else {
-    division = Division { cores, share_size: 200, read_size: 99, sync_size: 100, looks: 2 }
-    _ = shares.save(mapping, frame, io.open("payroll"), payroll.size, division, "out", _ => {})
-  }
-
-  io.read_text("out")
-}
-
-test "a frame goes around the same lines, and has their count and total, in any office" (
-  count: u8,
-) {
-  office = model.any_office()
-  var mapping = samples.mapping_of(office)
-  mapping.ending = sim.one_of(LineEnding.all)
-  workers = List.filled_by(1 + Int(count) % 30, _ => office.any_account_holder(true))
-  payroll = workers.map(worker => office.source_record(worker)).join(sim.one_of(["\n", "\r\n\n"]))
-
-  (headers, trailers) = (Sim.below(3), 1 + Sim.below(2))
-  text = `{count 2}/{lines 3 spaces}/{total 20}` + "\n"
-  file = "trailer T{text}".repeat(trailers) + "header HDR{text}".repeat(headers)
-  frame = control.parse(file, mapping.wage().field.decimals).with_values([])
-
-  lines = "{headers + workers.size + trailers}".pad_start(3)
-  wages = workers.sum(worker => office.wage_of(worker))
-  numbers = "{workers.size.zero_pad(2)}/{lines}/{wages.zero_pad(20)}{mapping.ending.bytes}"
-  expect saved(mapping, frame, payroll, sim.one_of([1, 3]))
-    == "HDR{numbers}".repeat(headers)
-      + plainly_converted(mapping, payroll)
-      + "T{numbers}".repeat(trailers)
-}
-
-test "a slot that's too narrow saves nothing, and a bad payroll is reported ahead of it" {
-  (mapping, frame, cores) = (samples.bank(), samples.frame(), each(1, 3))
-  expect saved(mapping, frame, good.repeat(97), cores).ends_with("\nT9904.85\n")
-  expect saved(mapping, frame, good.repeat(100) + "Li\n", cores) fails BadPayroll { .. }
-
-  (workers, slot) = each((98, `{lines 2}`), (100, `{count 2}`))
-  expect saved(mapping, frame, good.repeat(workers), cores) fails TooNarrow { slot, number: "100" }
-  expect io.read_text("out") == "last week"
-  expect io.list_names(".") == ["out", "payroll"]
 }

@@ -5,15 +5,13 @@ import cores
 import io
 import tasks
 import ./blocks { Balance, Outcome }
-import ./drafts { Place }
-import ./frames { Frame }
-import ./keeping
 import ./mapping { Mapping }
 import ./payroll { BadPayroll, Progress }
 import ./records { is_line_start, records_between }
 import ./shuffles { Program }
 
 pub data Division {
+  size: Size,  // How much of the file to convert.
   cores: Size,  // How many convert.
   share_size: Size,  // How much of the source a core takes at once.
   read_size: Size = 66 * 1024,  // How much of that it reads at a time.
@@ -29,7 +27,7 @@ pub fn divide(mapping: Mapping, size: Size) -> Division? {
   share_size = blocks.size_to_write(mapping)
   if size <= 4 * share_size or cores.count() == 1 { return none }
 
-  Division { cores: min(cores.count(), most_cores), share_size }
+  Division { size, cores: min(cores.count(), most_cores), share_size }
 }
 
 // Shares are numbered from 0, and are dealt and then added in that order.
@@ -48,54 +46,10 @@ locked port Shared = Ledger { deal, is_next, add, is_sync_due, start_sync, so_fa
 const turn_passed = tasks.Notify.new()
 const sync_due = tasks.Notify.new()
 
-// Converts the first `size` bytes of `file`, and saves all of the result in its frame as `out`, or
-// none of it. `last_step` is told where that will go, and can still stop the save.
-pub fn save<E>(
-  mapping: Mapping,
-  frame: Frame,
-  file: io.File,
-  size: Size,
-  division: Division,
-  out: Path,
-  last_step: fn(read Place?) fails E | BadPayroll | io.Error,
-) -> Balance {
-  claim before Disk.publish(_, _, _) { convert returned _ } except [keeping.copy_to]
-
-  // It has the headers and trailers of the lines that were converted, and those follow the headers.
-  claim before Disk.publish(_, _, _) {
-    any convert(_, _, _, _, _, start) returned balance {
-      any Frame.fill(used, totals, ending) returned filled {
-        used == frame
-          and totals == balance.after
-          and ending == mapping.ending
-          and start == filled.headers.size
-          and any io.File.write_at(_, at, bytes) returned _ { at == 0 and bytes == filled.headers }
-          and any io.File.add(_, bytes) returned _ { bytes == filled.trailers }
-      }
-    }
-  } except [keeping.copy_to]
-
-  var balance = Balance {}
-  drafts.save(
-    out,
-    :inherited,
-    draft => {
-      balance = convert(mapping, file, size, division, draft, frame.header_size(mapping.ending))
-      filled = frame.fill(balance.after, mapping.ending)
-      draft.add(filled.trailers)
-      draft.write_at(0, filled.headers)
-    },
-    place => last_step(place),
-  )
-
-  balance
-}
-
 // Writes the workers' lines to `out`, from `start` on.
-fn convert(
+pub fn convert(
   mapping: Mapping,
   file: io.File,
-  size: Size,
   division: Division,
   out: io.File,
   start: Size,
@@ -103,14 +57,14 @@ fn convert(
   claim if succeeds { result.before == result.after and result.after.workers > 0 }
   claim if succeeds {
     any Progress.finish(_, _, audited_size) returned audited {
-      audited_size == size and audited == result
+      audited_size == division.size and audited == result
     }
   }
 
   program = shuffles.compile(mapping)
   ledger = Ledger {
     progress: Progress.new(mapping),
-    share_count: size.ceil_div(division.share_size),
+    share_count: division.size.ceil_div(division.share_size),
     sync_size: division.sync_size,
     output_size: start,
   }
@@ -118,13 +72,13 @@ fn convert(
   with Shared = take ledger {
     cores.each(division.cores + 1, core => {
       if core < division.cores {
-        convert_shares(mapping, program, file, size, division, out)
+        convert_shares(mapping, program, file, division, out)
       } else {
         keep_syncing(out)
       }
     })
 
-    balance = Shared.so_far().finish(mapping, size)
+    balance = Shared.so_far().finish(mapping, division.size)
 
     // The balance was read before the shares had their places, so it can't show an overlap or a
     // gap.
@@ -140,7 +94,6 @@ fn convert_shares(
   mapping: Mapping,
   program: Program,
   file: io.File,
-  size: Size,
   division: Division,
   out: io.File,
 ) {
@@ -157,7 +110,7 @@ fn convert_shares(
       mapping,
       program,
       file,
-      size,
+      division.size,
       division.share_size,
       share,
       edit buffer,

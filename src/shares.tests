@@ -4,9 +4,14 @@ import server/scenarios {
 }
 import sim
 import system { FakeDisk }
+import ./frames { Frame }
+import ./keeping
 import ./samples
+import ./saving { save_as_out }
 
-const tiny = Division { cores: 2, share_size: 30, read_size: 64, sync_size: 40, looks: 1 }
+fn tiny(size: Size) -> Division {
+  Division { size, cores: 2, share_size: 30, read_size: 64, sync_size: 40, looks: 1 }
+}
 
 fn records(count: Size) -> Text {
   List.filled_by(count, index => "Li      123456L100000{index}\n").join("")
@@ -26,10 +31,7 @@ fn framed(count: Size) -> Text {
 fn small_main() -> u8 {
   [from] = Env.args() else panic("the tests name one payroll")
   file = io.open("{from}") catch _ { return 1 }
-  _ = save(samples.bank(), samples.frame(), file, file.size(), tiny, "out", _ => {}) catch _ {
-    return 1
-  }
-
+  _ = save_as_out(samples.bank(), samples.frame(), "{from}", tiny(file.size())) catch _ { return 1 }
   0
 }
 
@@ -61,14 +63,11 @@ test "the shares stay in order, however the cores take turns"
   io.save("out", "last week")
   var is_saved = true
   simulate(() => {
-    _ = save(
+    _ = save_as_out(
       samples.bank(),
       samples.frame(),
-      io.open("payroll"),
-      records(9).size,
-      tiny,
-      "out",
-      _ => {},
+      "payroll",
+      tiny(records(9).size),
     ) catch io.Error(_) {
       is_saved = false
     }
@@ -88,9 +87,12 @@ test "after a power cut, the cores leave the old file whole in OUT, or kept with
   changes = each(0..=30)
   Disk.power_loss_after = changes
   var is_saved = true
-  _ = save(samples.bank(), samples.frame(), io.open("payroll"), records(4).size, tiny, "out", _ => {
-    keeping.copy_to(io.open("out"), "sent", () => {})
-  }) catch io.Error(_) {
+  {
+    var input = payroll.open("payroll")
+    (draft, _) =
+      saving.write_draft(samples.bank(), samples.frame(), edit input, tiny(records(4).size), "out")
+    draft.publish(_ => keeping.copy_to(io.open("out"), "sent", () => {}))
+  } catch io.Error(_) {
     is_saved = false
   }
 
@@ -107,21 +109,14 @@ test "after a power cut, the cores leave the old file whole in OUT, or kept with
 test "the cores take just the size that they're given, and refuse a file that's shorter"
     with Fs, Disk, FileInfo, FileControl = FakeDisk.new() {
   io.save("payroll", records(5))
-  file = io.open("payroll")
-  expect save(
-    samples.bank(),
-    Frame {},
-    file,
-    records(6).size,
-    tiny,
-    "out",
-    _ => {},
-  ) fails io.Error { reason: :busy, .. }
+  expect save_as_out(samples.bank(), Frame {}, "payroll", tiny(records(6).size)) fails io.Error {
+    reason: :busy,
+    ..,
+  }
 
   expect io.list_names(".") == ["payroll"]
 
-  expect save(samples.bank(), Frame {}, file, records(4).size, tiny, "out", _ => {}).after.workers
-    == 4
+  expect save_as_out(samples.bank(), Frame {}, "payroll", tiny(records(4).size)).after.workers == 4
   expect io.read_text("out") == lines(4)
 }
 
@@ -132,8 +127,7 @@ test "the audit catches a file that isn't the size of its workers' lines"
   expect convert(
     samples.bank(),
     io.open("payroll"),
-    records(4).size,
-    tiny,
+    tiny(records(4).size),
     io.open_to_write("draft"),
     each(0, 4),
   ) fails BadPayroll {
