@@ -1,8 +1,7 @@
 // Converts a block of whole lines, which needs nothing from the rest of the payroll.
-import ./accounts
-import ./decimals
 import ./mapping { LineEnding, Mapping }
-import ./records { adds_up, are_lines, are_records, have_accounts, have_seen_decimals, records_in }
+import ./records { adds_up, are_lines, are_records, records_in }
+import ./rules
 import ./scanning { reach }
 import ./shuffles { Program }
 import ./survey { Lines, Survey }
@@ -35,8 +34,7 @@ pub spec fn Outcome.has_taken(
       earlier.refusals.is_empty()
         and adds_up(mapping, taken, earlier.balance.before, @balance.before)
         and are_lines(mapping, taken, output[had.size..])
-        and have_accounts(mapping, taken)
-        and have_seen_decimals(mapping, taken)
+        and rules.are_followed(mapping, taken)
     }
 }
 
@@ -228,9 +226,7 @@ fn Outcome.shuffle(
   claim @has_taken(old self, mapping, taken, old output, output)
 
   start = output.size
-  refused = program.run(lines, survey, edit output)
-    + accounts.impossible_rows(mapping, lines, survey)
-    + decimals.unseen_rows(mapping, lines, survey)
+  refused = program.run(lines, survey, edit output) + rules.broken_rows(mapping, lines, survey)
   for row in refused {
     record = lines.bytes[row * lines.stride..][..mapping.source_width]
     @refusals.push(Refusal { index: index_of(row), record })
@@ -248,8 +244,7 @@ fn Outcome.shuffle(
     wage.field.at,
     wage.field.width,
   )
-  proof accounts.rows_have_accounts(mapping, lines, taken)
-  proof decimals.rows_have_seen_decimals(mapping, lines, taken)
+  proof rules.rows_follow_them(mapping, lines, taken)
   source = lines.bytes[..lines.count * lines.stride]
   @balance.before.add(source, lines.stride, wage.field.at, wage.field.width)
   @balance.after.add(output[start..], mapping.line_size(), wage.at, wage.width)

@@ -55,7 +55,7 @@ pub fn Examples.has_digit(self, field: Field) -> Bool {
   claim result == @shows_digit(field)
 
   @pairs.any(pair => {
-    pair.value(field) is not none and field.cell(pair.source).any(byte => byte is '1'..='9')
+    pair.value(field) is not none and values.has_nonzero_digit(field.cell(pair.source))
   })
 }
 

@@ -1,12 +1,13 @@
 // Converts a whole payroll, a block at a time, and checks that it balances.
 import io
 import system
-import ./accounts
 import ./blocks { Balance, Outcome }
 import ./doubts { Doubt, Doubtful }
+import ./layout { Field }
 import ./mapping { Mapping }
 import ./moves
-import ./records { adds_up, have_accounts, have_seen_decimals, is_line_start, records_between }
+import ./records { adds_up, is_line_start, records_between }
+import ./rules { Rule }
 import ./shuffles
 import ./totals { Totals }
 import ./values
@@ -58,17 +59,10 @@ pub fn convert(mapping: Mapping, edit input: io.Reader, write: fn([u8]) fails io
     }
   }
 
-  // Nobody is paid without an account.
+  // Nobody is paid without an account, and no decimal is sent that the examples didn't show.
   claim every contents: List<u8> {
     if succeeds and io.holds(input.name, contents) {
-      have_accounts(mapping, records_between(contents, 0, contents.size))
-    }
-  }
-
-  // No decimal is sent that the examples didn't show.
-  claim every contents: List<u8> {
-    if succeeds and io.holds(input.name, contents) {
-      have_seen_decimals(mapping, records_between(contents, 0, contents.size))
+      rules.are_followed(mapping, records_between(contents, 0, contents.size))
     }
   }
 
@@ -109,8 +103,7 @@ spec fn Progress.has_read(self, mapping: Mapping, payroll: [u8], end: Int) -> Bo
     and is_line_start(payroll, end)
     and (@has_refusals
       or (adds_up(mapping, taken, Totals {}, @balance.before)
-        and have_accounts(mapping, taken)
-        and have_seen_decimals(mapping, taken)))
+        and rules.are_followed(mapping, taken)))
 }
 
 pub fn Progress.new(mapping: Mapping) -> Progress {
@@ -202,8 +195,8 @@ fn is_covered(mapping: Mapping, record: [u8], line: Size, edit gaps: [Gaps]) -> 
   var fits = true
   for index, move in mapping.moves {
     cell = move.field.cell(record)
-    if move.field.kind.is_account and not accounts.can_exist(cell) {
-      fail bad_line(line, accounts.complaint(move.field, cell))
+    if not Rule.nonzero_account.allows(move, cell) {
+      fail bad_line(line, account_complaint(move.field, cell))
     }
 
     _ = move.span_in(cell) catch misfit {
@@ -227,16 +220,20 @@ fn is_covered(mapping: Mapping, record: [u8], line: Size, edit gaps: [Gaps]) -> 
       }
     }
 
-    zeros = values.zero_decimals(move.field, cell)
-    if zeros < move.unseen_decimals {
+    if not Rule.seen_decimals.allows(move, cell) {
       fits = false
-      needed = move.field.decimals - zeros
+      needed = move.field.decimals - values.zero_decimals(move.field, cell)
       edit gap = gaps[index]
       if needed > (gap.finest?.needed else 0) { gap.finest = Uncovered { line, record, needed } }
     }
   }
 
   fits
+}
+
+fn account_complaint(field: Field, cell: [u8]) -> Text {
+  if values.find(field, cell) is none { return values.complaint(field, cell) }
+  "{field.name} should have a digit from 1 to 9, but is {values.quoted(cell)}"
 }
 
 fn bad_line(line: Size, message: Str) -> BadPayroll {

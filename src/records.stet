@@ -3,9 +3,9 @@ part proofs/records
 
 import ./mapping { Mapping }
 import ./moves { Move }
+import ./rules
 import ./survey { byte_at, part_at }
 import ./totals { Totals, number_in, total_in }
-import ./values
 
 // Each line that isn't empty, without its LF or CR LF.
 pub spec fn records_in(text: [u8]) -> [[u8]] {
@@ -42,24 +42,6 @@ pub spec fn wages_in(records: [[u8]], mapping: Mapping) -> Int {
 
 pub spec fn has_nonzero_digit(bytes: [u8]) -> Bool {
   any byte in bytes { '1' <= byte <= '9' }
-}
-
-// Whether each account that's sent has a digit from 1 to 9, in every record.
-pub spec fn have_accounts(mapping: Mapping, records: [[u8]]) -> Bool {
-  every record in records {
-    every move in mapping.moves {
-      not move.field.kind.is_account or has_nonzero_digit(move.field.cell_in(record))
-    }
-  }
-}
-
-// Whether each amount that's sent has zeros for the decimals that no example has shown.
-pub spec fn have_seen_decimals(mapping: Mapping, records: [[u8]]) -> Bool {
-  every record in records {
-    every move in mapping.moves {
-      values.is_round(move.field.cell_in(record), move.unseen_decimals)
-    }
-  }
 }
 
 // Whether `after` is `before`, and a worker and a wage for each record.
@@ -101,7 +83,9 @@ pub proof fn every_account_has_a_digit(
   row: Size,
   move: Move,
 ) {
-  require are_lines(mapping, records, output), have_accounts(mapping, records), row < records.size
+  require are_lines(mapping, records, output),
+    rules.are_followed(mapping, records),
+    row < records.size
   require mapping.moves.has(move), move.field.kind.is_account
 
   spec line = part_at(output, mapping.blank_line().size, row, 0, mapping.blank_line().size)

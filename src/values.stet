@@ -1,6 +1,7 @@
 // Tells a field's value from its padding.
 import printf
 import ./layout { Decimals, Field }
+import ./records
 
 // Where a value lies in its field. A number's runs from its first significant digit to its last
 // digit, so it includes the point only if there's a whole part. Zero keeps its last digit.
@@ -115,6 +116,12 @@ fn are_digits(cell: [u8], start: Size, end: Size) -> Bool {
   }
 
   true
+}
+
+pub fn has_nonzero_digit(cell: [u8]) -> Bool {
+  claim result == records.has_nonzero_digit(cell)
+
+  cell.any(byte => byte is '1'..='9')
 }
 
 // Whether there's no digit from 1 to 9 in the last `count` places of a cell's value.
