@@ -11,8 +11,9 @@ import ./keeping { CantKeep, OutChanged }
 import ./layout { BadLayout }
 import ./learn { NoMapping }
 import ./mapping { Mapping }
-import ./payroll { BadPayroll }
+import ./payroll
 import ./reading
+import ./refusals { BadPayroll }
 import ./saving { Saved }
 import ./totals { Totals }
 

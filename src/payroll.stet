@@ -2,17 +2,13 @@
 import io
 import system
 import ./blocks { Balance, Outcome }
-import ./doubts { Doubt, Doubtful }
-import ./layout { Field }
+import ./doubts { Doubtful }
 import ./mapping { Mapping }
-import ./moves
 import ./records { adds_up, is_line_start, records_between }
-import ./rules { Rule }
+import ./refusals { BadPayroll, WantedLines }
+import ./rules
 import ./shuffles
 import ./totals { Totals }
-import ./values
-
-pub data BadPayroll { message: Text }
 
 // An open payroll. One core reads it in order by `reader`, and several read their shares of `file`.
 pub data Payroll { path: Path, file: io.File, opened: io.Stat, reader: io.Reader }
@@ -32,15 +28,9 @@ pub fn Payroll.check_unchanged(self) {
   }
 }
 
-// A record that the examples don't cover, and how many columns or decimals its value needs.
-type Uncovered { line: Size, record: List<u8>, needed: Size }
-
-// For one move, the records that would settle all the rest if they were examples.
-type Gaps { longest: Uncovered? = none, short: Uncovered? = none, finest: Uncovered? = none }
-
 // What the payroll has come to so far.
 pub type Progress {
-  gaps: List<Gaps>,
+  wanted: WantedLines,
   line_count: Size = 0,
   passed_over: Size = 0,
   balance: Balance = Balance {},
@@ -106,22 +96,19 @@ spec fn Progress.has_read(self, mapping: Mapping, payroll: [u8], end: Int) -> Bo
         and rules.are_followed(mapping, taken)))
 }
 
-pub fn Progress.new(mapping: Mapping) -> Progress {
-  Progress { gaps: List.filled(mapping.moves.size, Gaps {}) }
-}
+pub fn Progress.new(mapping: Mapping) -> Progress { Progress { wanted: WantedLines.new(mapping) } }
 
 // The plain code looks at each line that was refused, since it can say what's wrong.
-pub fn Progress.add(edit self, mapping: Mapping, outcome: Outcome) {
+pub fn Progress.add(edit self, mapping: Mapping, take outcome: Outcome) {
   claim if succeeds {
     @has_refusals == (old @has_refusals or not outcome.refusals.is_empty())
       and @balance.before.workers == old @balance.before.workers + outcome.balance.before.workers
       and @balance.before.wages == old @balance.before.wages + outcome.balance.before.wages
   }
 
-  for refusal in outcome.refusals.sorted_by(refusal => refusal.index) {
-    if is_covered(mapping, refusal.record, @line_count + refusal.index + 1, edit @gaps) {
-      panic("the shuffles refuse only what the plain code does")
-    }
+  outcome.refusals.sort_by(refusal => refusal.index)
+  for refusal in outcome.refusals {
+    @wanted.add(mapping, refusal.record, @line_count + refusal.index + 1)
   }
 
   if not outcome.refusals.is_empty() { @has_refusals = true }
@@ -146,7 +133,7 @@ pub fn Progress.finish(self, mapping: Mapping, size: Size) -> Balance {
     result.after.workers > 0 and result.after.workers * mapping.source_width + @passed_over == size
   }
 
-  found = questions(mapping, @gaps)
+  found = @wanted.doubts(mapping)
   if not found.is_empty() { fail Doubtful { doubts: found } }
   if @has_refusals or @balance.before != @balance.after { fail unbalanced() }
   if @balance.before.workers * mapping.source_width + @passed_over != size { fail unbalanced() }
@@ -184,93 +171,4 @@ fn whole_lines(edit input: io.Reader, most: Size) -> Size? {
   }
 
   if seen > 0 { seen } else { none }
-}
-
-// Notes in `gaps` what another example could settle, and fails for what none could.
-fn is_covered(mapping: Mapping, record: [u8], line: Size, edit gaps: [Gaps]) -> Bool {
-  if values.record_complaint(record, mapping.source_width) is some(complaint) {
-    fail bad_line(line, complaint)
-  }
-
-  var fits = true
-  for index, move in mapping.moves {
-    cell = move.field.cell(record)
-    if not Rule.nonzero_account.allows(move, cell) {
-      fail bad_line(line, account_complaint(move.field, cell))
-    }
-
-    _ = move.span_in(cell) catch misfit {
-      fits = false
-      edit gap = gaps[index]
-      match misfit {
-        :unreadable => fail bad_line(line, values.complaint(move.field, cell))
-        :too_long(needed) if move.field.kind is not :text and needed > mapping.room(index) => {
-          fail bad_line(
-            line,
-            "{move.field.name} needs {needed} columns, but the provider has room for only {mapping.room(index)}",
-          )
-        }
-        :too_long(needed) if move.is_too_large(needed) => fail bad_line(line, moves.too_large)
-        :too_long(needed) => if needed > (gap.longest?.needed else 0) {
-          gap.longest = Uncovered { line, record, needed }
-        }
-        :too_short(needed) => if gap.short is none {
-          gap.short = Uncovered { line, record, needed }
-        }
-      }
-    }
-
-    if not Rule.seen_decimals.allows(move, cell) {
-      fits = false
-      needed = move.field.decimals - values.zero_decimals(move.field, cell)
-      edit gap = gaps[index]
-      if needed > (gap.finest?.needed else 0) { gap.finest = Uncovered { line, record, needed } }
-    }
-  }
-
-  fits
-}
-
-fn account_complaint(field: Field, cell: [u8]) -> Text {
-  if values.find(field, cell) is none { return values.complaint(field, cell) }
-  "{field.name} should have a digit from 1 to 9, but is {values.quoted(cell)}"
-}
-
-fn bad_line(line: Size, message: Str) -> BadPayroll {
-  BadPayroll { message: "line {line}: {message}" }
-}
-
-fn questions(mapping: Mapping, gaps: [Gaps]) -> List<Doubt> {
-  var found = List<Doubt>()
-  for index, move in mapping.moves {
-    name = move.field.name
-    if gaps[index].longest is some(long) {
-      found.push(
-        long.doubt(
-          name,
-          "no example needs more than {move.width} columns, but the payroll needs {long.needed}",
-        )
-      )
-    }
-
-    if gaps[index].short is some(short) {
-      found.push(short.doubt(name, "no example shows how a short one is padded"))
-    }
-
-    if gaps[index].finest is some(fine) {
-      seen = (move.field.decimals - move.unseen_decimals).with_noun("decimal", "decimals")
-      found.push(
-        fine.doubt(name, "no example needs more than {seen}, but the payroll needs {fine.needed}")
-      )
-    }
-  }
-
-  found
-}
-
-fn Uncovered.doubt(self, field: Str, reason: Str) -> Doubt {
-  Doubt {
-    field,
-    question: "{reason}. Give payroll line {@line} as an example: {values.quoted(@record)}",
-  }
 }

@@ -1,5 +1,6 @@
 import sim
 import system { FakeDisk }
+import ./doubts { Doubt }
 import ./frames { Frame, TooNarrow }
 import ./model
 import ./samples
@@ -47,15 +48,21 @@ test "a payroll comes out as the provider would write it, whatever its line endi
 pub fn plainly_converted(mapping: Mapping, payroll: Str) -> Text {
   io.save("payroll", payroll)
   var input = io.reader("payroll"), output = List<u8>(), line: Size = 0
-  var gaps = List.filled(mapping.moves.size, Gaps {})
+  var wanted = WantedLines.new(mapping)
   while input.read_line() is some(record) {
     line += 1
-    if not record.is_empty() and is_covered(mapping, record, line, edit gaps) {
-      output.append(mapping.rearrange(record) catch _ { panic("a covered record fits") })
+    if record.is_empty() { continue }
+
+    var has_need = false
+    refusals.find_needs(mapping, record, line, _ => has_need = true)
+    if has_need {
+      wanted.add(mapping, record, line)
+    } else {
+      output.append(mapping.rearrange(record) catch _ { panic("a record that needs nothing fits") })
     }
   }
 
-  found = questions(mapping, gaps)
+  found = wanted.doubts(mapping)
   if not found.is_empty() { fail Doubtful { doubts: found } }
   if output.is_empty() { fail BadPayroll { message: "it has no records" } }
   output.utf8_lossy()

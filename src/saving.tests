@@ -4,7 +4,8 @@ import ./control
 import ./frames { TooNarrow }
 import ./mapping { LineEnding }
 import ./model
-import ./payroll { BadPayroll, good, plainly_converted }
+import ./payroll { good, plainly_converted }
+import ./refusals { BadPayroll }
 import ./samples
 
 with Fs, Disk, FileInfo, FileControl = FakeDisk.new()

@@ -6,8 +6,9 @@ import io
 import tasks
 import ./blocks { Balance, Outcome }
 import ./mapping { Mapping }
-import ./payroll { BadPayroll, Progress }
+import ./payroll { Progress }
 import ./records { is_line_start, records_between }
+import ./refusals { BadPayroll }
 import ./shuffles { Program }
 
 pub data Division {
@@ -151,7 +152,7 @@ fn Ledger.deal(edit self) -> Size? {
 fn Ledger.is_next(self, share: Size) -> Bool { @added == share }
 
 // Adds the next share, which came to `size` bytes, and returns where in the output they go.
-fn Ledger.add(edit self, mapping: Mapping, share: Size, outcome: Outcome, size: Size) -> Size
+fn Ledger.add(edit self, mapping: Mapping, share: Size, take outcome: Outcome, size: Size) -> Size
     fails BadPayroll {
   // The shares' places follow one another, in order, so none is written over another.
   claim if succeeds { share == old @added and @added == share + 1 }
