@@ -1,9 +1,10 @@
 import sim
 import system { FakeDisk }
-import ./doubts { Doubt }
+import ./doubts { Doubt, Doubtful }
 import ./frames { Frame, TooNarrow }
 import ./model
-import ./samples
+import ./refusals { WantedLines }
+import ./samples { good }
 import ./saving
 import ./shares { Division }
 import ./totals { Totals }
@@ -16,8 +17,6 @@ fn converted(mapping: Mapping, payroll: Str) -> (Text, Totals) {
   balance = convert(mapping, edit input, bytes => output.extend(bytes))
   (output.utf8_lossy(), balance.after)
 }
-
-pub const good = "Li      123456L1000005\n"
 
 fn refusal(record: Str) -> Text {
   _ = converted(samples.bank(), good.repeat(5) + record + good.repeat(5)) catch BadPayroll(e) {
@@ -308,16 +307,4 @@ test "names are cut between characters, and lines are counted, across several ba
   spoiled = payroll + "Li            L1000005\n" + good.repeat(3)
   expect answer(() => shared_out(mapping, spoiled, spoiled.size, spoiled.size))
     == "line {count + 1}: account is blank"
-}
-
-test "the audit catches a record that was dropped or repeated, and a wage that changed" {
-  mapping = samples.bank()
-  var outcome = Outcome {}, output = List<u8>(), progress = Progress.new(mapping)
-  outcome.convert(mapping, shuffles.compile(mapping), good.repeat(5), true, edit output)
-  progress.add(mapping, outcome)
-  expect progress.finish(mapping, 5 * good.size).after == Totals { workers: 5, wages: 25 }
-  expect answer(() => "{progress.finish(mapping, each(4, 6) * good.size)}") == unbalanced().message
-
-  progress.balance.after.wages += 1
-  expect answer(() => "{progress.finish(mapping, 5 * good.size)}") == unbalanced().message
 }

@@ -10,6 +10,8 @@ import ./moves { Move }
 
 pub const fields = "name 8 text\naccount 6 account\nline 2 code\nnet 6 wage 2\n"
 
+pub const good = "Li      123456L1000005\n"  // A record of those fields.
+
 pub fn source() -> Layout { layout.parse(fields) }
 
 pub fn bank() -> Mapping {

@@ -4,9 +4,9 @@ import ./control
 import ./frames { TooNarrow }
 import ./mapping { LineEnding }
 import ./model
-import ./payroll { good, plainly_converted }
+import ./payroll { plainly_converted }
 import ./refusals { BadPayroll }
-import ./samples
+import ./samples { good }
 
 with Fs, Disk, FileInfo, FileControl = FakeDisk.new()
 

@@ -4,9 +4,9 @@
 import cores
 import io
 import tasks
+import ./audit { Progress }
 import ./blocks { Balance, Outcome }
 import ./mapping { Mapping }
-import ./payroll { Progress }
 import ./records { is_line_start, records_between }
 import ./refusals { BadPayroll }
 import ./shuffles { Program }
@@ -83,9 +83,7 @@ pub fn convert(
 
     // The balance was read before the shares had their places, so it can't show an overlap or a
     // gap.
-    if out.size() != start + balance.after.workers * mapping.line_size() {
-      fail payroll.unbalanced()
-    }
+    if out.size() != start + balance.after.workers * mapping.line_size() { fail audit.unbalanced() }
 
     balance
   }
@@ -158,7 +156,7 @@ fn Ledger.add(edit self, mapping: Mapping, share: Size, take outcome: Outcome, s
   claim if succeeds { share == old @added and @added == share + 1 }
   claim if succeeds { result == old @output_size and @output_size == result + size }
 
-  if share != @added { fail payroll.unbalanced() }
+  if share != @added { fail audit.unbalanced() }
   @progress.add(mapping, outcome)
   @added += 1
   @output_size += size
@@ -323,7 +321,7 @@ fn read_lines(file: io.File, size: Size, at: Size, end: Size, edit buffer: List<
 
   loop {
     block = buffer[..read_into(file, at, size, edit buffer)]
-    if whole_lines(block, end - at, at + block.size == size) is some(used) { return used }
+    if size_of_lines(block, end - at, at + block.size == size) is some(used) { return used }
 
     line_end = line_start(file, at + buffer.size, size, edit buffer)
     buffer = List.filled(line_end - at, u8(0))
@@ -362,7 +360,7 @@ fn line_start(file: io.File, start: Size, end: Size, edit buffer: [u8]) -> Size 
 }
 
 // The size of the block's whole lines that start in its first `wanted` bytes, if it has any.
-fn whole_lines(block: [u8], wanted: Size, is_last: Bool) -> Size? {
+fn size_of_lines(block: [u8], wanted: Size, is_last: Bool) -> Size? {
   require wanted > 0
   claim if result is some(size) {
     size <= block.size

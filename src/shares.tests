@@ -6,6 +6,7 @@ import sim
 import system { FakeDisk }
 import ./frames { Frame }
 import ./keeping
+import ./payroll
 import ./samples
 import ./saving { save_as_out }
 
