@@ -135,7 +135,7 @@ fn is_figure(field: Field) -> Bool {
 // Asks about the fields that the provider could be sending, though the reading has fixed text.
 pub fn in_fixed_text(mapping: Mapping, layout: Layout, examples: Examples) -> List<Doubt> {
   var fixed = List<u8>(), doubts = List<Doubt>()
-  for index in 0..=mapping.moves.size { fixed.extend(mapping.gap(index)) }
+  for index in 0..=mapping.moves.size { fixed.extend(mapping.fixed_before(index)) }
   for field in layout.fields {
     if could_be_mangled(field, fixed, examples) {
       doubts.push(Doubt {

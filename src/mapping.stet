@@ -63,7 +63,7 @@ pub fn Mapping.wage(self) -> read Move {
 pub fn Mapping.line_size(self) -> Size { @template.size + @ending.bytes.size }
 
 // The fixed text before the move at `index`. One past the last move, it's what ends the record.
-pub fn Mapping.gap(self, index: Size) -> [u8] {
+pub fn Mapping.fixed_before(self, index: Size) -> [u8] {
   start = if index == 0 { 0 } else { @moves[index - 1].end() }
   end = if index == @moves.size { @template.size } else { @moves[index].at }
   @template[start..end]
@@ -72,8 +72,8 @@ pub fn Mapping.gap(self, index: Size) -> [u8] {
 // How many of the fixed columns just before a move could really be more of its padding.
 pub fn Mapping.spare_before(self, index: Size) -> Size {
   move = @moves[index]
-  spaces = trailing_count(@gap(index), ' ')
-  zeros = trailing_count(@gap(index), '0')
+  spaces = trailing_count(@fixed_before(index), ' ')
+  zeros = trailing_count(@fixed_before(index), '0')
   match move.padding {
     :spaces_after => 0
     :spaces_before => spaces
@@ -84,7 +84,7 @@ pub fn Mapping.spare_before(self, index: Size) -> Size {
 
 pub fn Mapping.spare_after(self, index: Size) -> Size {
   match @moves[index].padding {
-    :spaces_after | :unknown => @gap(index + 1).skip(0, " ")
+    :spaces_after | :unknown => @fixed_before(index + 1).skip(0, " ")
     :spaces_before | :zeros_before => 0
   }
 }

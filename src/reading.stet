@@ -11,7 +11,7 @@ pub fn describe(mapping: Mapping, layout: Layout) -> Text {
 
   var at: Size = 0
   for index in 0..=mapping.moves.size {
-    for part in gap_parts(mapping, index) {
+    for part in fixed_parts(mapping, index) {
       text.add(row(at, part.size, describe_fixed(part)))
       at += part.size
     }
@@ -60,13 +60,13 @@ pub fn columns(at: Size, width: Size) -> Text {
 
 fn row(at: Size, width: Size, holds: Str) -> Text { "{columns(at, width).pad_start(9)}  {holds}\n" }
 
-// Sets a gap's own text apart from what looks like its neighbors' padding.
-fn gap_parts(mapping: Mapping, index: Size) -> List<[u8]> {
-  gap = mapping.gap(index)
+// Sets the fixed text before a move apart from what looks like its neighbors' padding.
+fn fixed_parts(mapping: Mapping, index: Size) -> List<[u8]> {
+  fixed = mapping.fixed_before(index)
   start = if index == 0 { 0 } else { mapping.spare_after(index - 1) }
   spare = if index == mapping.moves.size { 0 } else { mapping.spare_before(index) }
-  end = max(start, gap.size - spare)
-  [gap[..start], gap[start..end], gap[end..]].filter(part => not part.is_empty())
+  end = max(start, fixed.size - spare)
+  [fixed[..start], fixed[start..end], fixed[end..]].filter(part => not part.is_empty())
 }
 
 fn describe_fixed(bytes: [u8]) -> Text {

@@ -122,18 +122,18 @@ simd fn sum(cells: [u8], stride: Size, width: Size) -> i128 {
   count = (cells.size - lanes) / stride + 1
   if count > most_lines { return plain_sum(cells, stride, width) }
 
-  gaps = gaps_in(digits_of(cells[..lanes]))
+  separators = separators_in(digits_of(cells[..lanes]))
   var columns = [u16(0); lanes], misplaced: u32 = 0
   for row in 0..count {
     // This invariant keeps an overflow guard out of the vector code.
     invariant every lane in 0..lanes { columns[lane] <= 255 * row }
     invariant every lane in 0..lanes { columns[lane] == column_total(cells, stride, lane, row) }
     invariant every lane in 0..lanes {
-      has_bit(misplaced, lane) or lines_up(cells, stride, lane, row, has_bit(gaps, lane))
+      has_bit(misplaced, lane) or lines_up(cells, stride, lane, row, has_bit(separators, lane))
     }
 
     var digits = digits_of(cells[row * stride..row * stride + lanes])
-    misplaced = with_differences(misplaced, gaps_in(digits), gaps)
+    misplaced = with_differences(misplaced, separators_in(digits), separators)
     for lane in 0..lanes { digits[lane] = worth[Int(digits[lane] & 15)] }
     for lane in 0..lanes {
       // So does this one.
@@ -149,8 +149,8 @@ simd fn sum(cells: [u8], stride: Size, width: Size) -> i128 {
   for lane in 0..width {
     invariant total == leading_total(cells, stride, lane, count)
 
-    proof next_column(cells, stride, lane, count, has_bit(gaps, lane))
-    if (gaps >> lane) & 1 == 0 { total = total * 10 + columns[lane] }
+    proof next_column(cells, stride, lane, count, has_bit(separators, lane))
+    if (separators >> lane) & 1 == 0 { total = total * 10 + columns[lane] }
   }
 
   proof leading_rows(cells, stride, width, count)
@@ -169,7 +169,7 @@ inline fn digits_of(cell: [u8]) -> [u8; lanes] {
 }
 
 // Has a bit for each column after the first digit that isn't one. Numbers line up if these agree.
-inline fn gaps_in(digits: [u8; lanes]) -> u32 {
+inline fn separators_in(digits: [u8; lanes]) -> u32 {
   claim every lane in 0..lanes {
     if has_bit(result, lane) {
       digits[lane] == no_digit

@@ -27,26 +27,27 @@ spec fn leading_total(cells: [u8], stride: Int, size: Int, count: Int) -> Int {
     + number_in(row_of(cells, stride, count - 1)[..size])
 }
 
-// A gap has no digit in any row. Any other column has one in each row whose number has begun.
-spec fn lines_up(cells: [u8], stride: Int, lane: Int, count: Int, is_gap: Bool) -> Bool {
+// A separator's column, such as the point's, has no digit in any row. Any other column has one in
+// each row whose number has begun.
+spec fn lines_up(cells: [u8], stride: Int, lane: Int, count: Int, is_separator: Bool) -> Bool {
   if count <= 0 or not (0 <= lane < lanes) { return true }
   row = row_of(cells, stride, count - 1)
-  lines_up(cells, stride, lane, count - 1, is_gap)
-    and if is_gap {
+  lines_up(cells, stride, lane, count - 1, is_separator)
+    and if is_separator {
       not is_digit(row[lane])
     } else {
       is_digit(row[lane]) or every k in 0..lane { not is_digit(row[k]) }
     }
 }
 
-proof fn next_column(cells: [u8], stride: Int, lane: Int, count: Int, is_gap: Bool) {
-  require 0 <= lane < lanes, lines_up(cells, stride, lane, count, is_gap)
+proof fn next_column(cells: [u8], stride: Int, lane: Int, count: Int, is_separator: Bool) {
+  require 0 <= lane < lanes, lines_up(cells, stride, lane, count, is_separator)
 
   spec before = leading_total(cells, stride, lane, count)
   claim leading_total(cells, stride, lane + 1, count)
-    == if is_gap { before } else { before * 10 + column_total(cells, stride, lane, count) }
+    == if is_separator { before } else { before * 10 + column_total(cells, stride, lane, count) }
 
-  if count > 0 { next_column(cells, stride, lane, count - 1, is_gap) }
+  if count > 0 { next_column(cells, stride, lane, count - 1, is_separator) }
 }
 
 proof fn leading_rows(cells: [u8], stride: Int, width: Int, count: Int) {
