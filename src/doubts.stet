@@ -16,8 +16,9 @@ pub spec fn is_named(field: Field, doubts: [Doubt]) -> Bool {
   any doubt in doubts { doubt.field == field.name }
 }
 
-// Every piece is part of some mapping, so two that share a column belong to different ones.
-pub fn among(pieces: [Piece], layout: Layout) -> List<Doubt> {
+// Asks about each field that two readings place differently. Every piece is part of some reading,
+// so two that share a column belong to different ones.
+pub fn about_rivals(pieces: [Piece], layout: Layout) -> List<Doubt> {
   claim every field in layout.fields { not has_rival(field, pieces) or is_named(field, result) }
 
   widest_first = pieces.sorted_by(piece => piece.at - piece.end)
@@ -75,11 +76,12 @@ fn question(move: Move, rival: Move?) -> Text {
   "{opening} or {other.field.name}. Give an example in which those two are quite different."
 }
 
-// Asks about the fields that the provider could be sending, though no other reading shows it.
-pub fn about_values(sent: [Move], layout: Layout, examples: Examples) -> List<Doubt> {
+// Asks about each number, amount or account that isn't sent and is only ever zero or bad, and about
+// each that's a twin of another field, with the same digits in every example, if either is sent.
+pub fn about_zeros_and_twins(sent: [Move], layout: Layout, examples: Examples) -> List<Doubt> {
   claim if result.is_empty() {
     every field in layout.fields {
-      not is_figure(field) or is_sent(field, sent) or examples.shows_digit(field)
+      not is_figure(field) or is_sent(field, sent) or examples.shows_nonzero_digit_spec(field)
     }
   }
 
@@ -106,7 +108,7 @@ pub fn about_values(sent: [Move], layout: Layout, examples: Examples) -> List<Do
 // A provider may write anything for a value that's missing or zero, and that passes for fixed text.
 // So only an example with a real value shows that a field isn't sent.
 fn could_be_hidden(field: Field, sent: [Move], examples: Examples) -> Bool {
-  is_figure(field) and not is_sent(field, sent) and not examples.has_digit(field)
+  is_figure(field) and not is_sent(field, sent) and not examples.shows_nonzero_digit(field)
 }
 
 fn twin_of(field: Field, sent: [Move], layout: Layout, examples: Examples) -> Field? {
@@ -122,7 +124,7 @@ fn could_pass_for(field: Field, other: Field, sent: [Move], examples: Examples) 
     and examples.pairs.all(pair => pair.digits(field) == pair.digits(other))
     and field != other
     and is_sent(other, sent)
-    and examples.has_digit(field)
+    and examples.shows_nonzero_digit(field)
 }
 
 fn is_sent(field: Field, sent: [Move]) -> Bool { sent.any(move => move.field == field) }
@@ -132,8 +134,13 @@ fn is_figure(field: Field) -> Bool {
   field.kind is :number | :amount | :account | :numeric_account
 }
 
-// Asks about the fields that the provider could be sending, though the reading has fixed text.
-pub fn in_fixed_text(mapping: Mapping, layout: Layout, examples: Examples) -> List<Doubt> {
+// Asks about each account or amount that's the same in every example, if the fixed text has any of
+// its digits from 1 to 9.
+pub fn about_unchanging_values(
+  mapping: Mapping,
+  layout: Layout,
+  examples: Examples,
+) -> List<Doubt> {
   var fixed = List<u8>(), doubts = List<Doubt>()
   for index in 0..=mapping.moves.size { fixed.extend(mapping.fixed_before(index)) }
   for field in layout.fields {

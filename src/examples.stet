@@ -44,15 +44,16 @@ pub fn Examples.complaints(self, layout: Layout) -> List<Text> {
 }
 
 // Whether some example has a good value for the field, with a digit from 1 to 9.
-pub spec fn Examples.shows_digit(self, field: Field) -> Bool {
+pub spec fn Examples.shows_nonzero_digit_spec(self, field: Field) -> Bool {
   any pair in @pairs {
     values.is_readable(field, field.cell_in(pair.source))
       and records.has_nonzero_digit(field.cell_in(pair.source))
   }
 }
 
-pub fn Examples.has_digit(self, field: Field) -> Bool {
-  claim result == @shows_digit(field)
+// The same, as code that runs.
+pub fn Examples.shows_nonzero_digit(self, field: Field) -> Bool {
+  claim result == @shows_nonzero_digit_spec(field)
 
   @pairs.any(pair => {
     pair.value(field) is not none and values.has_nonzero_digit(field.cell(pair.source))

@@ -1,7 +1,7 @@
 // Learns the one mapping that the examples fit, or says why there isn't one.
 part proofs/learn
 
-import ./doubts { Doubtful }
+import ./doubts { Doubt, Doubtful }
 import ./examples { Examples }
 import ./fits { Candidate, Piece }
 import ./layout { Layout }
@@ -79,13 +79,51 @@ pub fn learn(layout: Layout, examples: Examples) -> Mapping {
   // one.
   claim every field in layout.fields {
     if succeeds and field.kind is :number | :amount | :account | :numeric_account {
-      (any move in result.moves { move.field == field }) or examples.shows_digit(field)
+      (any move in result.moves { move.field == field }) or examples.shows_nonzero_digit_spec(field)
     }
   }
 
   // A move allows just the decimals that some example has.
   claim if succeeds {
     every move in result.moves { fits.are_unseen(move.unseen_decimals, move.field, examples) }
+  }
+
+  // The verdicts come in this order. First, examples that no reading fits are refused.
+  pieces = pieces_of_readings(layout, examples)
+  moves = pieces.filter_map(piece => piece.move)
+  rivalries = doubts.about_rivals(pieces, layout)
+  proof other_moves_are_named(pieces, rivalries, layout, examples)
+
+  // So are those that another example wouldn't mend.
+  if reason_to_refuse(moves, not rivalries.is_empty(), layout, examples) is some(refused) {
+    fail refused
+  }
+
+  // Then all the doubts are raised at once. A field with a rival isn't yet known to be sent.
+  sent = moves.filter(move => rivalries.all(doubt => doubt.field != move.field.name))
+  lookalikes = doubts.about_zeros_and_twins(sent, layout, examples)
+  if not rivalries.is_empty() { fail Doubtful { doubts: rivalries + lookalikes } }
+
+  // Only if there's just one reading is its fixed text known, which may raise doubts of its own.
+  learned = only_mapping(moves, layout, examples)
+  found = doubts.about_unchanging_values(learned, layout, examples) + lookalikes
+  if not found.is_empty() { fail Doubtful { doubts: found } }
+
+  learned
+}
+
+// Returns the pieces of all the readings that fit, and fails if none does.
+fn pieces_of_readings(layout: Layout, examples: Examples) -> List<Piece> {
+  claim every reading: List<Piece> {
+    if is_reading(reading, layout, examples) {
+      succeeds and every piece in reading { result.has(piece) }
+    }
+  }
+
+  claim if succeeds {
+    every piece in result {
+      if piece.move is some(move) { fits.are_unseen(move.unseen_decimals, move.field, examples) }
+    }
   }
 
   candidates = fits.candidates(layout, examples)
@@ -97,36 +135,33 @@ pub fn learn(layout: Layout, examples: Examples) -> Mapping {
     }
   }
 
-  pieces = fits.useful_pieces(candidates, examples) catch stuck {
+  fits.useful_pieces(candidates, examples) catch stuck {
     fail no_mapping(explain(stuck.column, candidates, examples), layout, examples)
   }
+}
 
-  found = doubts.among(pieces, layout)
-  prove every reading: List<Piece> {
-    every piece in pieces {
-      if is_reading(reading, layout, examples)
-          and piece.move is some(move)
-          and not reading.has(piece) {
-        doubts.is_named(move.field, found)
-      }
-    }
-  } by {
-    chain_covers(reading, examples.width, piece.at, reading.size)
-  }
-
+// Says why the examples are refused, though some readings fit them and have these moves.
+fn reason_to_refuse(
+  moves: [Move],
+  has_rivals: Bool,
+  layout: Layout,
+  examples: Examples,
+) -> NoMapping? {
   // No further example can make a bad field good, so none is asked for if that leaves nobody paid.
-  moves = pieces.filter_map(piece => piece.move)
   if missing_payment(moves, layout) is some(reason)
-      and (found.is_empty() or not layout.fields.all(field => examples.can_send(field))) {
-    fail no_mapping(reason, layout, examples)
+      and (not has_rivals or not layout.fields.all(field => examples.can_send(field))) {
+    return no_mapping(reason, layout, examples)
   }
 
-  if not found.is_empty() {
-    settled = moves.filter(move => found.all(doubt => doubt.field != move.field.name))
-    fail Doubtful { doubts: found + doubts.about_values(settled, layout, examples) }
+  if not has_rivals and moves.any(move => move.is_too_large(move.width)) {
+    return NoMapping { message: too_large }
   }
 
-  if moves.any(move => move.is_too_large(move.width)) { fail NoMapping { message: too_large } }
+  none
+}
+
+fn only_mapping(moves: [Move], layout: Layout, examples: Examples) -> Mapping {
+  claim result.moves == moves
 
   learned = Mapping {
     source_width: layout.width,
@@ -136,10 +171,6 @@ pub fn learn(layout: Layout, examples: Examples) -> Mapping {
   }
 
   if not gives_examples(learned, examples) { panic("a chain of pieces gives every example") }
-
-  hidden =
-    doubts.in_fixed_text(learned, layout, examples) + doubts.about_values(moves, layout, examples)
-  if not hidden.is_empty() { fail Doubtful { doubts: hidden } }
   learned
 }
 

@@ -24,6 +24,41 @@ proof fn piece_is_found(piece: Piece, layout: Layout, examples: Examples, candid
   }
 }
 
+// A move that some reading lacks shares a column with one of that reading's pieces.
+proof fn other_moves_are_named(
+  pieces: [Piece],
+  rivalries: [Doubt],
+  layout: Layout,
+  examples: Examples,
+) {
+  require every piece in pieces {
+    piece.at < piece.end <= examples.width
+      and if piece.move is some(move) { layout.fields.has(move.field) }
+  }
+
+  require every field in layout.fields {
+    not doubts.has_rival(field, pieces) or doubts.is_named(field, rivalries)
+  }
+
+  require every reading: List<Piece> {
+    if is_reading(reading, layout, examples) {
+      every piece in reading { pieces.has(piece) }
+    }
+  }
+
+  claim every reading: List<Piece> {
+    every piece in pieces {
+      if is_reading(reading, layout, examples)
+          and piece.move is some(move)
+          and not reading.has(piece) {
+        doubts.is_named(move.field, rivalries)
+      }
+    }
+  } by {
+    chain_covers(reading, examples.width, piece.at, reading.size)
+  }
+}
+
 proof fn chain_covers(chain: [Piece], width: Size, column: Int, count: Int) {
   require fits.is_chain(chain, width), 0 < count <= chain.size, 0 <= column < chain[count - 1].end
   claim any piece in chain { piece.at <= column < piece.end }
