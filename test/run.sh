@@ -1,5 +1,5 @@
 #!/bin/sh
-# Runs the README's demo through the built program, $PROGRAM. It starts in an empty folder.
+# Runs the demo through the built program, $PROGRAM. It starts in an empty folder.
 set -eu
 demo=$(dirname "$0")/../demo
 
