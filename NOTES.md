@@ -17,7 +17,7 @@ README.md's "Limits" has the known cases in which rules 1, 3, 6, 9 and 10 fall s
 ## Other rules
 
 ### Records
-- Spaces on either side of a value are padding. A number has no sign or thousands separator, and a wage has at most 18 significant digits. A number or an account that's sent can't be blank, though a wage may be zero. A field that isn't sent may hold anything.
+- Spaces on either side of a value are padding. A number has no sign or thousands separator, and a wage has at most 18 significant digits. A number or an account that's sent can't be blank, though a wage may be zero. A field that isn't sent may hold anything. Text that's valid UTF-8 is cut between characters.
 - Lines end with LF or CR LF, and the last needs no ending. Empty lines and a byte-order mark are passed over, and any other byte below a space is refused. Every output line ends as the provider's do in the examples.
 - The first bad record stops the conversion. A bad record is never asked for as an example, and any line that is asked for is accepted as one, if the provider keeps its digits and decimals.
 
@@ -32,13 +32,13 @@ Doubts about which field goes where are raised before the reading, whatever the 
 - **Zeros.** A number, an amount or an account that isn't sent is in doubt unless some example has a good value for it with a digit from 1 to 9. The kind `skip` ends the doubt too.
 - **Twins.** A number, an amount or an account is in doubt if it has the same digits in every example as a field of any kind that's sent. Both are named, even if neither is ever bad or both are sent, and a made-up example in which they differ ends the doubt. Only digits count, without leading zeros, so `05.00` and `A500` match `500`, and a bad value counts as zero. Two fields that are always zero aren't twins.
 - **Unchanging values.** An account or an amount that's the same in every example is in doubt if the fixed text has any of its digits from 1 to 9.
-- **Payroll values.** A value that needs more columns or decimals than the examples show, or padding that none shows, is in doubt. The line that's asked for is the first that needs the most. Zeros at the end don't count, so 12.50 needs one decimal, and an example of 12.05 covers it.
+- **Payroll values.** A value that needs more columns or decimals than the examples show, or padding that none shows, is in doubt. But if the provider has no room for it, and it isn't text, the record is bad. The line that's asked for is the first that needs the most. Zeros at the end don't count, so 12.50 needs one decimal, and an example of 12.05 covers it.
 
 ### Headers and trailers
 - A control file needs at least one header or trailer, each with some text. Empty lines and lines that start with `#` are passed over, and a `}` outside a slot is ordinary text. Text and values are copied as bytes, and needn't be UTF-8.
 - Each `--set` is given once, has to be used, and has to suit every slot of its name. `count`, `lines` and `total` can't be set.
 - A total with implied decimals needs only its significant digits, so 0.05 fits `{total 1}`.
-- The reading shows these lines for approval, and they're printed again as saved. "Before" and "After" count only workers.
+- The reading shows these lines for approval, and they're printed again as saved. "Before" and "After" count only workers, and no header or trailer is looked for in the payroll.
 
 ### Saving and keeping
 - Faults are reported in this order: the fields and the examples, the control file, the values, and then, after the question, a payroll that's bad, empty or needs another example, a slot that's too narrow, and a FILE that can't be written.
